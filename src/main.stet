@@ -1,4 +1,4 @@
-// notifier --listen HOST:PORT [--data FOLDER]
+// notifier --listen HOST:PORT --clients FILE [--data FOLDER]
 //
 // A UDP server that keeps each subscriber's alarm bits until it acknowledges them.
 import cli
@@ -8,21 +8,23 @@ import serving
 import system
 import tasks
 import server/saved_state
+import ./clients { Clients }
 import ./requests
 import ./state { database }
 
 data Options is cli.Cli {
   listen: net.Address,  // where clients send their datagrams
+  clients: cli.File,    // the JSON file that lists the clients and their secrets
   data: cli.File?,      // the folder that holds the alarms (data by default)
 }
 
-fn serve_until_stopped(address: net.Address) {
+fn serve_until_stopped(address: net.Address, clients: Clients) {
   _serving = serving.begin()
   socket = net.listen_udp(address.host, address.port)
   Console.line("listening on {address}")
   was_told_to_stop = tasks.cancel_when(
     () => {
-      requests.serve(socket)
+      requests.serve(socket, clients)
       tasks.is_canceled()
     },
     () => { _ = Signal.wait_for_term() },
@@ -35,8 +37,9 @@ fn serve_until_stopped(address: net.Address) {
 fn main() {
   system.private_file_modes()  // so that this machine's other users can't read what it saves
   options = cli.read<Options>("notifier")
+  known_clients = clients.load(options.clients.path())
   data: Path = options.data?.path() else "data"
   with saved_state.Store = database.open_in(data) {
-    database.upkeep().run(() => serve_until_stopped(options.listen))
+    database.upkeep().run(() => serve_until_stopped(options.listen, known_clients))
   }
 }

@@ -1,9 +1,11 @@
-// The datagrams. Each has a version, a kind, a client's id and three 64-bit words, all big-endian.
-// They're all one size, so a reply is never larger than the request that it answers.
+// The datagrams. Each has a version, a kind, a client's id, three 64-bit words and a tag, all
+// big-endian. They're all one size, so a reply is never larger than the request that it answers.
+import ./clients { Client, ClientId, Clients }
 import ./mailbox { Bits }
 
 const version: u8 = 1
-pub const datagram_size = 30
+const body_size = 30  // The tag follows the body, and covers all of it.
+const datagram_size = body_size + 8
 
 // The server's kinds differ from its clients', so what it sends can't be played back to it.
 table Kind | code: u8 {
@@ -11,18 +13,28 @@ table Kind | code: u8 {
   reply    | 129
 }
 
-pub type ClientId = u32
 pub type Action = post(Bits)
 
-// `subscriber` is whose mailbox the action is for.
-pub data Request { sender: ClientId, counter: u64, subscriber: ClientId, action: Action }
-
-pub table Outcome | code: u64 {
-  accepted        | 0
-  try_again       | 1
+// A request whose tag matched. Only this module can make one.
+pub type Request {
+  pub readonly sender: Client,
+  pub readonly counter: u64,
+  pub readonly subscriber: ClientId,  // whose mailbox the action is for
+  pub readonly action: Action,
+  pub readonly tag: u64,
 }
 
-data Frame { kind: Kind, client: ClientId, words: [u64; 3] }
+// Why a datagram gets no reply.
+pub type Dropped = malformed | unknown_client(ClientId) | wrong_tag(ClientId)
+
+pub table Outcome    | code: u64 {
+  accepted           | 0
+  try_again          | 1
+  forbidden          | 2
+  unknown_subscriber | 3
+}
+
+data Frame { kind: Kind, client: ClientId, words: [u64; 3], tag: u64 }
 
 fn read_frame(bytes: [u8]) -> Frame? {
   if bytes.size != datagram_size or bytes[0] != version { return none }
@@ -30,25 +42,36 @@ fn read_frame(bytes: [u8]) -> Frame? {
     kind: try Kind.all.first_where(kind => kind.code == bytes[1]),
     client: try bytes.be32(2),
     words: [try bytes.be64(6), try bytes.be64(14), try bytes.be64(22)],
+    tag: try bytes.be64(body_size),
   }
 }
 
-fn Frame.bytes(self) -> List<u8> {
-  var bytes: List<u8> = [version, @kind.code]
-  bytes.put_be32(@client)
-  for word in @words { bytes.put_be64(word) }
+pub fn parse_request(clients: Clients, bytes: [u8]) -> Request fails Dropped {
+  Frame { kind, client, words, tag } = read_frame(bytes) else fail :malformed
+  sender = clients.get(client) else fail :unknown_client(client)
+
+  // The tags are compared as whole words, so the time that it takes doesn't say which byte differs.
+  if tag != sender.tag(bytes[..body_size]) { fail :wrong_tag(client) }
+
+  [counter, subject, bits] = words
+  action: Action = match kind {
+    :post => :post(bits)
+    :reply => fail :malformed
+  }
+
+  subscriber = ClientId.of(subject) else fail :malformed
+  Request { sender, counter, subscriber, action, tag }
+}
+
+fn encode(kind: Kind, recipient: Client, words: [u64; 3]) -> List<u8> {
+  var bytes: List<u8> = [version, kind.code]
+  bytes.put_be32(recipient.id)
+  for word in words { bytes.put_be64(word) }
+  bytes.put_be64(recipient.tag(bytes))
   bytes
 }
 
-pub fn parse_request(bytes: [u8]) -> Request? {
-  Frame { kind, client: sender, words } = try read_frame(bytes)
-  [counter, subject, bits] = words
-  match kind {
-    :post => Request { sender, counter, subscriber: try u32.of(subject), action: :post(bits) }
-    :reply => none
-  }
-}
-
+// A reply quotes its request's tag, so it can't be mistaken for the reply to any other.
 pub fn encode_reply(request: Request, outcome: Outcome) -> List<u8> {
-  Frame { kind: :reply, client: request.sender, words: [request.counter, outcome.code, 0] }.bytes()
+  encode(:reply, request.sender, [request.tag, outcome.code, 0])
 }

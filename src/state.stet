@@ -1,8 +1,9 @@
 // What's saved on disk, and how a request changes it.
 import server/saved_state
 import server/store
+import ./clients { ClientId }
 import ./mailbox { Mailbox }
-import ./protocol { ClientId, Request }
+import ./protocol { Request }
 
 pub type State { mailboxes: store.Table<ClientId, Mailbox> = store.Table() }
 

@@ -1,0 +1,77 @@
+// Clients for the scenario tests. They build and read datagrams without the server's code.
+import siphash
+import server/scenarios { udp_connect_to, write_bytes }
+import ./main
+
+pub const clients_json = """
+  \{
+    "subscribers": [
+      \{"id": 1, "secret": "01010101010101010101010101010101"},
+      \{"id": 2, "secret": "02020202020202020202020202020202"}
+    ],
+    "publishers": [
+      \{"id": 100, "secret": "64646464646464646464646464646464"},
+      \{"id": 101, "secret": "65656565656565656565656565656565"}
+    ]
+  }
+  """
+
+pub fn with_server(scene: fn()) {
+  scenarios.run(
+    main.main,
+    settings: ["--listen", "127.0.0.1:8090", "--clients", "clients.json"],
+    files: [("clients.json", clients_json)],
+    scene,
+  )
+}
+
+// The outcomes of a request.
+pub const accepted: u64 = 0
+pub const try_again: u64 = 1
+pub const forbidden: u64 = 2
+pub const unknown_subscriber: u64 = 3
+
+// `address` names the agent's socket. Each byte of its secret is its id, unless a test changes it.
+pub data Agent { id: u8, address: Text, secret: [u8; 16], counter: u64 = 0 }
+
+pub fn Agent.new(id: u8, address: Str) -> Agent {
+  udp_connect_to(address, 8090)
+  Agent { id, address, secret: [id; 16] }
+}
+
+pub fn Agent.datagram(self, kind: u8, words: [u64; 3]) -> List<u8> {
+  var bytes: List<u8> = [1, kind, 0, 0, 0, @id]
+  for word in words { bytes.put_be64(word) }
+  bytes.put_be64(siphash.siphash(@secret, bytes))
+  bytes
+}
+
+// Builds a request that has the next counter.
+pub fn Agent.request(edit self, kind: u8, subject: u64, bits: u64) -> List<u8> {
+  @counter += 1
+  @datagram(kind, [@counter, subject, bits])
+}
+
+fn word(bytes: [u8], index: Int) -> u64 {
+  bytes.be64(6 + 8 * index) else panic("a datagram has three words and a tag")
+}
+
+// Sends the bytes, unless they're empty, and returns the next datagram's kind and words.
+fn Agent.exchange(self, bytes: [u8], limit: Duration) -> (u8, [u64; 3])? {
+  received = write_bytes(@address, bytes, limit).bytes()
+  if received.is_empty() { return none }
+  words = [word(received, 0), word(received, 1), word(received, 2)]
+  expect received == @datagram(received[1], words)
+  (received[1], words)
+}
+
+// Returns the outcome, or none if there's no reply.
+pub fn Agent.send(self, request: [u8]) -> u64? {
+  (kind, words) = try @exchange(request, 5s)
+  expect kind == 129 and words[0] == word(request, 3)
+  words[1]
+}
+
+pub fn Agent.post(edit self, subscriber: u64, bits: u64) -> u64? {
+  @send(@request(2, subscriber, bits))
+}

@@ -1,0 +1,47 @@
+// Who may use the server. Only this module can read a client's secret.
+import codec
+import json { Json }
+import settings
+import siphash
+
+pub type ClientId = u32
+pub type Role = subscriber | publisher
+pub type Client { pub readonly id: ClientId, pub readonly role: Role, secret: [u8; 16] }
+
+pub fn Client.tag(self, bytes: [u8]) -> u64 { siphash.siphash(@secret, bytes) }
+
+pub type Clients { by_id: Map<ClientId, Client> = Map() }
+
+pub fn Clients.get(self, id: ClientId) -> Client? { @by_id.get(id) }
+
+pub fn Clients.is_subscriber(self, id: ClientId) -> Bool { @get(id)?.role == :subscriber }
+
+data Entry { id: ClientId, secret: Text }
+data ClientsFile is Json { subscribers: List<Entry>, publishers: List<Entry> }
+
+pub fn load(path: Path) -> Clients {
+  file = settings.json_file<ClientsFile>(path)
+  var clients = Clients {}
+  for entry in file.subscribers { clients.add(entry, :subscriber) }
+  for entry in file.publishers { clients.add(entry, :publisher) }
+  clients
+}
+
+fn Clients.add(edit self, entry: Entry, role: Role) {
+  id = entry.id
+  if @by_id.has(id) {
+    fail settings.invalid("--clients", "client {id} is listed twice")
+  }
+
+  secret = parse_secret(entry.secret)
+    else fail settings.invalid("--clients", "the secret of client {id} has to be 32 hex digits")
+  @by_id[id] = Client { id, role, secret }
+}
+
+fn parse_secret(hex: Str) -> [u8; 16]? {
+  bytes = try codec.from_hex(hex)
+  if bytes.size != 16 { return none }
+  var secret = [u8(0); 16]
+  for i, byte in bytes { secret[i] = byte }
+  secret
+}
