@@ -30,6 +30,7 @@ pub const accepted: u64 = 0
 pub const try_again: u64 = 1
 pub const forbidden: u64 = 2
 pub const unknown_subscriber: u64 = 3
+pub const old_counter: u64 = 4
 
 // `address` names the agent's socket. Each byte of its secret is its id, unless a test changes it.
 pub data Agent { id: u8, address: Text, secret: [u8; 16], counter: u64 = 0 }
@@ -65,12 +66,14 @@ fn Agent.exchange(self, bytes: [u8], limit: Duration) -> (u8, [u64; 3])? {
   (received[1], words)
 }
 
-// Returns the outcome, or none if there's no reply.
-pub fn Agent.send(self, request: [u8]) -> u64? {
+// Returns the reply's outcome and detail, or none if there's no reply.
+pub fn Agent.ask(self, request: [u8]) -> (u64, u64)? {
   (kind, words) = try @exchange(request, 5s)
   expect kind == 129 and words[0] == word(request, 3)
-  words[1]
+  (words[1], words[2])
 }
+
+pub fn Agent.send(self, request: [u8]) -> u64? { @ask(request).map(((outcome, _)) => outcome) }
 
 pub fn Agent.post(edit self, subscriber: u64, bits: u64) -> u64? {
   @send(@request(2, subscriber, bits))

@@ -10,6 +10,10 @@ pub type Client { pub readonly id: ClientId, pub readonly role: Role, secret: [u
 
 pub fn Client.tag(self, bytes: [u8]) -> u64 { siphash.siphash(@secret, bytes) }
 
+// Tells one secret from another without revealing either. No datagram's body is this short, so it
+// can't be used as a tag.
+pub fn Client.fingerprint(self) -> u64 { @tag("fingerprint") }
+
 pub type Clients { by_id: Map<ClientId, Client> = Map() }
 
 pub fn Clients.get(self, id: ClientId) -> Client? { @by_id.get(id) }

@@ -27,12 +27,8 @@ pub type Request {
 // Why a datagram gets no reply.
 pub type Dropped = malformed | unknown_client(ClientId) | wrong_tag(ClientId)
 
-pub table Outcome    | code: u64 {
-  accepted           | 0
-  try_again          | 1
-  forbidden          | 2
-  unknown_subscriber | 3
-}
+// Why a request is answered without being carried out.
+pub type Refusal = try_again | forbidden | unknown_subscriber | old_counter(latest: u64)
 
 data Frame { kind: Kind, client: ClientId, words: [u64; 3], tag: u64 }
 
@@ -72,6 +68,14 @@ fn encode(kind: Kind, recipient: Client, words: [u64; 3]) -> List<u8> {
 }
 
 // A reply quotes its request's tag, so it can't be mistaken for the reply to any other.
-pub fn encode_reply(request: Request, outcome: Outcome) -> List<u8> {
-  encode(:reply, request.sender, [request.tag, outcome.code, 0])
+pub fn encode_reply(request: Request, refusal: Refusal?) -> List<u8> {
+  (outcome, detail): (u64, u64) = match refusal {
+    none => (0, 0)
+    some(:try_again) => (1, 0)
+    some(:forbidden) => (2, 0)
+    some(:unknown_subscriber) => (3, 0)
+    some(:old_counter(latest)) => (4, latest)
+  }
+
+  encode(:reply, request.sender, [request.tag, outcome, detail])
 }

@@ -2,7 +2,7 @@
 import logging
 import net
 import ./clients { ClientId }
-import ./protocol { Dropped, Outcome, Request }
+import ./protocol { Dropped, Refusal, Request }
 
 pub fn log_dropped(peer: net.Peer, reason: Dropped) {
   match reason {
@@ -12,8 +12,15 @@ pub fn log_dropped(peer: net.Peer, reason: Dropped) {
   }
 }
 
-pub fn log_refused(peer: net.Peer, request: Request, outcome: Outcome) {
-  log(peer, outcome.name, request.sender.id)
+pub fn log_refused(peer: net.Peer, request: Request, refusal: Refusal) {
+  reason = match refusal {
+    :try_again => "try_again"
+    :forbidden => "forbidden"
+    :unknown_subscriber => "unknown_subscriber"
+    :old_counter(_) => "old_counter"
+  }
+
+  log(peer, reason, request.sender.id)
 }
 
 fn log(peer: net.Peer, reason: Str, client: ClientId?) {

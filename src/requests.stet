@@ -1,10 +1,11 @@
 // Receives each request, saves what it changes, and then replies.
+import error
 import logging
 import net
 import tasks
 import server/rules
 import ./clients { Clients }
-import ./protocol { Outcome, Request }
+import ./protocol { Refusal, Request }
 import ./refusals
 import ./state { database }
 
@@ -45,26 +46,25 @@ fn receive(socket: net.Socket, clients: Clients) -> tasks.Next<Received> {
 
 fn handle(socket: net.Socket, clients: Clients, received: Received) {
   Received { request, peer } = received
-  outcome = denial(clients, request) else save(request)
-  if outcome is not :accepted { refusals.log_refused(peer, request, outcome) }
+  carry_out(clients, request) catch refusal {
+    refusals.log_refused(peer, request, refusal)
+    return reply(socket, received, refusal)
+  }
 
-  // If the reply is lost, the client sends its request again.
-  _ = Udp.reply(socket, peer, protocol.encode_reply(request, outcome))
-}
-
-// Says why the sender may not make this request, or returns none if it may.
-fn denial(clients: Clients, request: Request) -> Outcome? {
-  if request.sender.role is not :publisher { return :forbidden }
-  if not clients.is_subscriber(request.subscriber) { return :unknown_subscriber }
-  none
+  reply(socket, received, none)
 }
 
 // Returns once the change is on disk.
-fn save(request: Request) -> Outcome {
-  database.change(rules.no_caller(), (state, _) => state.apply(request)) catch e {
+fn carry_out(clients: Clients, request: Request) fails Refusal {
+  if request.sender.role is not :publisher { fail :forbidden }
+  if not clients.is_subscriber(request.subscriber) { fail :unknown_subscriber }
+  database.change(rules.no_caller(), (state, _) => state.apply(request)) catch error.Error(e) {
     logging.error("can't save a request", [("error", "{e}")])
-    return :try_again
+    fail :try_again
   }
+}
 
-  :accepted
+// If the reply is lost, the client sends its request again.
+fn reply(socket: net.Socket, to: Received, refusal: Refusal?) {
+  _ = Udp.reply(socket, to.peer, protocol.encode_reply(to.request, refusal))
 }

@@ -1,6 +1,10 @@
 // Which requests the server takes, and which it refuses.
-import server/scenarios { checkpoint, set_disk_fault, stored_rows, wait }
-import ./agents { Agent, accepted, forbidden, try_again, unknown_subscriber, with_server }
+import server/scenarios {
+  checkpoint, power_loss, set_disk_fault, start, stored_rows, wait, write_file,
+}
+import ./agents {
+  Agent, accepted, forbidden, old_counter, try_again, unknown_subscriber, with_server,
+}
 
 with scenarios
 
@@ -64,5 +68,56 @@ test "only a publisher may post, and only to a subscriber" {
     expect sensor.post(101, 0b1) == unknown_subscriber
     expect since.was_logged(`reason="forbidden" client=1`)
     expect stored_rows("mailboxes").is_empty()
+  })
+}
+
+test "a repeated post is confirmed again but posted once, even after a power failure" {
+  with_server(() => {
+    var sensor = Agent(100, "sensor")
+    request = sensor.request(2, 1, 0b1)
+    expect sensor.send(request) == accepted
+    before = stored_rows("mailboxes")
+
+    power_loss()
+    start([])
+    expect sensor.send(request) == accepted
+    expect stored_rows("mailboxes") == before
+  })
+}
+
+test "any other request whose counter isn't new is refused, and told the latest" {
+  with_server(() => {
+    var sensor = Agent(100, "sensor")
+    first = sensor.request(2, 1, 0b1)
+    expect sensor.send(first) == accepted
+    expect sensor.post(1, 0b10) == accepted
+
+    before = stored_rows("mailboxes")
+    expect sensor.ask(first) == (old_counter, 2)
+    expect sensor.ask(sensor.datagram(2, [2, 1, 0b100])) == (old_counter, 2)
+    expect stored_rows("mailboxes") == before
+  })
+}
+
+test "each publisher has a counter for each subscriber" {
+  with_server(() => {
+    var sensor = Agent(100, "sensor"), other_sensor = Agent(101, "other sensor")
+    to_second = sensor.request(2, 2, 0b1)
+    expect sensor.post(1, 0b1) == accepted
+    expect sensor.send(to_second) == accepted
+    expect other_sensor.post(1, 0b10) == accepted
+  })
+}
+
+test "a new secret starts its counter again, and the old secret stops working" {
+  with_server(() => {
+    var thief = Agent { ..Agent(100, "thief"), counter: u64.max_value() - 1 }
+    expect thief.post(1, 0b1) == accepted
+
+    write_file("clients.json", agents.clients_json.replace("64", "aa"))
+    start([])
+    var sensor = Agent { ..Agent(100, "sensor"), secret: [0xaa; 16] }
+    expect sensor.post(1, 0b1) == accepted
+    expect thief.send(thief.datagram(2, [5, 1, 0b1])) is none
   })
 }

@@ -3,9 +3,19 @@ import server/saved_state
 import server/store
 import ./clients { ClientId }
 import ./mailbox { Mailbox }
-import ./protocol { Request }
+import ./protocol { Refusal, Request }
 
-pub type State { mailboxes: store.Table<ClientId, Mailbox> = store.Table() }
+// Counters are kept for each subscriber, so that a publisher's posts to several can overtake each
+// other. They're kept for each secret, so that changing a stolen one also undoes a huge counter.
+data CounterKey { subscriber: ClientId, sender: ClientId, fingerprint: u64 }
+CounterKey is Ordered
+
+data LatestRequest { counter: u64, tag: u64 }
+
+pub type State {
+  mailboxes: store.Table<ClientId, Mailbox> = store.Table(),
+  latest_requests: store.Table<CounterKey, LatestRequest> = store.Table(),
+}
 
 pub State is store.Tables
 
@@ -26,11 +36,30 @@ pub fn State.mailbox(self, subscriber: ClientId) -> Mailbox {
   @mailboxes.get(subscriber) else Mailbox()
 }
 
-pub fn State.apply(edit self, request: Request) {
+fn counter_key(request: Request) -> CounterKey {
+  sender = request.sender
+  CounterKey {
+    subscriber: request.subscriber,
+    sender: sender.id,
+    fingerprint: sender.fingerprint(),
+  }
+}
+
+// A repeat of the sender's latest request succeeds without being carried out again, since its first
+// reply may have been lost.
+pub fn State.apply(edit self, request: Request) fails Refusal {
+  key = counter_key(request)
+  this_request = LatestRequest { counter: request.counter, tag: request.tag }
+  if @latest_requests.get(key) is some(latest) {
+    if latest == this_request { return }
+    if request.counter <= latest.counter { fail :old_counter(latest.counter) }
+  }
+
   var mailbox = @mailbox(request.subscriber)
   match request.action {
     :post(bits) => mailbox.post(bits)
   }
 
   @mailboxes.put(request.subscriber, mailbox)
+  @latest_requests.put(key, this_request)
 }
