@@ -78,3 +78,12 @@ pub fn Agent.send(self, request: [u8]) -> u64? { @ask(request).map(((outcome, _)
 pub fn Agent.post(edit self, subscriber: u64, bits: u64) -> u64? {
   @send(@request(2, subscriber, bits))
 }
+
+pub fn Agent.subscribe(edit self) -> u64? { @send(@request(1, 0, 0)) }
+
+// Returns the sequence and the bits of the next notice, or none if it doesn't come in time.
+pub fn Agent.notice(self, limit: Duration = 50ms) -> (u64, u64)? {
+  (kind, words) = try @exchange([], limit)
+  expect kind == 130
+  (words[0], words[1])
+}

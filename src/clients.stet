@@ -18,7 +18,10 @@ pub type Clients { by_id: Map<ClientId, Client> = Map() }
 
 pub fn Clients.get(self, id: ClientId) -> Client? { @by_id.get(id) }
 
-pub fn Clients.is_subscriber(self, id: ClientId) -> Bool { @get(id)?.role == :subscriber }
+pub fn Clients.subscriber(self, id: ClientId) -> Client? {
+  client = try @get(id)
+  if client.role is :subscriber { client } else { none }
+}
 
 data Entry { id: ClientId, secret: Text }
 data ClientsFile is Json { subscribers: List<Entry>, publishers: List<Entry> }

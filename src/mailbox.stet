@@ -11,6 +11,11 @@ pub Mailbox is store.Row
 
 pub fn Mailbox.new() -> Mailbox { Mailbox {} }
 
+// What the subscriber is told. It changes only when the sequence does.
+pub data Notice { sequence: Sequence, bits: Bits }
+
+pub fn Mailbox.notice(self) -> Notice { Notice { sequence: @sequence, bits: @pending } }
+
 // A bit that's already pending counts as a new event too, so it also advances the sequence.
 pub fn Mailbox.post(edit self, bits: Bits) {
   if bits == 0 { return }

@@ -9,6 +9,7 @@ import system
 import tasks
 import server/saved_state
 import ./clients { Clients }
+import ./deliveries { RouteTable, Routes }
 import ./requests
 import ./state { database }
 
@@ -39,7 +40,7 @@ fn main() {
   options = cli.read<Options>("notifier")
   known_clients = clients.load(options.clients.path())
   data: Path = options.data?.path() else "data"
-  with saved_state.Store = database.open_in(data) {
+  with saved_state.Store = database.open_in(data), Routes = RouteTable() {
     database.upkeep().run(() => serve_until_stopped(options.listen, known_clients))
   }
 }

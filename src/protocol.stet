@@ -1,19 +1,21 @@
 // The datagrams. Each has a version, a kind, a client's id, three 64-bit words and a tag, all
 // big-endian. They're all one size, so a reply is never larger than the request that it answers.
 import ./clients { Client, ClientId, Clients }
-import ./mailbox { Bits }
+import ./mailbox { Bits, Notice }
 
 const version: u8 = 1
 const body_size = 30  // The tag follows the body, and covers all of it.
 const datagram_size = body_size + 8
 
 // The server's kinds differ from its clients', so what it sends can't be played back to it.
-table Kind | code: u8 {
-  post     | 2
-  reply    | 129
+table Kind  | code: u8 {
+  subscribe | 1
+  post      | 2
+  reply     | 129
+  notice    | 130
 }
 
-pub type Action = post(Bits)
+pub type Action = subscribe | post(Bits)
 
 // A request whose tag matched. Only this module can make one.
 pub type Request {
@@ -51,11 +53,13 @@ pub fn parse_request(clients: Clients, bytes: [u8]) -> Request fails Dropped {
 
   [counter, subject, bits] = words
   action: Action = match kind {
+    :subscribe if subject == 0 and bits == 0 => :subscribe
     :post => :post(bits)
-    :reply => fail :malformed
+    :subscribe | :reply | :notice => fail :malformed
   }
 
-  subscriber = ClientId.of(subject) else fail :malformed
+  // A post names its subscriber. Every other request is about the sender's own mailbox.
+  subscriber = if action is :post(_) { ClientId.of(subject) else fail :malformed } else { client }
   Request { sender, counter, subscriber, action, tag }
 }
 
@@ -78,4 +82,8 @@ pub fn encode_reply(request: Request, refusal: Refusal?) -> List<u8> {
   }
 
   encode(:reply, request.sender, [request.tag, outcome, detail])
+}
+
+pub fn encode_notice(subscriber: Client, notice: Notice) -> List<u8> {
+  encode(:notice, subscriber, [notice.sequence, notice.bits, 0])
 }

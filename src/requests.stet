@@ -1,10 +1,11 @@
-// Receives each request, saves what it changes, and then replies.
+// Receives each request, saves what it changes, and then replies and notifies the subscriber.
 import error
 import logging
 import net
 import tasks
 import server/rules
-import ./clients { Clients }
+import ./clients { Client, Clients, Role }
+import ./deliveries { Routes }
 import ./protocol { Refusal, Request }
 import ./refusals
 import ./state { database }
@@ -46,22 +47,30 @@ fn receive(socket: net.Socket, clients: Clients) -> tasks.Next<Received> {
 
 fn handle(socket: net.Socket, clients: Clients, received: Received) {
   Received { request, peer } = received
-  carry_out(clients, request) catch refusal {
+  subscriber = carry_out(clients, request) catch refusal {
     refusals.log_refused(peer, request, refusal)
     return reply(socket, received, refusal)
   }
 
+  if request.sender.role is :subscriber {
+    Routes.note_request(subscriber.id, request.counter, peer)
+  }
+
   reply(socket, received, none)
+  deliveries.send_if_due(socket, subscriber)
 }
 
-// Returns once the change is on disk.
-fn carry_out(clients: Clients, request: Request) fails Refusal {
-  if request.sender.role is not :publisher { fail :forbidden }
-  if not clients.is_subscriber(request.subscriber) { fail :unknown_subscriber }
+// Returns the request's subscriber, once the change is on disk.
+fn carry_out(clients: Clients, request: Request) -> Client fails Refusal {
+  needed_role: Role = if request.action is :post(_) { :publisher } else { :subscriber }
+  if request.sender.role != needed_role { fail :forbidden }
+  subscriber = clients.subscriber(request.subscriber) else fail :unknown_subscriber
   database.change(rules.no_caller(), (state, _) => state.apply(request)) catch error.Error(e) {
     logging.error("can't save a request", [("error", "{e}")])
     fail :try_again
   }
+
+  subscriber
 }
 
 // If the reply is lost, the client sends its request again.

@@ -48,6 +48,8 @@ test "a datagram that isn't a client's request gets no reply, and is logged" {
       (request + [0], `reason="malformed"`),
       (sensor.request(2, (1 << 32) + 1, 0b1), `reason="malformed"`),
       (sensor.request(129, 0, 0), `reason="malformed"`),
+      (sensor.request(130, 0, 0), `reason="malformed"`),
+      (sensor.request(1, 0, 0b1), `reason="malformed"`),
       (stranger.request(2, 1, 0b1), `reason="unknown_client" client=9`),
       (forger.request(2, 1, 0b1), `reason="wrong_tag" client=100`),
     )
@@ -59,11 +61,12 @@ test "a datagram that isn't a client's request gets no reply, and is logged" {
   })
 }
 
-test "only a publisher may post, and only to a subscriber" {
+test "only a publisher may post, only to a subscriber, and it may do nothing else" {
   with_server(() => {
     var sensor = Agent(100, "sensor"), panel = Agent(1, "panel")
     since = checkpoint()
     expect panel.post(2, 0b1) == forbidden
+    expect sensor.subscribe() == forbidden
     expect sensor.post(3, 0b1) == unknown_subscriber
     expect sensor.post(101, 0b1) == unknown_subscriber
     expect since.was_logged(`reason="forbidden" client=1`)

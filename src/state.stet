@@ -57,9 +57,11 @@ pub fn State.apply(edit self, request: Request) fails Refusal {
 
   var mailbox = @mailbox(request.subscriber)
   match request.action {
+    :subscribe => {}
     :post(bits) => mailbox.post(bits)
   }
 
-  @mailboxes.put(request.subscriber, mailbox)
+  // Most requests only renew a subscription, so don't write a mailbox that hasn't changed.
+  if mailbox != @mailbox(request.subscriber) { @mailboxes.put(request.subscriber, mailbox) }
   @latest_requests.put(key, this_request)
 }

@@ -1,0 +1,52 @@
+// When notices are sent, and where.
+import server/scenarios { checkpoint, power_loss, start }
+import ./agents { Agent, accepted, old_counter, with_server }
+
+with scenarios
+
+test "a subscriber is told what was posted before it came, and then of each post" {
+  with_server(() => {
+    var sensor = Agent(100, "sensor"), panel = Agent(1, "panel"), pager = Agent(2, "pager")
+    expect sensor.post(1, 0b01) == accepted
+    expect panel.subscribe() == accepted and pager.subscribe() == accepted
+    expect panel.notice() == (1, 0b01) and pager.notice() == (0, 0)
+
+    since = checkpoint()
+    expect sensor.post(1, 0b10) == accepted
+    expect panel.notice() == (2, 0b11) and pager.notice() is none
+    expect since.was_logged("sent a notice subscriber=1 sequence=2 bits=0x0000000000000003")
+  })
+}
+
+test "notices follow a subscriber's new request, but not a copy of one" {
+  with_server(() => {
+    var sensor = Agent(100, "sensor"), panel = Agent(1, "old desk")
+    first = panel.request(1, 0, 0)
+    expect panel.send(first) == accepted and panel.notice() == (0, 0)
+
+    var moved = Agent { ..Agent(1, "new desk"), counter: panel.counter }
+    second = moved.request(1, 0, 0)
+    expect moved.send(second) == accepted and moved.notice() == (0, 0)
+
+    var eavesdropper = Agent(1, "eavesdropper")
+    expect eavesdropper.send(first) == old_counter and eavesdropper.send(second) == accepted
+
+    expect sensor.post(1, 0b1) == accepted
+    expect moved.notice() == (1, 0b1)
+    expect panel.notice() is none and eavesdropper.notice() is none
+  })
+}
+
+test "after a power failure, a subscriber's next request gets it the same alarms" {
+  with_server(() => {
+    var sensor = Agent(100, "sensor"), panel = Agent(1, "panel")
+    first = panel.request(1, 0, 0)
+    expect panel.send(first) == accepted and panel.notice() == (0, 0)
+    expect sensor.post(1, 1 << 63) == accepted and panel.notice() == (1, 1 << 63)
+
+    power_loss()
+    start([])
+    expect panel.send(each(first, panel.request(1, 0, 0))) == accepted
+    expect panel.notice() == (1, 1 << 63)
+  })
+}
