@@ -31,6 +31,7 @@ pub const try_again: u64 = 1
 pub const forbidden: u64 = 2
 pub const unknown_subscriber: u64 = 3
 pub const old_counter: u64 = 4
+pub const future_sequence: u64 = 5
 
 // `address` names the agent's socket. Each byte of its secret is its id, unless a test changes it.
 pub data Agent { id: u8, address: Text, secret: [u8; 16], counter: u64 = 0 }
@@ -80,6 +81,10 @@ pub fn Agent.post(edit self, subscriber: u64, bits: u64) -> u64? {
 }
 
 pub fn Agent.subscribe(edit self) -> u64? { @send(@request(1, 0, 0)) }
+
+pub fn Agent.acknowledge(edit self, sequence: u64, bits: u64) -> u64? {
+  @send(@request(3, sequence, bits))
+}
 
 // Returns the sequence and the bits of the next notice, or none if it doesn't come in time.
 pub fn Agent.notice(self, limit: Duration = 50ms) -> (u64, u64)? {

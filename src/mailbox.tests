@@ -11,3 +11,26 @@ test "a post of no bits changes nothing" {
   mailbox.post(0)
   expect mailbox == Mailbox()
 }
+
+test "an acknowledgement clears only the bits that it names" {
+  var mailbox = Mailbox()
+  mailbox.post(0b011)
+  expect mailbox.acknowledge(1, 0b101)
+  expect mailbox.pending == 0b010 and mailbox.sequence == 2
+}
+
+test "a stale acknowledgement clears the older bits, but none that was posted or reposted since" {
+  var mailbox = Mailbox()
+  mailbox.post(0b011)
+  mailbox.post(0b110)
+  expect mailbox.acknowledge(1, 0b111)
+  expect mailbox.pending == 0b110
+}
+
+test "an acknowledgement of a sequence that's still to come is refused" {
+  var mailbox = Mailbox()
+  mailbox.post(0b1)
+  before = copy mailbox
+  expect not mailbox.acknowledge(each(2, u64.max_value()), 0b1)
+  expect mailbox == before
+}

@@ -1,21 +1,22 @@
 // The datagrams. Each has a version, a kind, a client's id, three 64-bit words and a tag, all
 // big-endian. They're all one size, so a reply is never larger than the request that it answers.
 import ./clients { Client, ClientId, Clients }
-import ./mailbox { Bits, Notice }
+import ./mailbox { Bits, Notice, Sequence }
 
 const version: u8 = 1
 const body_size = 30  // The tag follows the body, and covers all of it.
 const datagram_size = body_size + 8
 
 // The server's kinds differ from its clients', so what it sends can't be played back to it.
-table Kind  | code: u8 {
-  subscribe | 1
-  post      | 2
-  reply     | 129
-  notice    | 130
+table Kind    | code: u8 {
+  subscribe   | 1
+  post        | 2
+  acknowledge | 3
+  reply       | 129
+  notice      | 130
 }
 
-pub type Action = subscribe | post(Bits)
+pub type Action = subscribe | post(Bits) | acknowledge(Sequence, Bits)
 
 // A request whose tag matched. Only this module can make one.
 pub type Request {
@@ -30,7 +31,12 @@ pub type Request {
 pub type Dropped = malformed | unknown_client(ClientId) | wrong_tag(ClientId)
 
 // Why a request is answered without being carried out.
-pub type Refusal = try_again | forbidden | unknown_subscriber | old_counter(latest: u64)
+pub type Refusal =
+  | try_again
+  | forbidden
+  | unknown_subscriber
+  | old_counter(latest: u64)
+  | future_sequence
 
 data Frame { kind: Kind, client: ClientId, words: [u64; 3], tag: u64 }
 
@@ -55,6 +61,7 @@ pub fn parse_request(clients: Clients, bytes: [u8]) -> Request fails Dropped {
   action: Action = match kind {
     :subscribe if subject == 0 and bits == 0 => :subscribe
     :post => :post(bits)
+    :acknowledge => :acknowledge(subject, bits)
     :subscribe | :reply | :notice => fail :malformed
   }
 
@@ -79,6 +86,7 @@ pub fn encode_reply(request: Request, refusal: Refusal?) -> List<u8> {
     some(:forbidden) => (2, 0)
     some(:unknown_subscriber) => (3, 0)
     some(:old_counter(latest)) => (4, latest)
+    some(:future_sequence) => (5, 0)
   }
 
   encode(:reply, request.sender, [request.tag, outcome, detail])

@@ -18,6 +18,7 @@ pub fn log_refused(peer: net.Peer, request: Request, refusal: Refusal) {
     :forbidden => "forbidden"
     :unknown_subscriber => "unknown_subscriber"
     :old_counter(_) => "old_counter"
+    :future_sequence => "future_sequence"
   }
 
   log(peer, reason, request.sender.id)

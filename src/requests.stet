@@ -1,5 +1,4 @@
 // Receives each request, saves what it changes, and then replies and notifies the subscriber.
-import error
 import logging
 import net
 import tasks
@@ -65,11 +64,12 @@ fn carry_out(clients: Clients, request: Request) -> Client fails Refusal {
   needed_role: Role = if request.action is :post(_) { :publisher } else { :subscriber }
   if request.sender.role != needed_role { fail :forbidden }
   subscriber = clients.subscriber(request.subscriber) else fail :unknown_subscriber
-  database.change(rules.no_caller(), (state, _) => state.apply(request)) catch error.Error(e) {
+  refusal = database.change(rules.no_caller(), (state, _) => state.apply(request)) catch e {
     logging.error("can't save a request", [("error", "{e}")])
     fail :try_again
   }
 
+  if refusal is some(reason) { fail reason }
   subscriber
 }
 

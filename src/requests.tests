@@ -3,7 +3,8 @@ import server/scenarios {
   checkpoint, power_loss, set_disk_fault, start, stored_rows, wait, write_file,
 }
 import ./agents {
-  Agent, accepted, forbidden, old_counter, try_again, unknown_subscriber, with_server,
+  Agent, accepted, forbidden, future_sequence, old_counter, try_again, unknown_subscriber,
+  with_server,
 }
 
 with scenarios
@@ -67,6 +68,7 @@ test "only a publisher may post, only to a subscriber, and it may do nothing els
     since = checkpoint()
     expect panel.post(2, 0b1) == forbidden
     expect sensor.subscribe() == forbidden
+    expect sensor.acknowledge(0, 0b1) == forbidden
     expect sensor.post(3, 0b1) == unknown_subscriber
     expect sensor.post(101, 0b1) == unknown_subscriber
     expect since.was_logged(`reason="forbidden" client=1`)
@@ -122,5 +124,45 @@ test "a new secret starts its counter again, and the old secret stops working" {
     var sensor = Agent { ..Agent(100, "sensor"), secret: [0xaa; 16] }
     expect sensor.post(1, 0b1) == accepted
     expect thief.send(thief.datagram(2, [5, 1, 0b1])) is none
+  })
+}
+
+test "an alarm that's posted again stays pending until its new sequence is acknowledged" {
+  with_server(() => {
+    var sensor = Agent(100, "sensor"), panel = Agent(1, "panel")
+    expect sensor.post(1, 0b11) == accepted
+    expect panel.subscribe() == accepted and panel.notice() == (1, 0b11)
+    expect sensor.post(1, 0b10) == accepted and panel.notice() == (2, 0b11)
+
+    expect panel.acknowledge(1, 0b11) == accepted and panel.notice() == (3, 0b10)
+    expect panel.acknowledge(2, 0b10) == accepted and panel.notice() == (4, 0)
+  })
+}
+
+test "no other client can acknowledge a subscriber's alarms" {
+  with_server(() => {
+    var sensor = Agent(100, "sensor"), panel = Agent(1, "panel"), pager = Agent(2, "pager")
+    expect sensor.post(1, 0b1) == accepted and sensor.post(2, 0b1) == accepted
+    expect pager.acknowledge(1, 0b1) == accepted
+
+    var forger = Agent {
+      ..Agent(1, "forger"),
+      secret: each(sensor.secret, pager.secret),
+      counter: 9,
+    }
+
+    expect forger.acknowledge(1, 0b1) is none
+    expect panel.subscribe() == accepted and panel.notice() == (1, 0b1)
+  })
+}
+
+test "an acknowledgement that came too early is still refused when the sequence catches up" {
+  with_server(() => {
+    var sensor = Agent(100, "sensor"), panel = Agent(1, "panel")
+    early = panel.request(3, 1, 0b1)
+    expect panel.send(early) == future_sequence
+    expect sensor.post(1, 0b1) == accepted
+    expect panel.send(early) == old_counter
+    expect panel.subscribe() == accepted and panel.notice() == (1, 0b1)
   })
 }

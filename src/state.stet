@@ -3,14 +3,14 @@ import server/saved_state
 import server/store
 import ./clients { ClientId }
 import ./mailbox { Mailbox }
-import ./protocol { Refusal, Request }
+import ./protocol { Action, Refusal, Request }
 
 // Counters are kept for each subscriber, so that a publisher's posts to several can overtake each
 // other. They're kept for each secret, so that changing a stolen one also undoes a huge counter.
 data CounterKey { subscriber: ClientId, sender: ClientId, fingerprint: u64 }
 CounterKey is Ordered
 
-data LatestRequest { counter: u64, tag: u64 }
+data LatestRequest { counter: u64, tag: u64, was_accepted: Bool }
 
 pub type State {
   mailboxes: store.Table<ClientId, Mailbox> = store.Table(),
@@ -45,23 +45,36 @@ fn counter_key(request: Request) -> CounterKey {
   }
 }
 
-// A repeat of the sender's latest request succeeds without being carried out again, since its first
-// reply may have been lost.
-pub fn State.apply(edit self, request: Request) fails Refusal {
+// Returns none if the request is accepted. So is a repeat of the sender's latest request, since its
+// first reply may have been lost, but that isn't carried out again.
+pub fn State.apply(edit self, request: Request) -> Refusal? {
+  Request { counter, tag, subscriber, action, .. } = request
   key = counter_key(request)
-  this_request = LatestRequest { counter: request.counter, tag: request.tag }
-  if @latest_requests.get(key) is some(latest) {
-    if latest == this_request { return }
-    if request.counter <= latest.counter { fail :old_counter(latest.counter) }
+  if @latest_requests.get(key) is some(latest) and counter <= latest.counter {
+    is_repeat = latest == LatestRequest { counter, tag, was_accepted: true }
+    return if is_repeat { none } else { :old_counter(latest.counter) }
   }
 
-  var mailbox = @mailbox(request.subscriber)
-  match request.action {
-    :subscribe => {}
-    :post(bits) => mailbox.post(bits)
-  }
+  var mailbox = @mailbox(subscriber)
+  refusal = perform(edit mailbox, action)
 
   // Most requests only renew a subscription, so don't write a mailbox that hasn't changed.
-  if mailbox != @mailbox(request.subscriber) { @mailboxes.put(request.subscriber, mailbox) }
-  @latest_requests.put(key, this_request)
+  if mailbox != @mailbox(subscriber) { @mailboxes.put(subscriber, mailbox) }
+
+  // A refused acknowledgement uses up its counter too. Otherwise a late copy of it would clear
+  // alarms once the sequence had caught up.
+  @latest_requests.put(key, LatestRequest { counter, tag, was_accepted: refusal is none })
+  refusal
+}
+
+fn perform(edit mailbox: Mailbox, action: Action) -> Refusal? {
+  match action {
+    :subscribe => {}
+    :post(bits) => mailbox.post(bits)
+    :acknowledge(quoted, bits) => if not mailbox.acknowledge(quoted, bits) {
+      return :future_sequence
+    }
+  }
+
+  none
 }
