@@ -86,9 +86,17 @@ pub fn Agent.acknowledge(edit self, sequence: u64, bits: u64) -> u64? {
   @send(@request(3, sequence, bits))
 }
 
-// Returns the sequence and the bits of the next notice, or none if it doesn't come in time.
-pub fn Agent.notice(self, limit: Duration = 50ms) -> (u64, u64)? {
+pub fn Agent.mask(edit self, bits: u64) -> u64? { @send(@request(4, 0, bits)) }
+
+pub fn Agent.unmask(edit self, bits: u64) -> u64? { @send(@request(5, 0, bits)) }
+
+// Returns the next notice's sequence, bits and masked bits, or none if it doesn't come in time.
+pub fn Agent.whole_notice(self, limit: Duration = 50ms) -> [u64; 3]? {
   (kind, words) = try @exchange([], limit)
   expect kind == 130
-  (words[0], words[1])
+  words
+}
+
+pub fn Agent.notice(self, limit: Duration = 50ms) -> (u64, u64)? {
+  @whole_notice(limit).map(words => (words[0], words[1]))
 }

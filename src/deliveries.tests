@@ -50,3 +50,29 @@ test "after a power failure, a subscriber's next request gets it the same alarms
     expect panel.notice() == (1, 1 << 63)
   })
 }
+
+test "a masked alarm isn't sent, outlasts a power failure, and comes when it's unmasked" {
+  with_server(() => {
+    var sensor = Agent(100, "sensor"), panel = Agent(1, "panel")
+    expect panel.mask(0b01) == accepted and panel.whole_notice() == [1, 0, 0b01]
+    expect sensor.post(1, 0b01) == accepted and panel.notice(1m) is none
+    expect sensor.post(1, 0b11) == accepted and panel.whole_notice() == [2, 0b10, 0b01]
+
+    power_loss()
+    start([])
+    expect panel.acknowledge(2, 0b11) == accepted and panel.whole_notice() == [3, 0, 0b01]
+    expect panel.unmask(0b01) == accepted and panel.whole_notice() == [4, 0b01, 0]
+  })
+}
+
+test "a replayed mask can't hide an alarm" {
+  with_server(() => {
+    var sensor = Agent(100, "sensor"), panel = Agent(1, "panel")
+    mask = panel.request(4, 0, 0b1)
+    expect panel.send(mask) == accepted and panel.notice() == (1, 0)
+    expect panel.unmask(0b1) == accepted and panel.notice() == (2, 0)
+
+    expect Agent(1, "eavesdropper").send(mask) == old_counter
+    expect sensor.post(1, 0b1) == accepted and panel.notice() == (3, 0b1)
+  })
+}

@@ -9,8 +9,9 @@ pub type Sequence = u64
 pub type Mailbox {
   pub readonly sequence: Sequence = 0,
   pub readonly pending: Bits = 0,
+  pub readonly masked: Bits = 0,
 
-  // For each pending bit, the first sequence whose notice shows its latest post.
+  // For each bit that's shown, the sequence at which it was last posted or unmasked.
   shown_since: [Sequence; 64] = [0; 64],
 }
 
@@ -19,23 +20,39 @@ pub Mailbox is store.Row
 pub fn Mailbox.new() -> Mailbox { Mailbox {} }
 
 // What the subscriber is told. It changes only when the sequence does.
-pub data Notice { sequence: Sequence, bits: Bits }
+pub data Notice { sequence: Sequence, bits: Bits, masked: Bits }
 
-pub fn Mailbox.notice(self) -> Notice { Notice { sequence: @sequence, bits: @pending } }
-
-// A bit that's already pending counts as a new event too, so it also advances the sequence.
-pub fn Mailbox.post(edit self, bits: Bits) {
-  if bits == 0 { return }
-  @pending |= bits
-  @announce(bits)
+pub fn Mailbox.notice(self) -> Notice {
+  Notice { sequence: @sequence, bits: @pending & ~@masked, masked: @masked }
 }
 
-// Clears those of the bits that haven't been posted again since the quoted sequence. Returns false,
-// and changes nothing, if there hasn't been such a sequence yet.
+// A bit that's already pending counts as a new event too. Masked bits wait unannounced.
+pub fn Mailbox.post(edit self, bits: Bits) {
+  @pending |= bits
+  shown = bits & ~@masked
+  if shown != 0 { @announce(shown) }
+}
+
+pub fn Mailbox.mask(edit self, bits: Bits) {
+  if bits & ~@masked == 0 { return }
+  @masked |= bits
+  @sequence += 1
+}
+
+// The bits that were waiting count as new, since no notice has shown them while they were masked.
+pub fn Mailbox.unmask(edit self, bits: Bits) {
+  lifted = bits & @masked
+  if lifted == 0 { return }
+  @masked &= ~lifted
+  @announce(lifted)
+}
+
+// Clears those of the bits that have been shown ever since the quoted sequence, with no new post.
+// Returns false, and changes nothing, if there hasn't been such a sequence yet.
 pub fn Mailbox.acknowledge(edit self, quoted: Sequence, bits: Bits) -> Bool {
   if quoted > @sequence { return false }
   seen = masks.bitmask_x64(k => @shown_since[k] <= quoted)
-  cleared = bits & @pending & seen
+  cleared = bits & @pending & ~@masked & seen
   if cleared != 0 {
     @pending &= ~cleared
     @sequence += 1

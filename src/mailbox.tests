@@ -34,3 +34,25 @@ test "an acknowledgement of a sequence that's still to come is refused" {
   expect not mailbox.acknowledge(each(2, u64.max_value()), 0b1)
   expect mailbox == before
 }
+
+test "a masked bit waits unseen, whether it was posted before the mask or after" {
+  var mailbox = Mailbox()
+  mailbox.post(0b101)
+  mailbox.mask(0b011)
+  mailbox.post(0b010)
+  expect mailbox.notice() == Notice { sequence: 2, bits: 0b100, masked: 0b011 }
+
+  expect mailbox.acknowledge(2, 0b111)
+  mailbox.unmask(0b011)
+  expect mailbox.notice() == Notice { sequence: 4, bits: 0b011, masked: 0 }
+}
+
+test "an acknowledgement from before a bit was unmasked doesn't clear it" {
+  var mailbox = Mailbox()
+  mailbox.mask(0b01)
+  mailbox.post(0b11)
+  seen = mailbox.notice()
+  mailbox.unmask(0b11)
+  expect mailbox.acknowledge(seen.sequence, 0b11)
+  expect mailbox.pending == 0b01
+}

@@ -12,11 +12,13 @@ table Kind    | code: u8 {
   subscribe   | 1
   post        | 2
   acknowledge | 3
+  mask        | 4
+  unmask      | 5
   reply       | 129
   notice      | 130
 }
 
-pub type Action = subscribe | post(Bits) | acknowledge(Sequence, Bits)
+pub type Action = subscribe | post(Bits) | acknowledge(Sequence, Bits) | mask(Bits) | unmask(Bits)
 
 // A request whose tag matched. Only this module can make one.
 pub type Request {
@@ -62,7 +64,9 @@ pub fn parse_request(clients: Clients, bytes: [u8]) -> Request fails Dropped {
     :subscribe if subject == 0 and bits == 0 => :subscribe
     :post => :post(bits)
     :acknowledge => :acknowledge(subject, bits)
-    :subscribe | :reply | :notice => fail :malformed
+    :mask if subject == 0 => :mask(bits)
+    :unmask if subject == 0 => :unmask(bits)
+    :subscribe | :mask | :unmask | :reply | :notice => fail :malformed
   }
 
   // A post names its subscriber. Every other request is about the sender's own mailbox.
@@ -93,5 +97,5 @@ pub fn encode_reply(request: Request, refusal: Refusal?) -> List<u8> {
 }
 
 pub fn encode_notice(subscriber: Client, notice: Notice) -> List<u8> {
-  encode(:notice, subscriber, [notice.sequence, notice.bits, 0])
+  encode(:notice, subscriber, [notice.sequence, notice.bits, notice.masked])
 }

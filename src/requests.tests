@@ -51,6 +51,8 @@ test "a datagram that isn't a client's request gets no reply, and is logged" {
       (sensor.request(129, 0, 0), `reason="malformed"`),
       (sensor.request(130, 0, 0), `reason="malformed"`),
       (sensor.request(1, 0, 0b1), `reason="malformed"`),
+      (sensor.request(4, 1, 0b1), `reason="malformed"`),
+      (sensor.request(5, 1, 0b1), `reason="malformed"`),
       (stranger.request(2, 1, 0b1), `reason="unknown_client" client=9`),
       (forger.request(2, 1, 0b1), `reason="wrong_tag" client=100`),
     )
@@ -69,6 +71,7 @@ test "only a publisher may post, only to a subscriber, and it may do nothing els
     expect panel.post(2, 0b1) == forbidden
     expect sensor.subscribe() == forbidden
     expect sensor.acknowledge(0, 0b1) == forbidden
+    expect sensor.mask(0b1) == forbidden and sensor.unmask(0b1) == forbidden
     expect sensor.post(3, 0b1) == unknown_subscriber
     expect sensor.post(101, 0b1) == unknown_subscriber
     expect since.was_logged(`reason="forbidden" client=1`)

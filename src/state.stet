@@ -71,6 +71,8 @@ fn perform(edit mailbox: Mailbox, action: Action) -> Refusal? {
   match action {
     :subscribe => {}
     :post(bits) => mailbox.post(bits)
+    :mask(bits) => mailbox.mask(bits)
+    :unmask(bits) => mailbox.unmask(bits)
     :acknowledge(quoted, bits) => if not mailbox.acknowledge(quoted, bits) {
       return :future_sequence
     }
