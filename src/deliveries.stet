@@ -2,15 +2,23 @@
 // subscriber hears nothing until its next request.
 import logging
 import net
-import ./clients { Client, ClientId }
+import tasks
+import ./clients { Client, ClientId, Clients }
 import ./mailbox { Notice, Sequence }
 import ./protocol
 import ./state { database }
 
-pub shared port Routes = RouteTable { note_request, take_due }
+const first_resend_delay = 1s
+const max_resend_delay = 30s
+const check_interval = 250ms
+
+pub shared port Routes = RouteTable { note_request, take_due, subscribers }
+
+// The latest notice that went to a subscriber, and how long to wait before it's sent again.
+data Sent { sequence: Sequence, at: MonotonicTime, delay: Duration }
 
 // `counter` is that of the request which gave the address.
-type Route { peer: net.Peer, counter: u64, sent: Sequence? = none }
+type Route { peer: net.Peer, counter: u64, sent: Sent? = none }
 
 pub type RouteTable { routes: Map<ClientId, Route> = Map() }
 
@@ -23,18 +31,31 @@ pub fn RouteTable.note_request(edit self, subscriber: ClientId, counter: u64, pe
   @routes[subscriber] = Route { peer, counter }
 }
 
-// If the notice is due, counts it as sent and returns where to send it.
-pub fn RouteTable.take_due(edit self, subscriber: ClientId, notice: Notice) -> net.Peer? {
+// If the notice is due, counts it as sent and returns where to send it. A new one is due at once.
+// One that shows any bits may have been lost, so it's due again after a delay that keeps doubling.
+pub fn RouteTable.take_due(
+  edit self,
+  subscriber: ClientId,
+  notice: Notice,
+  now: MonotonicTime,
+) -> net.Peer? {
   edit route = @routes.get(subscriber) else return none
-  if route.sent == notice.sequence { return none }
-  route.sent = notice.sequence
+  var delay = first_resend_delay
+  if route.sent is some(sent) and sent.sequence == notice.sequence {
+    if notice.bits == 0 or now < sent.at + sent.delay { return none }
+    delay = min(sent.delay * 2, max_resend_delay)
+  }
+
+  route.sent = Sent { sequence: notice.sequence, at: now, delay }
   route.peer
 }
+
+pub fn RouteTable.subscribers(self) -> List<ClientId> { @routes.keys() }
 
 // The notice is read from what's on disk, so its sequence can't be used again after a crash.
 pub fn send_if_due(socket: net.Socket, subscriber: Client) {
   notice = database.state().mailbox(subscriber.id).notice()
-  peer = Routes.take_due(subscriber.id, notice) else return
+  peer = Routes.take_due(subscriber.id, notice, Clock.monotonic()) else return
   result = Udp.reply(socket, peer, protocol.encode_notice(subscriber, notice))
   fields: [(LogLine, LogLine); 3] = [
     ("subscriber", "{subscriber.id}"),
@@ -46,5 +67,15 @@ pub fn send_if_due(socket: net.Socket, subscriber: Client) {
     logging.info("sent a notice", fields)
   } else {
     logging.warn("can't send a notice", fields)
+  }
+}
+
+// Runs until it's canceled.
+pub fn keep_resending(socket: net.Socket, clients: Clients) {
+  while tasks.sleep(check_interval) is :woke {
+    for id in Routes.subscribers() {
+      send_if_due(socket, clients.subscriber(id) else panic("only a subscriber has a route"))
+      if not tasks.yield_now() { return }
+    }
   }
 }

@@ -76,3 +76,34 @@ test "a replayed mask can't hide an alarm" {
     expect sensor.post(1, 0b1) == accepted and panel.notice() == (3, 0b1)
   })
 }
+
+test "a notice is sent again, less and less often, until it's acknowledged" {
+  with_server(() => {
+    var sensor = Agent(100, "sensor"), panel = Agent(1, "panel")
+    expect panel.subscribe() == accepted and panel.notice() == (0, 0)
+    expect sensor.post(1, 0b1) == accepted and panel.notice() == (1, 0b1)
+
+    for seconds in [1, 2, 4, 8, 16, 30, 30] {
+      since = checkpoint()
+      expect panel.notice(1m) == (1, 0b1)
+      expect (checkpoint().at - since.at - seconds * 1000).abs() <= 300
+    }
+
+    // A new alarm doesn't wait for the old one's delay.
+    expect sensor.post(1, 0b10) == accepted and panel.notice() == (2, 0b11)
+    expect panel.notice(1300ms) == (2, 0b11)
+
+    expect panel.acknowledge(2, 0b11) == accepted and panel.notice() == (3, 0)
+    expect panel.notice(1m) is none
+  })
+}
+
+test "a bit that's masked after it was sent isn't sent again" {
+  with_server(() => {
+    var sensor = Agent(100, "sensor"), panel = Agent(1, "panel")
+    expect sensor.post(1, 0b11) == accepted
+    expect panel.subscribe() == accepted and panel.notice() == (1, 0b11)
+    expect panel.mask(0b01) == accepted and panel.notice() == (2, 0b10)
+    expect panel.notice(2s) == (2, 0b10)
+  })
+}

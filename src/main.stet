@@ -23,12 +23,13 @@ fn serve_until_stopped(address: net.Address, clients: Clients) {
   _serving = serving.begin()
   socket = net.listen_udp(address.host, address.port)
   Console.line("listening on {address}")
-  was_told_to_stop = tasks.cancel_when(
+  (was_told_to_stop, _, _) = tasks.race(
     () => {
       requests.serve(socket, clients)
       tasks.is_canceled()
     },
-    () => { _ = Signal.wait_for_term() },
+    () => deliveries.keep_resending(socket, clients),
+    () => Signal.wait_for_term(),
   )
   if not was_told_to_stop { fail error.other("the socket failed") }
 }
