@@ -10,6 +10,7 @@ import tasks
 import server/saved_state
 import ./clients { Clients }
 import ./deliveries { RouteTable, Routes }
+import ./refusals { Refusals, Tally }
 import ./requests
 import ./state { database }
 
@@ -23,12 +24,13 @@ fn serve_until_stopped(address: net.Address, clients: Clients) {
   _serving = serving.begin()
   socket = net.listen_udp(address.host, address.port)
   Console.line("listening on {address}")
-  (was_told_to_stop, _, _) = tasks.race(
+  (was_told_to_stop, _, _, _) = tasks.race(
     () => {
       requests.serve(socket, clients)
       tasks.is_canceled()
     },
     () => deliveries.keep_resending(socket, clients),
+    refusals.keep_reporting_skipped,
     () => Signal.wait_for_term(),
   )
   if not was_told_to_stop { fail error.other("the socket failed") }
@@ -41,7 +43,7 @@ fn main() {
   options = cli.read<Options>("notifier")
   known_clients = clients.load(options.clients.path())
   data: Path = options.data?.path() else "data"
-  with saved_state.Store = database.open_in(data), Routes = RouteTable() {
+  with saved_state.Store = database.open_in(data), Routes = RouteTable(), Refusals = Tally() {
     database.upkeep().run(() => serve_until_stopped(options.listen, known_clients))
   }
 }

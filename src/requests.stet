@@ -1,5 +1,4 @@
 // Receives each request, saves what it changes, and then replies and notifies the subscriber.
-import logging
 import net
 import tasks
 import server/rules
@@ -65,7 +64,7 @@ fn carry_out(clients: Clients, request: Request) -> Client fails Refusal {
   if request.sender.role != needed_role { fail :forbidden }
   subscriber = clients.subscriber(request.subscriber) else fail :unknown_subscriber
   refusal = database.change(rules.no_caller(), (state, _) => state.apply(request)) catch e {
-    logging.error("can't save a request", [("error", "{e}")])
+    refusals.log_unsaved(e)
     fail :try_again
   }
 

@@ -1,0 +1,21 @@
+import tasks
+import server/scenarios { checkpoint, wait, write_bytes }
+import ./agents { Agent, accepted, with_server }
+
+with scenarios
+
+test "a flood of junk is counted but not all logged, and requests are still served" {
+  with_server(() => {
+    since = checkpoint()
+    _ = tasks.map_index(130, i => write_bytes(Agent(9, "flood {i}").address, "junk", 10ms))
+    var sensor = Agent(100, "sensor")
+    expect sensor.post(1, 0b1) == accepted
+
+    wait(1s)
+    expect since.log_lines().count(line => line.contains("refused a datagram")) == 100
+    expect since.was_logged("left refusals out of the log lines=30")
+
+    later = checkpoint()
+    expect sensor.send("junk") is none and later.was_logged("refused a datagram")
+  })
+}
