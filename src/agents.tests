@@ -100,3 +100,20 @@ pub fn Agent.whole_notice(self, limit: Duration = 50ms) -> [u64; 3]? {
 pub fn Agent.notice(self, limit: Duration = 50ms) -> (u64, u64)? {
   @whole_notice(limit).map(words => (words[0], words[1]))
 }
+
+// Sends a request, and returns its outcome with all the notices that came before things went quiet.
+pub fn Agent.send_and_listen(self, request: [u8]) -> (u64?, List<[u64; 3]>) {
+  var outcome: u64? = none, notices = List<[u64; 3]>()
+  var next = @exchange(request, 5s)
+  while next is some((kind, words)) {
+    if kind == 130 {
+      notices.push(words)
+    } else if words[0] == word(request, 3) {
+      outcome = words[1]
+    }
+
+    next = @exchange([], if outcome is none { 900ms } else { 50ms })
+  }
+
+  (outcome, notices)
+}

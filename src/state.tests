@@ -1,0 +1,83 @@
+// These tests use the store directly, so that they can look at it between any two steps.
+import sim
+import system { FakeDisk }
+import tasks
+import server/rules
+import server/saved_state { fake_tx, run_rules }
+import ./agents { Agent }
+import ./clients
+import ./protocol
+
+fn disk_with_clients() -> FakeDisk {
+  var disk = FakeDisk.new()
+  disk.files["clients.json"] = copy agents.clients_json.bytes
+  disk
+}
+
+with Fs, Disk, FileInfo, FileControl = disk_with_clients()
+
+fn request(sender: u8, kind: u8, words: [u64; 3]) -> Request {
+  agent = Agent { id: sender, address: "", secret: [sender; 16] }
+  protocol.parse_request(clients.load("clients.json"), agent.datagram(kind, words))
+}
+
+// Returns false if the request was refused, or may not have been saved.
+fn submit(request: Request) -> Bool {
+  refusal = database.change(rules.no_caller(), (state, _) => state.apply(request)) catch _ {
+    return false
+  }
+
+  refusal is none
+}
+
+// True if every one of these posts that has been saved still has all of its bits pending.
+fn are_kept(posts: [Request]) -> Bool {
+  state = database.state()
+  posts.all(post => {
+    is_saved = state.latest_requests.get(counter_key(post))?.counter == post.counter
+    not is_saved or (post.action is :post(bits) and state.mailbox(1).pending & bits == bits)
+  })
+}
+
+test "at every step, acknowledgements of an old sequence leave the newer bits pending" {
+  with saved_state.Store = database.open_in("data") {
+    expect submit(request(100, 2, [1, 1, 0b011]))
+
+    // One post repeats a bit that sequence 1 showed, and the other is new.
+    posts = [request(100, 2, [2, 1, 0b010]), request(101, 2, [1, 1, 0b100])]
+    from_subscriber = [
+      request(1, 3, [1, 1, 0b111]),
+      request(1, 4, [2, 0, 0b110]),
+      request(1, 3, [3, 1, 0b111]),
+      request(1, 5, [4, 0, 0b110]),
+      request(1, 3, [5, 1, 0b111]),
+    ]
+
+    (were_posted, were_accepted) = always(
+      () => are_kept(posts),
+      () => simulate(
+        () => tasks.all(
+          () => tasks.map(posts, post => {
+            _ = tasks.sleep(1ms * Sim.below(40))
+            submit(post)
+          }),
+          () => from_subscriber.map(next => submit(next)),
+        )
+      ),
+    )
+
+    if were_posted.all(it => it) and were_accepted.all(it => it) {
+      expect database.state().mailbox(1).pending == 0b110
+    }
+  }
+}
+
+test "the store refuses a change that would let a sequence be used again" {
+  var before = State {}
+  expect before.apply(request(100, 2, [1, 1, 0b1])) is none
+
+  var after = copy before, tx = fake_tx("", Moment.epoch())
+  if each(true, false) { after.mailboxes.remove(1) } else { after.mailboxes.put(1, Mailbox()) }
+  run_rules(before, after, edit tx)
+  expect tx.broken_rule is not none
+}
