@@ -1,0 +1,113 @@
+#!/usr/bin/env python3
+"""A small client, for trying the server by hand. It takes its secret from clients.json beside it.
+
+client.py HOST:PORT ID post SUBSCRIBER BIT...
+client.py HOST:PORT ID subscribe | ack SEQUENCE BIT... | mask BIT... | unmask BIT...
+"""
+import json
+import pathlib
+import socket
+import struct
+import sys
+import time
+
+BODY = struct.Struct(">BBIQQQ")
+KINDS = {"subscribe": 1, "post": 2, "ack": 3, "mask": 4, "unmask": 5}
+REPLY, NOTICE = 129, 130
+OUTCOMES = ["accepted", "try_again", "forbidden", "unknown_subscriber", "old_counter", "future_sequence"]
+WORD = 2**64 - 1
+
+
+def siphash(key, data):
+    k0, k1 = struct.unpack("<QQ", key)
+    v = [k0 ^ 0x736F6D6570736575, k1 ^ 0x646F72616E646F6D, k0 ^ 0x6C7967656E657261, k1 ^ 0x7465646279746573]
+
+    def rotate(x, n):
+        return (x << n | x >> 64 - n) & WORD
+
+    def rounds(count):
+        for a, b, n in [(0, 1, 13), (2, 3, 16), (2, 1, 17), (0, 3, 21)] * count:
+            v[a] = (v[a] + v[b]) & WORD
+            v[b] = rotate(v[b], n) ^ v[a]
+            if b == 1:
+                v[a] = rotate(v[a], 32)
+
+    padded = data + bytes(7 - len(data) % 8) + bytes([len(data) % 256])
+    for (word,) in struct.iter_unpack("<Q", padded):
+        v[3] ^= word
+        rounds(2)
+        v[0] ^= word
+    v[2] ^= 0xFF
+    rounds(4)
+    return v[0] ^ v[1] ^ v[2] ^ v[3]
+
+
+# The example in the SipHash paper.
+assert siphash(bytes(range(16)), bytes(range(15))) == 0xA129CA6149BE45E5
+
+
+def tagged(secret, body):
+    return body + siphash(secret, body).to_bytes(8, "big")
+
+
+def receive(server, secret, wanted_kind):
+    """Returns the words of the next datagram of this kind whose tag matches."""
+    while True:
+        datagram = server.recv(1024)
+        body = datagram[: BODY.size]
+        if len(body) == BODY.size and datagram == tagged(secret, body):
+            _, kind, _, *words = BODY.unpack(body)
+            if kind == wanted_kind:
+                return words
+
+
+def ask(server, secret, request):
+    """Sends the same bytes until they're answered, and returns the outcome."""
+    for _ in range(5):
+        try:
+            server.send(request)
+            while True:
+                tag, outcome, _ = receive(server, secret, REPLY)
+                if tag.to_bytes(8, "big") == request[BODY.size :]:
+                    return OUTCOMES[outcome]
+        except socket.timeout:
+            pass
+        except ConnectionRefusedError:
+            time.sleep(1)
+    sys.exit("no reply")
+
+
+def numbers_in(bits):
+    return [bit for bit in range(64) if bits >> bit & 1]
+
+
+def main():
+    if len(sys.argv) < 4 or sys.argv[3] not in KINDS:
+        sys.exit(__doc__)
+    address, client, command, *rest = sys.argv[1:]
+    numbers = [int(number) for number in rest]
+    subject = numbers.pop(0) if command in ("post", "ack") else 0
+    bits = sum(1 << bit for bit in set(numbers))
+
+    listed = json.loads(pathlib.Path(__file__).with_name("clients.json").read_text())
+    secrets = {entry["id"]: entry["secret"] for entry in listed["subscribers"] + listed["publishers"]}
+    secret = bytes.fromhex(secrets[int(client)])
+
+    host, port = address.rsplit(":", 1)
+    server = socket.socket(type=socket.SOCK_DGRAM)
+    server.settimeout(2)
+    server.connect((host, int(port)))
+
+    # The time makes a counter that keeps rising from one run to the next.
+    body = BODY.pack(1, KINDS[command], int(client), time.time_ns(), subject, bits)
+    outcome = ask(server, secret, tagged(secret, body))
+    if outcome != "accepted":
+        sys.exit(outcome)
+    if command == "post":
+        print(outcome)
+    else:
+        sequence, shown, masked = receive(server, secret, NOTICE)
+        print(f"sequence {sequence}, pending {numbers_in(shown)}, masked {numbers_in(masked)}")
+
+
+main()

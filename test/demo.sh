@@ -1,0 +1,39 @@
+#!/bin/bash
+# Runs the README's session against the built server, with a kill in the middle. The demo client
+# has its own SipHash, so this also checks the tags against a second implementation.
+set -e
+demo="$(dirname "$0")/../demo"
+trap 'kill "$pid" 2> /dev/null || true' EXIT
+
+start_server() {
+  : > output
+  "$PROGRAM" --listen "127.0.0.1:$PORT" --clients "$demo/clients.json" > output &
+  pid=$!
+  for _ in $(seq 200); do
+    if grep -q listening output; then return; fi
+    sleep 0.1
+  done
+  echo "the server didn't start"
+  exit 1
+}
+
+# Runs the client with the words of $1, and fails unless it prints $2.
+expect() {
+  printed=$(python3 "$demo/client.py" "127.0.0.1:$PORT" $1)
+  [ "$printed" = "$2" ] || { echo "$1 printed: $printed"; exit 1; }
+}
+
+start_server
+expect '1 mask 7' 'sequence 1, pending [], masked [7]'
+expect '100 post 1 3 5 7' 'accepted'
+expect '1 subscribe' 'sequence 2, pending [3, 5], masked [7]'
+expect '100 post 1 5' 'accepted'
+
+kill -9 "$pid"
+wait "$pid" 2> /dev/null || true
+start_server
+expect '1 ack 2 3 5' 'sequence 4, pending [5], masked [7]'
+expect '1 unmask 7' 'sequence 5, pending [5, 7], masked []'
+
+kill "$pid"
+wait "$pid"

@@ -1,0 +1,101 @@
+// Runs the built server with 10,000 subscribers, each of which has all 64 of its bits posted, and
+// checks that a kill and a flood of junk lose none of them.
+import codec
+import exec
+import io
+import net
+import settings
+import siphash
+import tasks
+
+const subscribers = 10_000
+const publisher: u32 = 0
+const secret = [u8(7); 16]
+const all_bits = u64.max_value()
+
+fn write_clients() {
+  entry =
+    List.filled_by(subscribers + 1, id => "\{\"id\": {id}, \"secret\": \"{codec.hex(secret)}\"}")
+  io.save(
+    "clients.json",
+    "\{\"publishers\": [{entry[0]}], \"subscribers\": [{entry[1..].join(",")}]}",
+  )
+}
+
+fn start_server(port: net.Port) -> exec.Child {
+  program = Env.get("PROGRAM") else panic("PROGRAM isn't set")
+  command = exec.any_program(program, ["--listen", "127.0.0.1:{port}", "--clients", "clients.json"])
+  :started(server) = exec.start(command, exec.Start { output: :pipe }) else panic("no server")
+  if Exec.stream(server, :output)?.next() is none { panic("the server didn't start") }
+  server
+}
+
+fn request(kind: u8, client: u32, words: [u64; 3]) -> List<u8> {
+  var bytes: List<u8> = [1, kind]
+  bytes.put_be32(client)
+  for word in words { bytes.put_be64(word) }
+  bytes.put_be64(siphash.siphash(secret, bytes))
+  bytes
+}
+
+// Sends the request until a datagram comes that passes the test.
+fn send_until(socket: net.Socket, request: [u8], is_awaited: fn([u8]) -> Bool) {
+  for _ in 0..60 {
+    _ = Udp.write(socket, request)
+    has_come = tasks.limit_waits(1s, () => {
+      loop {
+        var bytes = List<u8>()
+        :ok(_, _) = Udp.receive(socket, edit bytes, 64) else return false
+        if is_awaited(bytes) { return true }
+      }
+    })
+
+    if has_come { return }
+  }
+
+  panic("the awaited datagram never came")
+}
+
+fn is_acceptance(bytes: [u8], request: [u8]) -> Bool {
+  bytes[1] == 129 and bytes.be64(6) == request.be64(30) and bytes.be64(14) == 0
+}
+
+fn is_notice(bytes: [u8], subscriber: u32, sequence: u64, bits: u64) -> Bool {
+  bytes.starts_with(request(130, subscriber, [sequence, bits, 0]))
+}
+
+// Calls `visit` for every subscriber, from 100 sockets at once.
+fn for_each_subscriber(title: Str, port: net.Port, visit: concurrent fn(net.Socket, u32)) {
+  began = Clock.monotonic()
+  tasks.each_index(100, lane => {
+    :ok(socket) = Udp.connect("127.0.0.1", port) else panic("no socket")
+    for id in lane + 1..=subscribers by 100 { visit(socket, u32(id)) }
+  })
+
+  Console.line("{title}: {Clock.monotonic() - began}")
+}
+
+fn main() {
+  port = settings.port("PORT") else panic("PORT isn't set")
+  write_clients()
+
+  first_server = start_server(port)
+  for_each_subscriber("posts", port, (socket, id) => {
+    post = request(2, publisher, [1, u64(id), all_bits])
+    send_until(socket, post, bytes => is_acceptance(bytes, post))
+  })
+
+  _ = exec.stop(first_server, :kill, 10s)
+
+  server = start_server(port)
+  for_each_subscriber("subscriptions amid junk", port, (socket, id) => {
+    _ = Udp.write(socket, List.filled(if id % 100 == 0 { 9000 } else { 38 }, u8(1)))
+    send_until(socket, request(1, id, [1, 0, 0]), bytes => is_notice(bytes, id, 1, all_bits))
+  })
+
+  for_each_subscriber("acknowledgements", port, (socket, id) => {
+    send_until(socket, request(3, id, [2, 1, all_bits]), bytes => is_notice(bytes, id, 2, 0))
+  })
+
+  if exec.stop(server, :term, 10s) is not :exited(0) { panic("the server didn't stop cleanly") }
+}
