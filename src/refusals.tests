@@ -19,3 +19,19 @@ test "a flood of junk is counted but not all logged, and requests are still serv
     expect sensor.send("junk") is none and later.was_logged("refused a datagram")
   })
 }
+
+fn Agent.ms_to_post(edit self) -> Int {
+  since = checkpoint()
+  expect @post(1, 0b1) == accepted
+  checkpoint().at - since.at
+}
+
+test "junk doesn't hold up the request behind it" {
+  with_server(() => {
+    var sensor = Agent(100, "sensor")
+    wait(1s)
+    usual_ms = sensor.ms_to_post()
+    _ = tasks.map_index(200, i => write_bytes(Agent(9, "flood {i}").address, "junk", 1ms))
+    expect sensor.ms_to_post() <= usual_ms + 10
+  })
+}

@@ -26,20 +26,23 @@ pub fn serve(socket: net.Socket, clients: Clients) {
   )
 }
 
-// Tags are checked here, so that a flood of forgeries can't take up the workers.
+// Tags are checked here, so that a flood of forgeries can't take up the workers. It loops past them
+// itself, since returning `:not_yet` for each one slows the pool to some 600 datagrams a second.
 fn receive(socket: net.Socket, clients: Clients) -> tasks.Next<Received> {
-  var bytes = List<u8>()
-  match Udp.receive(socket, edit bytes, max_udp_size) {
-    :ok(_, peer) => {
-      request = protocol.parse_request(clients, bytes) catch reason {
-        refusals.log_dropped(peer, reason)
-        return :not_yet
-      }
-
-      :ok(Received { request, peer })
+  loop {
+    var bytes = List<u8>()
+    peer = match Udp.receive(socket, edit bytes, max_udp_size) {
+      :ok(_, sender) => sender
+      :refused | :timed_out => return :not_yet
+      :closed | :canceled | :malformed => return :done
     }
-    :refused | :timed_out => :not_yet
-    :closed | :canceled | :malformed => :done
+
+    request = protocol.parse_request(clients, bytes) catch reason {
+      refusals.log_dropped(peer, reason)
+      continue
+    }
+
+    return :ok(Received { request, peer })
   }
 }
 
