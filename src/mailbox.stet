@@ -14,6 +14,7 @@ pub type Mailbox {
   // For each bit that's shown, the sequence at which it was last posted or unmasked.
   shown_since: [Sequence; 64] = [0; 64],
 }
+  claim every k in 0..64 { @shown_since[k] <= @sequence }
 
 pub Mailbox is store.Row
 
@@ -23,17 +24,25 @@ pub fn Mailbox.new() -> Mailbox { Mailbox {} }
 pub data Notice { sequence: Sequence, bits: Bits, masked: Bits }
 
 pub fn Mailbox.notice(self) -> Notice {
+  // A masked bit is never shown, and every other pending bit is.
+  claim result.bits & @masked == 0 and result.bits | (@pending & @masked) == @pending
+  claim result.sequence == @sequence and result.masked == @masked
+
   Notice { sequence: @sequence, bits: @pending & ~@masked, masked: @masked }
 }
 
 // A bit that's already pending counts as a new event too. Masked bits wait unannounced.
 pub fn Mailbox.post(edit self, bits: Bits) {
+  claim @pending == old @pending | bits and @masked == old @masked
+
   @pending |= bits
   shown = bits & ~@masked
   if shown != 0 { @announce(shown) }
 }
 
 pub fn Mailbox.mask(edit self, bits: Bits) {
+  claim @masked == old @masked | bits and @pending == old @pending
+
   if bits & ~@masked == 0 { return }
   @masked |= bits
   @sequence += 1
@@ -41,6 +50,8 @@ pub fn Mailbox.mask(edit self, bits: Bits) {
 
 // The bits that were waiting count as new, since no notice has shown them while they were masked.
 pub fn Mailbox.unmask(edit self, bits: Bits) {
+  claim @masked == old @masked & ~bits and @pending == old @pending
+
   lifted = bits & @masked
   if lifted == 0 { return }
   @masked &= ~lifted
@@ -50,6 +61,17 @@ pub fn Mailbox.unmask(edit self, bits: Bits) {
 // Clears those of the bits that have been shown ever since the quoted sequence, with no new post.
 // Returns false, and changes nothing, if there hasn't been such a sequence yet.
 pub fn Mailbox.acknowledge(edit self, quoted: Sequence, bits: Bits) -> Bool {
+  claim result == (quoted <= old @sequence)
+  claim if not result { self == old self }
+  claim @masked == old @masked
+
+  // Nothing is added, and nothing is cleared that's masked or wasn't named.
+  claim @pending & ~(old @pending) == 0
+  claim (old @pending & ~@pending) & (@masked | ~bits) == 0
+
+  // If the sequence is the current one, every named bit that's shown is cleared.
+  claim if quoted == old @sequence { @pending & bits & ~@masked == 0 }
+
   if quoted > @sequence { return false }
   seen = masks.bitmask_x64(k => @shown_since[k] <= quoted)
   cleared = bits & @pending & ~@masked & seen
@@ -63,6 +85,11 @@ pub fn Mailbox.acknowledge(edit self, quoted: Sequence, bits: Bits) -> Bool {
 
 // Starts a new sequence, before which no acknowledgement can clear these bits.
 fn Mailbox.announce(edit self, bits: Bits) {
+  claim @sequence == old @sequence + 1 and @pending == old @pending and @masked == old @masked
+  claim every k in 0..64 {
+    @shown_since[k] == if has_bit(bits, k) { @sequence } else { (old @shown_since)[k] }
+  }
+
   @sequence += 1
   for k in 0..64 {
     if (bits >> k) & 1 == 1 { @shown_since[k] = @sequence }

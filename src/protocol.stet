@@ -53,6 +53,14 @@ fn read_frame(bytes: [u8]) -> Frame? {
 }
 
 pub fn parse_request(clients: Clients, bytes: [u8]) -> Request fails Dropped {
+  // A request comes only from a datagram that has the tag of the listed client that it names.
+  claim if succeeds {
+    bytes.size == 38
+      and bytes.be32(2) is some(id)
+      and clients.get(id) == result.sender
+      and bytes.be64(30) == result.sender.tag(bytes[..30])
+  }
+
   Frame { kind, client, words, tag } = read_frame(bytes) else fail :malformed
   sender = clients.get(client) else fail :unknown_client(client)
 
