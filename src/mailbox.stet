@@ -1,10 +1,14 @@
 // One subscriber's alarms, and the rules for how they change. Nothing here waits or uses a port.
+part histories
+
 import masks
 import server/store
 
 // A set of alarm channels, in which bit k stands for channel k.
 pub type Bits = u64
 pub type Sequence = u64
+
+pub type Action = subscribe | post(Bits) | acknowledge(Sequence, Bits) | mask(Bits) | unmask(Bits)
 
 pub type Mailbox {
   pub readonly sequence: Sequence = 0,
@@ -31,8 +35,22 @@ pub fn Mailbox.notice(self) -> Notice {
   Notice { sequence: @sequence, bits: @pending & ~@masked, masked: @masked }
 }
 
+// Returns false, and changes nothing, if it's an acknowledgement of a sequence that's still to
+// come.
+pub fn Mailbox.perform(edit self, action: Action) -> Bool {
+  match action {
+    :subscribe => {}
+    :post(bits) => @post(bits)
+    :mask(bits) => @mask(bits)
+    :unmask(bits) => @unmask(bits)
+    :acknowledge(quoted, bits) => return @acknowledge(quoted, bits)
+  }
+
+  true
+}
+
 // A bit that's already pending counts as a new event too. Masked bits wait unannounced.
-pub fn Mailbox.post(edit self, bits: Bits) {
+fn Mailbox.post(edit self, bits: Bits) {
   claim @pending == old @pending | bits and @masked == old @masked
 
   @pending |= bits
@@ -40,7 +58,7 @@ pub fn Mailbox.post(edit self, bits: Bits) {
   if shown != 0 { @announce(shown) }
 }
 
-pub fn Mailbox.mask(edit self, bits: Bits) {
+fn Mailbox.mask(edit self, bits: Bits) {
   claim @masked == old @masked | bits and @pending == old @pending
 
   if bits & ~@masked == 0 { return }
@@ -49,7 +67,7 @@ pub fn Mailbox.mask(edit self, bits: Bits) {
 }
 
 // The bits that were waiting count as new, since no notice has shown them while they were masked.
-pub fn Mailbox.unmask(edit self, bits: Bits) {
+fn Mailbox.unmask(edit self, bits: Bits) {
   claim @masked == old @masked & ~bits and @pending == old @pending
 
   lifted = bits & @masked
@@ -60,7 +78,7 @@ pub fn Mailbox.unmask(edit self, bits: Bits) {
 
 // Clears those of the bits that have been shown ever since the quoted sequence, with no new post.
 // Returns false, and changes nothing, if there hasn't been such a sequence yet.
-pub fn Mailbox.acknowledge(edit self, quoted: Sequence, bits: Bits) -> Bool {
+fn Mailbox.acknowledge(edit self, quoted: Sequence, bits: Bits) -> Bool {
   claim result == (quoted <= old @sequence)
   claim if not result { self == old self }
   claim @masked == old @masked

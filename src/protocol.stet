@@ -1,7 +1,7 @@
 // The datagrams. Each has a version, a kind, a client's id, three 64-bit words and a tag, all
 // big-endian. They're all one size, so a reply is never larger than the request that it answers.
 import ./clients { Client, ClientId, Clients }
-import ./mailbox { Bits, Notice, Sequence }
+import ./mailbox { Action, Notice }
 
 const version: u8 = 1
 const body_size = 30  // The tag follows the body, and covers all of it.
@@ -17,8 +17,6 @@ table Kind    | code: u8 {
   reply       | 129
   notice      | 130
 }
-
-pub type Action = subscribe | post(Bits) | acknowledge(Sequence, Bits) | mask(Bits) | unmask(Bits)
 
 // A request whose tag matched. Only this module can make one.
 pub type Request {

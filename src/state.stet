@@ -3,7 +3,7 @@ import server/saved_state
 import server/store
 import ./clients { ClientId }
 import ./mailbox { Mailbox }
-import ./protocol { Action, Refusal, Request }
+import ./protocol { Refusal, Request }
 
 // Counters are kept for each subscriber, so that a publisher's posts to several can overtake each
 // other. They're kept for each secret, so that changing a stolen one also undoes a huge counter.
@@ -56,27 +56,13 @@ pub fn State.apply(edit self, request: Request) -> Refusal? {
   }
 
   var mailbox = @mailbox(subscriber)
-  refusal = perform(edit mailbox, action)
+  was_accepted = mailbox.perform(action)
 
   // Most requests only renew a subscription, so don't write a mailbox that hasn't changed.
   if mailbox != @mailbox(subscriber) { @mailboxes.put(subscriber, mailbox) }
 
   // A refused acknowledgement uses up its counter too. Otherwise a late copy of it would clear
   // alarms once the sequence had caught up.
-  @latest_requests.put(key, LatestRequest { counter, tag, was_accepted: refusal is none })
-  refusal
-}
-
-fn perform(edit mailbox: Mailbox, action: Action) -> Refusal? {
-  match action {
-    :subscribe => {}
-    :post(bits) => mailbox.post(bits)
-    :mask(bits) => mailbox.mask(bits)
-    :unmask(bits) => mailbox.unmask(bits)
-    :acknowledge(quoted, bits) => if not mailbox.acknowledge(quoted, bits) {
-      return :future_sequence
-    }
-  }
-
-  none
+  @latest_requests.put(key, LatestRequest { counter, tag, was_accepted })
+  if was_accepted { none } else { :future_sequence }
 }
