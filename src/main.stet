@@ -14,6 +14,9 @@ import ./refusals { Refusals, Tally }
 import ./requests
 import ./state { database }
 
+// Only a request changes the saved alarms, and only a matching tag makes a request.
+claim never uses saved_state.Database.change except [requests.carry_out]
+
 data Options is cli.Cli {
   listen: net.Address,  // where clients send their datagrams
   clients: cli.File,    // the JSON file that lists the clients and their secrets

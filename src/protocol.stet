@@ -103,5 +103,7 @@ pub fn encode_reply(request: Request, refusal: Refusal?) -> List<u8> {
 }
 
 pub fn encode_notice(subscriber: Client, notice: Notice) -> List<u8> {
+  claim result.be64(6) == notice.sequence and result.be64(14) == notice.bits
+
   encode(:notice, subscriber, [notice.sequence, notice.bits, notice.masked])
 }

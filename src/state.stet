@@ -45,9 +45,39 @@ fn counter_key(request: Request) -> CounterKey {
   }
 }
 
+spec fn State.is_new(self, request: Request) -> Bool {
+  latest = @latest_requests.row(counter_key(request)) else return true
+  request.counter > latest.counter
+}
+
+spec fn acknowledged_bits(request: Request) -> u64 {
+  if request.action is :acknowledge(_, bits) { bits } else { 0 }
+}
+
 // Returns none if the request is accepted. So is a repeat of the sender's latest request, since its
 // first reply may have been lost, but that isn't carried out again.
 pub fn State.apply(edit self, request: Request) -> Refusal? {
+  spec was = (old self).mailbox(request.subscriber)
+  spec is_new = (old self).is_new(request)
+
+  // Nobody else's mailbox changes, and a refused or replayed request changes none.
+  claim every id: ClientId {
+    id == request.subscriber or @mailbox(id) == (old self).mailbox(id)
+  }
+
+  claim if result is not none or not is_new { @mailbox(request.subscriber) == was }
+
+  // A request is new only once, and no other becomes new again.
+  claim not @is_new(request)
+  claim every other: Request { (old self).is_new(other) or not @is_new(other) }
+
+  // A new post is kept, and only an acknowledgement that names a bit takes it away.
+  claim if is_new and request.action is :post(bits) {
+    result is none and @mailbox(request.subscriber).pending & bits == bits
+  }
+
+  claim was.pending & ~@mailbox(request.subscriber).pending & ~acknowledged_bits(request) == 0
+
   Request { counter, tag, subscriber, action, .. } = request
   key = counter_key(request)
   if @latest_requests.get(key) is some(latest) and counter <= latest.counter {
