@@ -1,5 +1,5 @@
 // When notices are sent, and where.
-import server/scenarios { checkpoint, power_loss, start }
+import server/scenarios { checkpoint, power_loss, set_disk_fault, start }
 import ./agents { Agent, accepted, old_counter, with_server }
 
 with scenarios
@@ -105,5 +105,20 @@ test "a bit that's masked after it was sent isn't sent again" {
     expect panel.subscribe() == accepted and panel.notice() == (1, 0b11)
     expect panel.mask(0b01) == accepted and panel.notice() == (2, 0b10)
     expect panel.notice(2s) == (2, 0b10)
+  })
+}
+
+test "while the disk is full, saved alarms are still sent, and an acknowledgement has to wait" {
+  with_server(() => {
+    var sensor = Agent(100, "sensor"), panel = Agent(1, "panel")
+    expect sensor.post(1, 0b1) == accepted
+    expect panel.subscribe() == accepted and panel.notice() == (1, 0b1)
+
+    set_disk_fault(:full)
+    acknowledgement = panel.request(3, 1, 0b1)
+    expect panel.send(acknowledgement) == agents.try_again and panel.notice(2s) == (1, 0b1)
+
+    set_disk_fault(:ok)
+    expect panel.send(acknowledgement) == accepted and panel.notice() == (2, 0)
   })
 }
