@@ -13,3 +13,15 @@
 4. No alarm disappears until I acknowledge it, even if the server loses power.
 5. A datagram whose tag doesn't match changes nothing.
 6. A copy of an old datagram can't mask my alarms, clear them or raise them again.
+
+## Other rules
+- A post of a bit that's already pending is a new event, and advances the sequence. Several posts of one bit are cleared by one acknowledgement of the last.
+- A post of only masked bits, or any request that changes nothing, doesn't advance the sequence.
+- Unmasking a bit counts as posting it, so an acknowledgement from before then doesn't clear it.
+- An acknowledgement is accepted even if it clears nothing. The notice that follows says what's left.
+- Posts wait for a subscriber that has never subscribed. One that's taken off the list keeps its alarms, and gets them if its id is listed again.
+- Counters are kept for each sender, subscriber and secret, so a new secret may start from any counter.
+- A copy of a subscriber's latest request doesn't move its address, unless the server has none. The tag doesn't cover the address, so whoever gets a captured request to the server first receives the notices until the subscriber's next request. They can't clear anything.
+- While nothing can be saved, every new request gets `try_again`, even a subscription. Notices still go to the addresses that the server has.
+- At most 100 lines about refusals are logged each second, and one more says how many were left out.
+- The exit code is 2 for a bad option or list of clients, 3 if the data is in use, 4 if it's damaged, and 1 for any other failure.
