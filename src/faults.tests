@@ -26,7 +26,10 @@ test "whatever fails, a stale acknowledgement never clears a newer bit or a mask
     expect notices.all(notice => notice[1] & 0b1000 == 0)
     if post_outcome == accepted { expect pending_on_disk() & 0b1110 == 0b1110 }
 
-    // Each client repeats its request, as it would if the reply was lost.
+    // Each client repeats its request, as it would if the reply was lost. They use new sockets,
+    // since the old ones may still hold copies of earlier replies.
+    sensor = Agent(100, "new sensor socket")
+    panel = Agent { ..Agent(1, "new panel socket"), counter: panel.counter }
     expect sensor.send_and_listen(post).0 == accepted and panel.send_and_listen(stale).0 == accepted
     power_loss()
     start([])
@@ -48,9 +51,21 @@ test "whatever fails, a post that was delivered is on disk, and its repeat count
     start([])
     if first is not none { expect first == (1, 0b1) and pending_on_disk() == 0b1 }
 
-    expect sensor.send(post) == accepted
+    // The old socket may still hold a copy of an earlier reply.
+    expect Agent(100, "new socket").send(post) == accepted
     (_, notices) = panel.send_and_listen(panel.request(1, 0, 0))
     expect notices.last() == [1, 0b1, 0]
+  })
+}
+
+test "a post is accepted after a full disk, though its first reply came twice" {
+  with_server(() => {
+    var sensor = Agent(100, "sensor")
+    wait(1s)
+    post = sensor.request(2, 1, 0b1)
+    first = simulate(replay: "disk_full(write, 1), repeated(datagram, 2)", () => sensor.send(post))
+    expect first == agents.try_again and sensor.send_and_listen(post).0 == accepted
+    expect pending_on_disk() == 0b1
   })
 }
 
