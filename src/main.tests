@@ -1,6 +1,8 @@
 // Starting and stopping. These tests run the real main on a simulated network, disk and clock.
-import server/scenarios { checkpoint, send_sigterm, start_command }
-import ./agents { with_server }
+import server/scenarios {
+  checkpoint, read_file_bytes, run_command, send_sigterm, start, start_command, write_file,
+}
+import ./agents { Agent, accepted, with_server }
 
 with scenarios
 
@@ -25,5 +27,65 @@ test "a mistake in the list of clients stops the server, and no secret is logged
     server = start_command("--listen 127.0.0.1:8090 --clients clients.json")
     expect server.wait_for_exit(1s) == 2
     expect since.was_logged(message) and not since.was_logged("020202")
+  })
+}
+
+test "a second server exits with a code that says what's wrong, and the first carries on" {
+  (arguments, code, message) = each(
+    ("--listen nowhere --clients clients.json", 2, "--listen has to be HOST:PORT"),
+    ("--listen 127.0.0.1:8091 --clients missing.json", 2, "no such file"),
+    ("--listen 127.0.0.1:8091 --clients clients.json", 3, "another process is using"),
+    ("--listen 127.0.0.1:8090 --clients clients.json --data other", 1, "already in use"),
+    ("--listen 127.0.0.1:8091 --clients clients.json --data clients.json", 1, "isn't a folder"),
+  )
+  with_server(() => {
+    var sensor = Agent(100, "sensor"), panel = Agent(1, "panel")
+    expect sensor.post(1, 0b1) == accepted
+
+    second = run_command(arguments)
+    expect second.exit_code == code and second.stderr.contains(message)
+    expect panel.subscribe() == accepted and panel.notice() == (1, 0b1)
+  })
+}
+
+test "damaged data stops the server with code 4, and is left as it was for a repair" {
+  with_server(() => {
+    var sensor = Agent(100, "sensor"), panel = Agent(1, "panel")
+    for bits in [u64(0b01), 0b10] { expect sensor.post(1, bits) == accepted }
+    send_sigterm()
+
+    path = "data/state.1"
+    intact = read_file_bytes(path) else panic("the store keeps its changes there")
+    var damaged = copy intact
+    damaged[200] ^= 1  // This is past the header, in a change that was synced.
+    write_file(path, damaged)
+    expect run_command("--listen 127.0.0.1:8090 --clients clients.json").exit_code == 4
+    expect read_file_bytes(path) == damaged
+
+    write_file(path, intact)
+    start([])
+    expect panel.subscribe() == accepted and panel.notice() == (2, 0b11)
+  })
+}
+
+test "a subscriber that's taken off the list and put back keeps its alarms, mask and counter" {
+  with_server(() => {
+    var sensor = Agent(100, "sensor"), panel = Agent(1, "panel")
+    expect sensor.post(1, 0b11) == accepted
+    old_request = panel.request(1, 0, 0)
+    expect panel.send(old_request) == accepted and panel.notice() == (1, 0b11)
+    expect panel.mask(0b01) == accepted and panel.whole_notice() == [2, 0b10, 0b01]
+
+    write_file("clients.json", agents.clients_json.replace(`"id": 1,`, `"id": 3,`))
+    start([])
+    expect sensor.post(1, 0b100) == agents.unknown_subscriber
+    expect panel.acknowledge(2, 0b10) is none
+    expect sensor.post(2, 0b1) == accepted  // The store is written while it's off the list.
+
+    write_file("clients.json", agents.clients_json)
+    start([])
+    expect panel.ask(old_request) == (agents.old_counter, 2)
+    expect panel.subscribe() == accepted and panel.whole_notice() == [2, 0b10, 0b01]
+    expect panel.unmask(0b01) == accepted and panel.whole_notice() == [3, 0b11, 0]
   })
 }
