@@ -1,6 +1,6 @@
 // When notices are sent, and where.
 import server/scenarios { checkpoint, power_loss, set_disk_fault, start }
-import ./agents { Agent, accepted, old_counter, with_server }
+import ./agents { Agent, accepted, future_sequence, old_counter, try_again, with_server }
 
 with scenarios
 
@@ -34,6 +34,55 @@ test "notices follow a subscriber's new request, but not a copy of one" {
     expect sensor.post(1, 0b1) == accepted
     expect moved.notice() == (1, 0b1)
     expect panel.notice() is none and eavesdropper.notice() is none
+  })
+}
+
+type Rejected = wrong_tag | malformed | forbidden | old_counter | future_sequence | try_again
+
+// Sends a datagram that names this subscriber, and that the server drops or refuses. The subscriber
+// has used counter 5, and hasn't seen sequence 9.
+fn Agent.send_rejected(self, reason: Rejected) {
+  match reason {
+    :wrong_tag => expect @send(Agent { ..self, secret: [2; 16] }.datagram(1, [9, 0, 0])) is none
+    :malformed => expect @send(@datagram(1, [9, 0, 0b1])) is none
+    :forbidden => expect @send(@datagram(2, [9, 1, 0b1])) == agents.forbidden
+    :old_counter => expect @send(@datagram(4, [5, 0, 0b1])) == old_counter
+    :future_sequence => expect @send(@datagram(3, [6, 9, 0b1])) == future_sequence
+    :try_again => {
+      set_disk_fault(:full)
+      expect @send(@datagram(1, [9, 0, 0])) == try_again
+      set_disk_fault(:ok)
+    }
+  }
+}
+
+test "a dropped or refused datagram from elsewhere leaves a subscriber's address as it was" {
+  with_server(() => {
+    var sensor = Agent(100, "sensor"), panel = Agent { ..Agent(1, "panel"), counter: 4 }
+    expect panel.subscribe() == accepted and panel.notice() == (0, 0)
+
+    elsewhere = Agent(1, "elsewhere")
+    elsewhere.send_rejected(each(Rejected.all))
+    expect sensor.post(1, 0b1) == accepted
+    expect panel.notice() == (1, 0b1) and panel.notice(2s) == (1, 0b1)
+    expect elsewhere.notice() is none
+
+    // Nor does its counter stop the subscriber from moving.
+    moved = Agent(1, "new desk")
+    expect moved.send(moved.datagram(1, [7, 0, 0])) == accepted and moved.notice() == (1, 0b1)
+  })
+}
+
+test "after a restart, a dropped or refused datagram gives its subscriber no address" {
+  with_server(() => {
+    var sensor = Agent(100, "sensor"), panel = Agent { ..Agent(1, "panel"), counter: 4 }
+    expect panel.subscribe() == accepted and panel.notice() == (0, 0)
+    start([])
+
+    elsewhere = Agent(1, "elsewhere")
+    elsewhere.send_rejected(each(Rejected.all))
+    expect sensor.post(1, 0b1) == accepted
+    expect elsewhere.notice(2s) is none and sensor.notice() is none
   })
 }
 
@@ -116,7 +165,7 @@ test "while the disk is full, saved alarms are still sent, and an acknowledgemen
 
     set_disk_fault(:full)
     acknowledgement = panel.request(3, 1, 0b1)
-    expect panel.send(acknowledgement) == agents.try_again and panel.notice(2s) == (1, 0b1)
+    expect panel.send(acknowledgement) == try_again and panel.notice(2s) == (1, 0b1)
 
     set_disk_fault(:ok)
     expect panel.send(acknowledgement) == accepted and panel.notice() == (2, 0)
