@@ -4,6 +4,7 @@
 - **Whose secret tags a post?** The spec gives secrets only to subscribers. A publisher that knew a subscriber's secret could forge its acknowledgements, so here each publisher has a secret of its own. Any publisher may post to any subscriber.
 - **Does a mask end by itself?** The spec says "for a while", and also "until they're unmasked". Here a mask lasts until the subscriber lifts it.
 - **Can a masked bit be acknowledged,** if it was delivered before it was masked? Here it can't, since it's "never lost while masked". It's delivered again once it's unmasked.
+- **From when is a masked bit "never delivered"?** Here it's from when the server confirms the mask. It sends no notice with the bit after that reply, but the network can still bring an earlier one late.
 - **What is an alarm channel?** Here it's one of a subscriber's 64 bits. A subscriber hears all of them, and masks those that it doesn't want.
 
 ## Rules that must always hold
@@ -17,6 +18,7 @@
 ## Other rules
 - A post of a bit that's already pending is a new event, and advances the sequence. Several posts of one bit are cleared by one acknowledgement of the last.
 - A post of only masked bits, or any request that changes nothing, doesn't advance the sequence.
+- A mask's reply waits for any notice that shows its bits and is still being sent, as when the socket's buffer is full.
 - Unmasking a bit counts as posting it, so an acknowledgement from before then doesn't clear it.
 - An acknowledgement is accepted even if it clears nothing. The notice that follows says what's left.
 - Posts wait for a subscriber that has never subscribed. One that's taken off the list keeps its alarms, and gets them if its id is listed again.

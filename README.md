@@ -54,6 +54,7 @@ A client has to do these things:
 - **Use a higher counter for each new request,** even after it restarts. The time will do.
 - **Send the same bytes until a reply comes.** They're carried out at most once. Wait for that reply before making another request about the same subscriber.
 - **As a subscriber, subscribe again every half a minute or so.** Notices go to the address of its latest accepted request, which the server forgets when it restarts.
+- **As a subscriber, expect late notices,** since the network can reorder datagrams. One from before a mask may still show its bits.
 
 A notice is sent after each new request that's accepted from the subscriber, and whenever its sequence changes. While it shows any bits, it's sent again after 1, 2, 4, 8 and 16 seconds, and then every 30.
 

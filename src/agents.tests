@@ -101,19 +101,28 @@ pub fn Agent.notice(self, limit: Duration = 50ms) -> (u64, u64)? {
   @whole_notice(limit).map(words => (words[0], words[1]))
 }
 
-// Sends a request, and returns its outcome with all the notices that came before things went quiet.
-pub fn Agent.send_and_listen(self, request: [u8]) -> (u64?, List<[u64; 3]>) {
-  var outcome: u64? = none, notices = List<[u64; 3]>()
+// A request's outcome, and the notices that arrived on each side of its first reply.
+pub data Heard { outcome: u64? = none, before: List<[u64; 3]> = [], after: List<[u64; 3]> = [] }
+
+// Sends a request, and listens until things go quiet.
+pub fn Agent.send_and_record(self, request: [u8]) -> Heard {
+  var heard = Heard {}
   var next = @exchange(request, 5s)
   while next is some((kind, words)) {
     if kind == 130 {
-      notices.push(words)
+      if heard.outcome is none { heard.before.push(words) } else { heard.after.push(words) }
     } else if words[0] == word(request, 3) {
-      outcome = words[1]
+      heard.outcome = words[1]
     }
 
-    next = @exchange([], if outcome is none { 900ms } else { 50ms })
+    next = @exchange([], if heard.outcome is none { 900ms } else { 50ms })
   }
 
-  (outcome, notices)
+  heard
+}
+
+// Sends a request, and returns its outcome with all the notices that came before things went quiet.
+pub fn Agent.send_and_listen(self, request: [u8]) -> (u64?, List<[u64; 3]>) {
+  heard = @send_and_record(request)
+  (heard.outcome, heard.before + heard.after)
 }

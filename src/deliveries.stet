@@ -4,7 +4,7 @@ import logging
 import net
 import tasks
 import ./clients { Client, ClientId, Clients }
-import ./mailbox { Notice, Sequence }
+import ./mailbox { Bits, Notice, Sequence }
 import ./protocol
 import ./state { database }
 
@@ -12,7 +12,16 @@ const first_resend_delay = 1s
 const max_resend_delay = 30s
 const check_interval = 250ms
 
-pub shared port Routes = RouteTable { note_request, take_due, subscribers }
+pub shared port Routes = RouteTable {
+  note_request,
+  take_due,
+  subscribers,
+  begin_sending,
+  end_sending,
+  is_sending,
+}
+
+const send_ended = tasks.Notify.new()
 
 // The latest notice that went to a subscriber, and how long to wait before it's sent again.
 data Sent { sequence: Sequence, at: MonotonicTime, delay: Duration }
@@ -20,7 +29,15 @@ data Sent { sequence: Sequence, at: MonotonicTime, delay: Duration }
 // `counter` is that of the request which gave the address.
 type Route { peer: net.Peer, counter: u64, sent: Sent? = none }
 
-pub type RouteTable { routes: Map<ClientId, Route> = Map() }
+pub type RouteTable {
+  routes: Map<ClientId, Route> = Map(),
+
+  // The notices whose sends haven't returned. A send waits while the socket's buffer is full.
+  sending: List<(ClientId, Bits)> = [],
+}
+
+pub unique type Sending { subscriber: ClientId, bits: Bits }
+  cleanup Routes.end_sending(subscriber, bits)
 
 pub fn RouteTable.new() -> RouteTable { RouteTable {} }
 
@@ -52,10 +69,31 @@ pub fn RouteTable.take_due(
 
 pub fn RouteTable.subscribers(self) -> List<ClientId> { @routes.keys() }
 
+pub fn RouteTable.begin_sending(edit self, subscriber: ClientId, bits: Bits) -> Sending {
+  @sending.push((subscriber, bits))
+  Sending { subscriber, bits }
+}
+
+pub fn RouteTable.end_sending(edit self, subscriber: ClientId, bits: Bits) {
+  if @sending.find((subscriber, bits)) is some(at) { @sending.swap_remove(at) }
+  send_ended.wake_all()
+}
+
+// True if a notice that shows any of these bits is still being sent to the subscriber.
+pub fn RouteTable.is_sending(self, subscriber: ClientId, bits: Bits) -> Bool {
+  @sending.any(((id, shown)) => id == subscriber and shown & bits != 0)
+}
+
+// Waits until no notice that shows any of these bits is being sent. Returns false if it's canceled.
+pub fn wait_for_sends(subscriber: ClientId, bits: Bits) -> Bool {
+  send_ended.wait_until(() => not Routes.is_sending(subscriber, bits))
+}
+
 // The notice is read from what's on disk, so its sequence can't be used again after a crash.
 pub fn send_if_due(socket: net.Socket, subscriber: Client) {
   notice = database.state().mailbox(subscriber.id).notice()
   peer = Routes.take_due(subscriber.id, notice, Clock.monotonic()) else return
+  _sending = Routes.begin_sending(subscriber.id, notice.bits)
   result = Udp.reply(socket, peer, protocol.encode_notice(subscriber, notice))
   fields: [(LogLine, LogLine); 3] = [
     ("subscriber", "{subscriber.id}"),

@@ -57,6 +57,10 @@ fn handle(socket: net.Socket, clients: Clients, received: Received) {
     Routes.note_request(subscriber.id, request.counter, peer)
   }
 
+  // A notice from before the mask may still be waiting for the socket, and mustn't follow the
+  // reply.
+  if request.action is :mask(bits) and not deliveries.wait_for_sends(subscriber.id, bits) { return }
+
   reply(socket, received, none)
   deliveries.send_if_due(socket, subscriber)
 }
