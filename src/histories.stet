@@ -19,7 +19,7 @@ pub fn stale_acknowledgements_keep_a_post(
   claim has_bit(result.pending, k)
 
   var mailbox = copy start
-  mailbox.post(bits)
+  _ = mailbox.perform(:post(bits))
   for action in later {
     invariant mailbox.sequence >= start.sequence and has_bit(mailbox.pending, k)
     invariant has_bit(mailbox.masked, k) or mailbox.shown_since[k] > start.sequence
@@ -53,7 +53,7 @@ pub fn only_shown_bits_are_cleared(
   }
 
   before = mailbox.pending
-  _ = mailbox.acknowledge(start.notice().sequence, bits)
+  _ = mailbox.perform(:acknowledge(start.notice().sequence, bits))
   before & ~mailbox.pending
 }
 
@@ -73,6 +73,26 @@ pub fn a_masked_bit_waits(start: Mailbox, between: [Action], bits: Bits, k: Chan
     _ = mailbox.perform(action)
   }
 
-  mailbox.unmask(bits)
+  _ = mailbox.perform(:unmask(bits))
+  mailbox.notice()
+}
+
+// No notice shows a bit from when it's masked until it's unmasked, whatever is posted.
+pub fn a_mask_holds(start: Mailbox, bits: Bits, later: [Action], k: Channel) -> Notice {
+  proved require has_bit(bits, k)
+  proved require every action in later {
+    if action is :unmask(lifted) { not has_bit(lifted, k) }
+  }
+
+  claim not has_bit(result.bits, k)
+
+  var mailbox = copy start
+  _ = mailbox.perform(:mask(bits))
+  for action in later {
+    invariant has_bit(mailbox.masked, k)
+
+    _ = mailbox.perform(action)
+  }
+
   mailbox.notice()
 }

@@ -38,6 +38,32 @@ pub fn Mailbox.notice(self) -> Notice {
 // Returns false, and changes nothing, if it's an acknowledgement of a sequence that's still to
 // come.
 pub fn Mailbox.perform(edit self, action: Action) -> Bool {
+  claim result == not (action is :acknowledge(quoted, _) and quoted > old @sequence)
+  claim if action is :subscribe or not result { self == old self }
+
+  // Only a mask or an unmask changes what's masked, and it changes just the bits that it names.
+  claim @masked == match action {
+    :mask(bits) => old @masked | bits
+    :unmask(bits) => old @masked & ~bits
+    :subscribe | :post(_) | :acknowledge(_, _) => old @masked
+  }
+
+  // Only a post raises a bit, and only an acknowledgement clears one, which is never a masked one.
+  claim match action {
+    :post(bits) => @pending == old @pending | bits
+    :acknowledge(_, bits) => @pending | (old @pending & bits & ~@masked) == old @pending
+    :subscribe | :mask(_) | :unmask(_) => @pending == old @pending
+  }
+
+  claim if action is :acknowledge(quoted, bits) and quoted == old @sequence {
+    @notice().bits & bits == 0
+  }
+
+  // A notice is due when its sequence is new, so nothing may change it without advancing that.
+  claim @sequence >= old @sequence
+  claim if @sequence == old @sequence { @notice() == (old self).notice() }
+  claim if action is :post(bits) and bits & ~@masked != 0 { @sequence > old @sequence }
+
   match action {
     :subscribe => {}
     :post(bits) => @post(bits)
@@ -47,6 +73,13 @@ pub fn Mailbox.perform(edit self, action: Action) -> Bool {
   }
 
   true
+}
+
+// This mailbox as it would be after the action, for claims, which can't call `perform`.
+pub fn Mailbox.after(self, action: Action) -> Mailbox {
+  var mailbox = copy self
+  _ = mailbox.perform(action)
+  mailbox
 }
 
 // A bit that's already pending counts as a new event too. Masked bits wait unannounced.

@@ -33,6 +33,12 @@ pub State is saved_state.Stored {
 pub const database = saved_state.Database<State>.new()
 
 pub fn State.mailbox(self, subscriber: ClientId) -> Mailbox {
+  claim if @mailboxes.row(subscriber) is some(saved) {
+    result == saved
+  } else {
+    result.pending == 0 and result.masked == 0
+  }
+
   @mailboxes.get(subscriber) else Mailbox()
 }
 
@@ -67,9 +73,44 @@ pub fn State.apply(edit self, request: Request) -> Refusal? {
 
   claim if result is not none or not is_new { @mailbox(request.subscriber) == was }
 
-  // A request is new only once, and no other becomes new again.
+  // A new request does to the saved mailbox just what `perform` does, and is refused only if it
+  // quotes a sequence that's still to come.
+  spec is_early = request.action is :acknowledge(quoted, _) and quoted > was.sequence
+  claim if is_new { @mailbox(request.subscriber) == was.after(request.action) }
+  claim if is_new {
+    if is_early { result is some(:future_sequence) } else { result is none }
+  }
+
+  // One that isn't new is confirmed only if it's the latest one again, and that was accepted.
+  claim if not is_new and (old self).latest_requests.row(counter_key(request)) is some(latest) {
+    is_repeat =
+      latest.was_accepted and latest.counter == request.counter and latest.tag == request.tag
+    result == if is_repeat { none } else { some(Refusal.old_counter(latest.counter)) }
+  }
+
+  claim if is_new {
+    @latest_requests.row(counter_key(request))
+      == LatestRequest { counter: request.counter, tag: request.tag, was_accepted: result is none }
+  }
+
+  // A request is new only once, and uses up the counters below its own. None becomes new again.
+  claim every same_or_older: Request {
+    if same_or_older.sender == request.sender
+        and same_or_older.subscriber == request.subscriber
+        and same_or_older.counter <= request.counter {
+      not @is_new(same_or_older)
+    }
+  }
+
   claim not @is_new(request)
   claim every other: Request { (old self).is_new(other) or not @is_new(other) }
+
+  // It uses up no counter of another sender's, or for another subscriber.
+  claim every other: Request {
+    if other.sender.id != request.sender.id or other.subscriber != request.subscriber {
+      @is_new(other) == (old self).is_new(other)
+    }
+  }
 
   // A new post is kept, and only an acknowledgement that names a bit takes it away.
   claim if is_new and request.action is :post(bits) {
@@ -87,6 +128,9 @@ pub fn State.apply(edit self, request: Request) -> Refusal? {
 
   var mailbox = @mailbox(subscriber)
   was_accepted = mailbox.perform(action)
+
+  // This makes the proof of the last claim quicker.
+  prove was.pending & ~mailbox.pending & ~acknowledged_bits(request) == 0 by { cases action }
 
   // Most requests only renew a subscription, so don't write a mailbox that hasn't changed.
   if mailbox != @mailbox(subscriber) { @mailboxes.put(subscriber, mailbox) }
