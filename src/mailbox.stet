@@ -49,9 +49,11 @@ pub fn Mailbox.perform(edit self, action: Action) -> Bool {
   }
 
   // Only a post raises a bit, and only an acknowledgement clears one, which is never a masked one.
+  claim old @pending & old @masked & ~@pending == 0
   claim match action {
     :post(bits) => @pending == old @pending | bits
-    :acknowledge(_, bits) => @pending | (old @pending & bits & ~@masked) == old @pending
+    :acknowledge(_, bits) =>
+      @pending & ~(old @pending) == 0 and old @pending & ~@pending & ~bits == 0
     :subscribe | :mask(_) | :unmask(_) => @pending == old @pending
   }
 

@@ -26,7 +26,25 @@ pub State is saved_state.Stored {
       before.mailboxes,
       (_, earlier, later) => later is some(now) and now.sequence >= (earlier?.sequence else 0),
     )
-    tx.guard_rule("no mailbox is removed, and no sequence goes back", only_advances)
+    kept_only_advances =
+      tx.keeps_rule("no mailbox is removed, and no sequence goes back", only_advances)
+    proved require kept_only_advances
+
+    masked_bits_wait = after.mailboxes.all_changes(before.mailboxes, (_, earlier, later) => {
+      was = earlier else return true
+      later is some(now) and was.pending & was.masked & ~now.pending == 0
+    })
+
+    kept_masked_bits_wait = tx.keeps_rule("no masked bit is cleared", masked_bits_wait)
+    proved require kept_masked_bits_wait
+
+    // If a counter were forgotten, a copy of an old request would pass for a new one.
+    counters_rise = after.latest_requests.all_changes(
+      before.latest_requests,
+      (_, earlier, later) => later is some(now) and now.counter >= (earlier?.counter else 0),
+    )
+    kept_counters_rise = tx.keeps_rule("no counter is removed or goes back", counters_rise)
+    proved require kept_counters_rise
   }
 }
 
@@ -119,6 +137,9 @@ pub fn State.apply(edit self, request: Request) -> Refusal? {
 
   claim was.pending & ~@mailbox(request.subscriber).pending & ~acknowledged_bits(request) == 0
 
+  // It never takes away one that's masked.
+  claim was.pending & was.masked & ~@mailbox(request.subscriber).pending == 0
+
   Request { counter, tag, subscriber, action, .. } = request
   key = counter_key(request)
   if @latest_requests.get(key) is some(latest) and counter <= latest.counter {
@@ -129,7 +150,7 @@ pub fn State.apply(edit self, request: Request) -> Refusal? {
   var mailbox = @mailbox(subscriber)
   was_accepted = mailbox.perform(action)
 
-  // This makes the proof of the last claim quicker.
+  // This makes the proof about acknowledged bits quicker.
   prove was.pending & ~mailbox.pending & ~acknowledged_bits(request) == 0 by { cases action }
 
   // Most requests only renew a subscription, so don't write a mailbox that hasn't changed.

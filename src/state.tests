@@ -81,3 +81,35 @@ test "the store refuses a change that would let a sequence be used again" {
   run_rules(before, after, edit tx)
   expect tx.broken_rule is not none
 }
+
+test "the store refuses a change that would clear a masked bit" {
+  var before = State {}
+  expect before.apply(request(100, 2, [1, 1, 0b1])) is none
+  expect before.apply(request(1, 4, [1, 0, 0b1])) is none
+
+  // No one request both unmasks a bit and clears it.
+  var after = copy before, tx = fake_tx("", Moment.epoch())
+  after.mailboxes.put(1, before.mailbox(1).after(:unmask(0b1)).after(:acknowledge(3, 0b1)))
+  run_rules(before, after, edit tx)
+  expect tx.broken_rule is not none
+}
+
+test "the store refuses a change that would let a request be replayed" {
+  post = request(100, 2, [2, 1, 0b1])
+  var before = State {}
+  expect before.apply(post) is none
+
+  var after = copy before, tx = fake_tx("", Moment.epoch())
+  if each(true, false) {
+    after.latest_requests.remove(counter_key(post))
+  } else {
+    after.latest_requests.put(counter_key(post), LatestRequest {
+      counter: 1,
+      tag: 0,
+      was_accepted: true,
+    })
+  }
+
+  run_rules(before, after, edit tx)
+  expect tx.broken_rule is not none
+}
