@@ -8,17 +8,28 @@ pub type ClientId = u32
 pub type Role = subscriber | publisher
 pub type Client { pub readonly id: ClientId, pub readonly role: Role, secret: [u8; 16] }
 
-pub fn Client.tag(self, bytes: [u8]) -> u64 { siphash.siphash(@secret, bytes) }
+pub fn Client.tag(self, bytes: [u8]) -> u64 {
+  claim result == siphash.siphash_spec(@secret, bytes, 2, 4)
+
+  siphash.siphash(@secret, bytes)
+}
 
 // Tells one secret from another without revealing either. No datagram's body is this short, so it
 // can't be used as a tag.
 pub fn Client.fingerprint(self) -> u64 { @tag("fingerprint") }
 
 pub type Clients { by_id: Map<ClientId, Client> = Map() }
+  claim every id, client in @by_id { client.id == id }
 
-pub fn Clients.get(self, id: ClientId) -> Client? { @by_id.get(id) }
+pub fn Clients.get(self, id: ClientId) -> Client? {
+  claim if result is some(client) { client.id == id }
+
+  @by_id.get(id)
+}
 
 pub fn Clients.subscriber(self, id: ClientId) -> Client? {
+  claim result == if @get(id)?.role == Role.subscriber { @get(id) } else { none }
+
   client = try @get(id)
   if client.role is :subscriber { client } else { none }
 }

@@ -26,6 +26,8 @@ pub type Request {
   pub readonly action: Action,
   pub readonly tag: u64,
 }
+  // Only a post can be about someone else's mailbox.
+  claim @action is :post(_) or @subscriber == @sender.id
 
 // Why a datagram gets no reply.
 pub type Dropped = malformed | unknown_client(ClientId) | wrong_tag(ClientId)
@@ -50,6 +52,21 @@ fn read_frame(bytes: [u8]) -> Frame? {
   }
 }
 
+// The README's table of requests. It says what these bytes ask for, if they're well formed.
+spec fn action_in(bytes: [u8]) -> Action? {
+  if bytes.size != 38 or bytes[0] != 1 { return none }
+  second = try bytes.be64(14)
+  third = try bytes.be64(22)
+  match bytes[1] {
+    1 if second == 0 and third == 0 => :subscribe
+    2 if second < 1 << 32 => :post(third)
+    3 => :acknowledge(second, third)
+    4 if second == 0 => :mask(third)
+    5 if second == 0 => :unmask(third)
+    else => none
+  }
+}
+
 pub fn parse_request(clients: Clients, bytes: [u8]) -> Request fails Dropped {
   // A request comes only from a datagram that has the tag of the listed client that it names.
   claim if succeeds {
@@ -57,6 +74,23 @@ pub fn parse_request(clients: Clients, bytes: [u8]) -> Request fails Dropped {
       and bytes.be32(2) is some(id)
       and clients.get(id) == result.sender
       and bytes.be64(30) == result.sender.tag(bytes[..30])
+  }
+
+  // Each of its fields is what the datagram says.
+  claim if succeeds {
+    action_in(bytes) == result.action
+      and bytes.be32(2) == result.sender.id
+      and bytes.be64(6) == result.counter
+      and bytes.be64(30) == result.tag
+      and (result.action is not :post(_) or bytes.be64(14) == u64(result.subscriber))
+  }
+
+  // Every well-formed request that has its client's tag is taken.
+  claim if action_in(bytes) is not none
+      and bytes.be32(2) is some(id)
+      and clients.get(id) is some(client)
+      and bytes.be64(30) == client.tag(bytes[..30]) {
+    succeeds
   }
 
   Frame { kind, client, words, tag } = read_frame(bytes) else fail :malformed
@@ -80,7 +114,21 @@ pub fn parse_request(clients: Clients, bytes: [u8]) -> Request fails Dropped {
   Request { sender, counter, subscriber, action, tag }
 }
 
+// True if the bytes are a whole datagram from the server, with the tag of the client that it's for.
+pub spec fn is_datagram(bytes: [u8], kind: u8, recipient: Client, words: [u64; 3]) -> Bool {
+  bytes.size == 38
+    and bytes[0] == 1
+    and bytes[1] == kind
+    and bytes.be32(2) == recipient.id
+    and bytes.be64(6) == words[0]
+    and bytes.be64(14) == words[1]
+    and bytes.be64(22) == words[2]
+    and bytes.be64(30) == recipient.tag(bytes[..30])
+}
+
 fn encode(kind: Kind, recipient: Client, words: [u64; 3]) -> List<u8> {
+  claim is_datagram(result, kind.code, recipient, words)
+
   var bytes: List<u8> = [version, kind.code]
   bytes.put_be32(recipient.id)
   for word in words { bytes.put_be64(word) }
@@ -90,6 +138,13 @@ fn encode(kind: Kind, recipient: Client, words: [u64; 3]) -> List<u8> {
 
 // A reply quotes its request's tag, so it can't be mistaken for the reply to any other.
 pub fn encode_reply(request: Request, refusal: Refusal?) -> List<u8> {
+  spec outcome_said = result.be64(14) else 0
+  spec detail_said = if refusal is some(:old_counter(latest)) { latest } else { 0 }
+  claim is_datagram(result, 129, request.sender, [request.tag, outcome_said, detail_said])
+
+  // A refusal is never reported as an acceptance.
+  claim (result.be64(14) == 0) == (refusal is none)
+
   (outcome, detail): (u64, u64) = match refusal {
     none => (0, 0)
     some(:try_again) => (1, 0)
@@ -103,7 +158,7 @@ pub fn encode_reply(request: Request, refusal: Refusal?) -> List<u8> {
 }
 
 pub fn encode_notice(subscriber: Client, notice: Notice) -> List<u8> {
-  claim result.be64(6) == notice.sequence and result.be64(14) == notice.bits
+  claim is_datagram(result, 130, subscriber, [notice.sequence, notice.bits, notice.masked])
 
   encode(:notice, subscriber, [notice.sequence, notice.bits, notice.masked])
 }
