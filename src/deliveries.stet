@@ -3,10 +3,11 @@
 import logging
 import net
 import tasks
+import server/saved_state
 import ./clients { Client, ClientId, Clients }
-import ./mailbox { Bits, Notice, Sequence }
+import ./mailbox { Bits, Mailbox, Notice, Sequence }
 import ./protocol
-import ./state { database }
+import ./state { State, database }
 
 const first_resend_delay = 1s
 const max_resend_delay = 30s
@@ -24,7 +25,7 @@ pub shared port Routes = RouteTable {
 const send_ended = tasks.Notify.new()
 
 // The latest notice that went to a subscriber, and how long to wait before it's sent again.
-data Sent { sequence: Sequence, at: MonotonicTime, delay: Duration }
+data Sent { sequence: Sequence, at: MonotonicTime, delay: Duration } where delay <= max_resend_delay
 
 // `counter` is that of the request which gave the address.
 type Route { peer: net.Peer, counter: u64, sent: Sent? = none }
@@ -39,11 +40,27 @@ pub type RouteTable {
 pub unique type Sending { subscriber: ClientId, bits: Bits }
   cleanup Routes.end_sending(subscriber, bits)
 
+spec fn RouteTable.address(self, subscriber: ClientId) -> net.Peer? {
+  @routes.get(subscriber)?.peer
+}
+
 pub fn RouteTable.new() -> RouteTable { RouteTable {} }
 
 // A new request shows where its subscriber is, and makes a notice due. A copy of one does neither,
 // or anyone who had overheard it could divert the subscriber's alarms.
 pub fn RouteTable.note_request(edit self, subscriber: ClientId, counter: u64, peer: net.Peer) {
+  spec was = (old self).routes.get(subscriber)
+  claim @routes.get(subscriber)
+    == if was is some(route) and counter <= route.counter {
+      was
+    } else {
+      some(Route { peer, counter })
+    }
+
+  claim every other: ClientId {
+    other == subscriber or @routes.get(other) == (old @routes).get(other)
+  }
+
   if @routes.get(subscriber) is some(route) and counter <= route.counter { return }
   @routes[subscriber] = Route { peer, counter }
 }
@@ -56,6 +73,18 @@ pub fn RouteTable.take_due(
   notice: Notice,
   now: MonotonicTime,
 ) -> net.Peer? {
+  // It goes only to the subscriber's own address, and no address changes.
+  claim result is none or result == (old self).address(subscriber)
+  claim every id: ClientId { @address(id) == (old self).address(id) }
+
+  // If there's an address, a notice is held back only if it was the last one sent, and either it
+  // shows nothing or that was under 30 s ago.
+  claim if result is none and (old @routes).get(subscriber) is some(route) {
+    route.sent is some(sent)
+      and sent.sequence == notice.sequence
+      and (notice.bits == 0 or now < sent.at + 30s)
+  }
+
   edit route = @routes.get(subscriber) else return none
   var delay = first_resend_delay
   if route.sent is some(sent) and sent.sequence == notice.sequence {
@@ -89,8 +118,27 @@ pub fn wait_for_sends(subscriber: ClientId, bits: Bits) -> Bool {
   send_ended.wait_until(() => not Routes.is_sending(subscriber, bits))
 }
 
+// True if the bytes show the subscriber every pending bit that it hasn't masked, and no other.
+spec fn is_notice_of(bytes: [u8], subscriber: Client, mailbox: Mailbox) -> Bool {
+  words = [mailbox.sequence, mailbox.pending & ~mailbox.masked, mailbox.masked]
+  protocol.is_datagram(bytes, 130, subscriber, words)
+}
+
 // The notice is read from what's on disk, so its sequence can't be used again after a crash.
 pub fn send_if_due(socket: net.Socket, subscriber: Client) {
+  // What's sent is the notice of the subscriber's saved mailbox, and it goes to its own address.
+  claim before Udp.reply(_, to, bytes) {
+    last saved_state.Database<State>.state returned saved
+      and is_notice_of(bytes, subscriber, saved.mailbox(subscriber.id))
+      and last Routes.take_due(id, _, _) returned some(address)
+      and id == subscriber.id
+      and address == to
+  }
+
+  // Every notice that's due is sent.
+  claim Routes.take_due called
+  claim Routes.take_due returned none or Udp.reply called
+
   notice = database.state().mailbox(subscriber.id).notice()
   peer = Routes.take_due(subscriber.id, notice, Clock.monotonic()) else return
   _sending = Routes.begin_sending(subscriber.id, notice.bits)

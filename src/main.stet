@@ -17,6 +17,9 @@ import ./state { database }
 // Only a request changes the saved alarms, and only a matching tag makes a request.
 claim never uses saved_state.Database.change except [requests.carry_out]
 
+// The server sends nothing but replies and notices, and the function for each has its own claims.
+claim never uses Udp except [net.listen_udp, Udp.receive, requests.reply, deliveries.send_if_due]
+
 data Options is cli.Cli {
   listen: net.Address,  // where clients send their datagrams
   clients: cli.File,    // the JSON file that lists the clients and their secrets
