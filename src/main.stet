@@ -20,6 +20,10 @@ claim never uses saved_state.Database.change except [requests.carry_out]
 // The server sends nothing but replies and notices, and the function for each has its own claims.
 claim never uses Udp except [net.listen_udp, Udp.receive, requests.reply, deliveries.send_if_due]
 
+// Only the function that handles a request replies to it, or gives its subscriber an address.
+claim never uses requests.reply except [requests.handle]
+claim never uses Routes.note_request except [requests.handle]
+
 data Options is cli.Cli {
   listen: net.Address,  // where clients send their datagrams
   clients: cli.File,    // the JSON file that lists the clients and their secrets

@@ -2,11 +2,12 @@
 import net
 import tasks
 import server/rules
+import server/saved_state
 import ./clients { Client, Clients, Role }
 import ./deliveries { Routes }
 import ./protocol { Refusal, Request }
 import ./refusals
-import ./state { database }
+import ./state { State, database }
 
 // Requests that wait for the disk together share one sync. Any more wait in the socket's buffer.
 const max_requests_at_once = 1024
@@ -29,6 +30,18 @@ pub fn serve(socket: net.Socket, clients: Clients) {
 // Tags are checked here, so that a flood of forgeries can't take up the workers. It loops past them
 // itself, since returning `:not_yet` for each one slows the pool to some 600 datagrams a second.
 fn receive(socket: net.Socket, clients: Clients) -> tasks.Next<Received> {
+  // It hands on the request that was in the latest datagram, with that datagram's sender.
+  claim before protocol.parse_request(listed, bytes) {
+    identical(listed, clients) and last Udp.receive(_, into, _) returned :ok(_, _) and into == bytes
+  }
+
+  claim if result is :ok(received) {
+    last protocol.parse_request returned request
+      and request == received.request
+      and last Udp.receive returned :ok(_, sender)
+      and sender == received.peer
+  }
+
   loop {
     var bytes = List<u8>()
     peer = match Udp.receive(socket, edit bytes, max_udp_size) {
@@ -47,6 +60,38 @@ fn receive(socket: net.Socket, clients: Clients) -> tasks.Next<Received> {
 }
 
 fn handle(socket: net.Socket, clients: Clients, received: Received) {
+  claim before carry_out(listed, request) {
+    identical(listed, clients) and request == received.request
+  }
+
+  // A reply says that a request was accepted only once it has been carried out.
+  claim before reply(_, to, refusal) {
+    to == received and (refusal is not none or carry_out returned _)
+  }
+
+  // Only a subscriber's own accepted request gives it an address.
+  claim before Routes.note_request(id, counter, peer) {
+    carry_out returned _
+      and received.request.sender.role is :subscriber
+      and id == received.request.sender.id
+      and counter == received.request.counter
+      and peer == received.peer
+  }
+
+  // A mask is confirmed only when no notice that shows its bits is still being sent.
+  claim before reply(_, _, refusal) {
+    if refusal is none and received.request.action is :mask(bits) {
+      deliveries.wait_for_sends(received.request.subscriber, bits) returned true
+    }
+  }
+
+  // Unless the server is stopping, each request gets a reply, and each accepted one any notice due.
+  claim deliveries.wait_for_sends returned false or reply called
+  claim after carry_out returned subscriber {
+    deliveries.wait_for_sends returned false
+      or deliveries.send_if_due(subscriber: subscriber) called
+  }
+
   Received { request, peer } = received
   subscriber = carry_out(clients, request) catch refusal {
     refusals.log_refused(peer, request, refusal)
@@ -57,8 +102,7 @@ fn handle(socket: net.Socket, clients: Clients, received: Received) {
     Routes.note_request(subscriber.id, request.counter, peer)
   }
 
-  // A notice from before the mask may still be waiting for the socket, and mustn't follow the
-  // reply.
+  // A notice from before the mask may still be waiting for the socket, and has to leave first.
   if request.action is :mask(bits) and not deliveries.wait_for_sends(subscriber.id, bits) { return }
 
   reply(socket, received, none)
@@ -67,6 +111,19 @@ fn handle(socket: net.Socket, clients: Clients, received: Received) {
 
 // Returns the request's subscriber, once the change is on disk.
 fn carry_out(clients: Clients, request: Request) -> Client fails Refusal {
+  // Only a publisher may post, only to a listed subscriber, and it may do nothing else.
+  spec is_allowed = (request.sender.role is :publisher) == (request.action is :post(_))
+    and clients.get(request.subscriber)?.role == Role.subscriber
+  claim before State.apply(_, applied) { is_allowed and applied == request }
+
+  // An allowed request always reaches the store, and succeeds only if that accepts and saves it.
+  claim if is_allowed { saved_state.Database.change called }
+  claim if succeeds {
+    State.apply returned none and saved_state.Database<State>.change<Refusal?> returned none
+  }
+
+  claim if succeeds { result == clients.get(request.subscriber) }
+
   needed_role: Role = if request.action is :post(_) { :publisher } else { :subscriber }
   if request.sender.role != needed_role { fail :forbidden }
   subscriber = clients.subscriber(request.subscriber) else fail :unknown_subscriber
@@ -81,5 +138,9 @@ fn carry_out(clients: Clients, request: Request) -> Client fails Refusal {
 
 // If the reply is lost, the client sends its request again.
 fn reply(socket: net.Socket, to: Received, refusal: Refusal?) {
+  claim before Udp.reply(_, peer, bytes) {
+    peer == to.peer and bytes == protocol.encode_reply(to.request, refusal)
+  }
+
   _ = Udp.reply(socket, to.peer, protocol.encode_reply(to.request, refusal))
 }
