@@ -20,6 +20,9 @@ test "a mistake in the list of clients stops the server, and no secret is logged
     (`"0202`, `"02`, "the secret of client 2 has to be 32 hex digits"),
     (`"0202`, `"zz02`, "the secret of client 2 has to be 32 hex digits"),
     (`"id": 2,`, `"id": 4294967296,`, "id must be 0 to 4294967295"),
+    (`"id": 2,`, `"id": "02020202",`, "id must be a whole number"),
+    (`"0202`, `0202`, "has a syntax error"),
+    (`"secret": "0202`, `"secret": "", "0202`, "has a syntax error"),
   )
   text = agents.clients_json.replace(right, wrong)
   scenarios.run(main, autostart: false, files: [("clients.json", text)], () => {

@@ -1,5 +1,7 @@
 // The datagrams. Each has a version, a kind, a client's id, three 64-bit words and a tag, all
 // big-endian. They're all one size, so a reply is never larger than the request that it answers.
+part secrecy
+
 import ./clients { Client, ClientId, Clients }
 import ./mailbox { Action, Notice }
 

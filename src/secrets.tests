@@ -1,0 +1,59 @@
+// A client's secret must not show in the log, on the disk, or in what anyone else is sent.
+import arrays
+import codec
+import server/scenarios {
+  checkpoint, count_writes_containing, run_command, start, wait, write_file,
+}
+import ./agents { Agent, accepted, with_server }
+
+with scenarios
+
+fn restart_with_panel_secret(secret: [u8; 16]) {
+  write_file("clients.json", agents.clients_json.replace("01".repeat(16), codec.hex(secret)))
+  start([])
+  wait(1s)
+}
+
+// Every datagram and log line is compared whole, so none can depend on the secret.
+test "whatever a subscriber's secret is, the log and the other clients get the same" (
+  secret: [u8; 16],
+) {
+  with_server(() => {
+    restart_with_panel_secret(secret)
+    var sensor = Agent(100, "sensor"), pager = Agent(2, "pager")
+    var panel = Agent { ..Agent(1, "panel"), secret }
+    var forger = Agent { ..Agent(1, "forger"), secret }
+    forger.secret[0] ^= 1
+
+    since = checkpoint()
+    expect sensor.ask(sensor.request(2, 1, 0b1)) == (accepted, 0)
+    expect sensor.ask(sensor.datagram(2, [1, 1, 0b10])) == (agents.old_counter, 1)
+    expect pager.ask(pager.request(2, 1, 0b1)) == (agents.forbidden, 0)
+    expect pager.subscribe() == accepted and pager.whole_notice() == [0, 0, 0]
+    expect forger.acknowledge(1, 0b1) is none
+    expect panel.acknowledge(2, 0b1) == agents.future_sequence
+    expect panel.acknowledge(1, 0b1) == accepted and panel.notice() == (2, 0)
+    expect since.log_lines() == [
+      `warn: refused a datagram reason="old_counter" client=100 from="127.0.0.1:40002"`,
+      `warn: refused a datagram reason="forbidden" client=2 from="127.0.0.1:40003"`,
+      "info: sent a notice subscriber=2 sequence=0 bits=0x0000000000000000",
+      `warn: refused a datagram reason="wrong_tag" client=1 from="127.0.0.1:40005"`,
+      `warn: refused a datagram reason="future_sequence" client=1 from="127.0.0.1:40004"`,
+      "info: sent a notice subscriber=1 sequence=2 bits=0x0000000000000000",
+    ]
+  })
+}
+
+test "a secret is never written to the disk or the log" {
+  letters = "a secret of text"
+  secret: [u8; 16] = arrays.filled_by(i => letters[i])
+  with_server(() => {
+    since = checkpoint()
+    restart_with_panel_secret(secret)
+    var panel = Agent { ..Agent(1, "panel"), secret }
+    expect panel.mask(0b1) == accepted
+    for text in [letters, codec.hex(secret)] {
+      expect count_writes_containing(text) == 0 and since.places_reached(text).is_empty()
+    }
+  })
+}
