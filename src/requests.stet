@@ -64,9 +64,15 @@ fn handle(socket: net.Socket, clients: Clients, received: Received) {
     identical(listed, clients) and request == received.request
   }
 
-  // A reply says that a request was accepted only once it has been carried out.
+  // A reply says that a request was accepted only once it has been carried out, and otherwise gives
+  // the reason that it was refused for.
   claim before reply(_, to, refusal) {
-    to == received and (refusal is not none or carry_out returned _)
+    to == received
+      and if refusal is some(reason) {
+        any carry_out failed cause { cause == reason }
+      } else {
+        carry_out returned _
+      }
   }
 
   // Only a subscriber's own accepted request gives it an address.
@@ -123,6 +129,9 @@ fn carry_out(clients: Clients, request: Request) -> Client fails Refusal {
   }
 
   claim if succeeds { result == clients.get(request.subscriber) }
+
+  // The only number in a refusal is the one that `apply` gave, which is the sender's own counter.
+  claim if fails :old_counter(latest) { State.apply returned some(Refusal.old_counter(latest)) }
 
   needed_role: Role = if request.action is :post(_) { :publisher } else { :subscriber }
   if request.sender.role != needed_role { fail :forbidden }
