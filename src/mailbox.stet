@@ -66,6 +66,15 @@ pub fn Mailbox.perform(edit self, action: Action) -> Bool {
   claim if @sequence == old @sequence { @notice() == (old self).notice() }
   claim if action is :post(bits) and bits & ~@masked != 0 { @sequence > old @sequence }
 
+  // A bit that counts as shown since an earlier sequence was shown before this action too.
+  claim every k in 0..64 {
+    if has_bit(@pending, k) and not has_bit(@masked, k) and @shown_since[k] <= old @sequence {
+      has_bit(old @pending, k)
+        and not has_bit(old @masked, k)
+        and @shown_since[k] == (old @shown_since)[k]
+    }
+  }
+
   match action {
     :subscribe => {}
     :post(bits) => @post(bits)
