@@ -151,7 +151,7 @@ pub fn State.apply(edit self, request: Request) -> Refusal? {
   was_accepted = mailbox.perform(action)
 
   // This makes the proof about acknowledged bits quicker.
-  prove was.pending & ~mailbox.pending & ~acknowledged_bits(request) == 0 by { cases action }
+  prove was.pending & ~mailbox.pending & ~acknowledged_bits(request) == 0
 
   // Most requests only renew a subscription, so don't write a mailbox that hasn't changed.
   if mailbox != @mailbox(subscriber) { @mailboxes.put(subscriber, mailbox) }
