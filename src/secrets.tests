@@ -1,5 +1,4 @@
 // A client's secret must not show in the log, on the disk, or in what anyone else is sent.
-import arrays
 import codec
 import server/scenarios {
   checkpoint, count_writes_containing, run_command, start, wait, write_file,
@@ -45,15 +44,18 @@ test "whatever a subscriber's secret is, the log and the other clients get the s
 }
 
 test "a secret is never written to the disk or the log" {
-  letters = "a secret of text"
-  secret: [u8; 16] = arrays.filled_by(i => letters[i])
+  secret = [u8('z'); 16]
   with_server(() => {
     since = checkpoint()
     restart_with_panel_secret(secret)
     var panel = Agent { ..Agent(1, "panel"), secret }
-    expect panel.mask(0b1) == accepted
-    for text in [letters, codec.hex(secret)] {
+    expect panel.mask(0b1) == accepted and panel.notice() == (1, 0)
+    for text in ["z".repeat(16), codec.hex(secret)] {
       expect count_writes_containing(text) == 0 and since.places_reached(text).is_empty()
     }
+
+    // The same searches do find what's meant to be there.
+    expect count_writes_containing("mailboxes") > 0
+    expect since.places_reached("subscriber=1") == [:log]
   })
 }
