@@ -14,6 +14,8 @@
 4. No alarm disappears until I acknowledge it, even if the server loses power.
 5. A datagram whose tag doesn't match changes nothing.
 6. A copy of an old datagram can't mask my alarms, clear them or raise them again.
+7. A datagram that's dropped or refused never changes where my alarms are sent.
+8. My secret never shows in a datagram, the log or the saved data.
 
 ## Other rules
 - A post of a bit that's already pending is a new event, and advances the sequence. Several posts of one bit are cleared by one acknowledgement of the last.

@@ -59,14 +59,37 @@ A client has to do these things:
 A notice is sent after each new request that's accepted from the subscriber, and whenever its sequence changes. While it shows any bits, it's sent again after 1, 2, 4, 8 and 16 seconds, and then every 30.
 
 ## What's proved
-These are about the functions that change a mailbox, check a datagram and build a notice. They take the store's tables on trust.
-- A posted bit stays pending through any run of actions whose acknowledgements quote a sequence from before the post.
+**Alarms,** for any run of actions on a mailbox:
+- A posted bit stays pending through any run whose acknowledgements quote a sequence from before the post.
 - An acknowledgement clears only bits that it names, and that were in the notice whose sequence it quotes. If it quotes the current sequence, it clears all of those.
-- A notice has every pending bit that isn't masked, and none that is. A masked bit that's pending is in the notice once it's unmasked, whatever was done in between.
-- A new post's bits become pending, and no request but an acknowledgement that names a bit takes it away.
-- A request that's refused, or whose counter isn't new, changes no mailbox. No request changes more than one.
-- A datagram becomes a request only if it has the tag of the client that it names, and only the function that carries out a request changes the saved alarms.
+- No notice that's built between a mask and its unmask shows the bit. A masked bit that's pending is in the notice once it's unmasked, whatever was done in between.
+- Only a post raises a bit, only an acknowledgement clears one, and only a mask or an unmask changes what's masked. A notice never changes unless its sequence does.
 
-Every change is also checked as it's saved, so that no mailbox is removed and no sequence goes back.
+**Requests:**
+- A datagram becomes a request if and only if it's well formed and has the SipHash-2-4 tag of the listed client that it names. Its action, counter and subscriber are what its bytes say.
+- Only a publisher may post, only to a listed subscriber, and it may do nothing else. A subscriber acts only on its own mailbox. Every request that's allowed is given to the store.
+- A request whose counter is new performs exactly its action on its subscriber's saved mailbox, so the rules above hold for what's saved. It's refused there only if it quotes a future sequence.
+- A request that's refused, or whose counter isn't new, changes no mailbox. The exception is `try_again`, after which the change may have been saved. No request is new twice, or changes more than one mailbox.
+- A reply says `accepted` only after the store has accepted the request and reported it saved.
+- Only the function that carries out a request makes a change in the store. No change removes a mailbox or a counter, takes back a sequence or a counter, or clears a masked bit. Those rules are also checked as each change is saved.
 
-The rest is only tested: that the tag is SipHash-2-4, how a request's fields are read, who may make which request, that mask and unmask requests take effect, when and where notices are sent, the log, and that confirmed changes survive crashes, power failures and a bad disk. The tests include a comparison with a plain model, and a run of the built server with 10,000 subscribers.
+**Notices and addresses:**
+- The server sends only replies and notices. A notice's bytes have the sequence, the mask and exactly the unmasked pending bits of the saved mailbox that was just read, with its subscriber's id and tag.
+- A notice goes to its subscriber's address. Only that subscriber's own accepted request sets that, and only one with a higher counter moves it.
+- When the server checks whether a notice is due, it sends it to a subscriber that has an address, unless that notice was the last one sent and either shows nothing or went less than 30 seconds ago.
+
+**Secrets:**
+- If a datagram doesn't have a client's tag, that client's secret makes no difference to whether it's dropped, or why. The only number in a refusal is the sender's own counter. This says nothing about timing.
+
+### Where the proofs stop
+They're about one request or one notice at a time, and cover the calls that return. They take on trust the store, the sockets and the pool of workers that passes each request from the socket to its handler. They don't show that SipHash is hard to forge, or that the store's change does nothing besides applying the request and keeping the rules above.
+
+### What's only tested
+- That no notice shows a bit after its mask is confirmed, when the mask races a post, a resend or a send that's held up. It's proved that the reply waits for such sends, but keeping track of them is only tested.
+- That a late acknowledgement still clears the older bits.
+- That the server keeps receiving and checking for due notices, and the delays between resends.
+- That confirmed changes survive crashes, power failures and a bad disk, and that a subscriber's alarms survive its being taken off the list.
+- The code of each refusal, the exit codes, reading the list of clients, and the log.
+- That no secret is written to the log or the disk.
+
+The tests include a comparison with a plain model, and a run of the built server with 10,000 subscribers.
