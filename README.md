@@ -79,10 +79,10 @@ A notice is sent after each new request that's accepted from the subscriber, and
 - When the server checks whether a notice is due, it sends it to a subscriber that has an address, unless that notice was the last one sent and either shows nothing or went less than 30 seconds ago.
 
 **Secrets:**
-- If a datagram doesn't have a client's tag, that client's secret makes no difference to whether it's dropped, or why. The only number in a refusal is the sender's own counter. This says nothing about timing.
+- If a datagram doesn't have a client's tag, that client's secret makes no difference to whether it's dropped, or why. The only detail in a refusal is the sender's own counter. This says nothing about timing.
 
 ### Where the proofs stop
-They're about one request or one notice at a time, and cover the calls that return. They take on trust the store, the sockets and the pool of workers that passes each request from the socket to its handler. They don't show that SipHash is hard to forge, or that the store's change does nothing besides applying the request and keeping the rules above.
+They're about one request or one notice at a time, and cover the calls that return. They take on trust the store, the sockets and the pool of workers that passes each request from the socket to its handler. They don't show that SipHash is hard to forge. The line that gives the store its change is proved to apply the right request, but it's only tested that it applies it to the saved state and does nothing else.
 
 ### What's only tested
 - That no notice shows a bit after its mask is confirmed, when the mask races a post, a resend or a send that's held up. It's proved that the reply waits for such sends, but keeping track of them is only tested.

@@ -36,6 +36,9 @@ pub type RouteTable {
   // The notices whose sends haven't returned. A send waits while the socket's buffer is full.
   sending: List<(ClientId, Bits)> = [],
 }
+  claim every method except [note_request] {
+    every id: ClientId { @address(id) == (old self).address(id) }
+  }
 
 pub unique type Sending { subscriber: ClientId, bits: Bits }
   cleanup Routes.end_sending(subscriber, bits)
@@ -73,9 +76,15 @@ pub fn RouteTable.take_due(
   notice: Notice,
   now: MonotonicTime,
 ) -> net.Peer? {
-  // It goes only to the subscriber's own address, and no address changes.
+  // It goes only to the subscriber's own address, and only then is it counted as sent.
   claim result is none or result == (old self).address(subscriber)
-  claim every id: ClientId { @address(id) == (old self).address(id) }
+  claim every id: ClientId {
+    if id == subscriber and result is not none {
+      @routes.get(id)?.sent is some(sent) and sent.sequence == notice.sequence and sent.at == now
+    } else {
+      @routes.get(id) == (old @routes).get(id)
+    }
+  }
 
   // If there's an address, a notice is held back only if it was the last one sent, and either it
   // shows nothing or that was under 30 s ago.
@@ -136,6 +145,14 @@ pub fn send_if_due(socket: net.Socket, subscriber: Client) {
   }
 
   // Every notice that's due is sent.
+  claim before Routes.take_due(id, checked, now) {
+    id == subscriber.id
+      and last saved_state.Database<State>.state returned saved
+      and checked == saved.mailbox(id).notice()
+      and last Clock.monotonic returned time
+      and time == now
+  }
+
   claim Routes.take_due called
   claim Routes.take_due returned none or Udp.reply called
 
