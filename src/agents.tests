@@ -1,4 +1,5 @@
 // Clients for the scenario tests. They build and read datagrams without the server's code.
+import codec
 import siphash
 import server/scenarios { udp_connect_to, write_bytes }
 import ./main
@@ -15,6 +16,15 @@ pub const clients_json = """
     ]
   }
   """
+
+// Another list of clients, in which each byte of a secret is its client's id too.
+pub fn list_of(subscribers: [u8], publishers: [u8]) -> Text {
+  "\{\"subscribers\": [{entries(subscribers)}], \"publishers\": [{entries(publishers)}]}"
+}
+
+fn entries(ids: [u8]) -> Text {
+  ids.map(id => "\{\"id\": {id}, \"secret\": \"{codec.hex([id; 16])}\"}").join(", ")
+}
 
 pub fn with_server(scene: fn()) {
   scenarios.run(

@@ -169,3 +169,35 @@ test "an acknowledgement that came too early is still refused when the sequence 
     expect panel.subscribe() == accepted and panel.notice() == (1, 0b1)
   })
 }
+
+test "a post to an unlisted subscriber is still refused once that subscriber is listed" {
+  with_server(() => {
+    var sensor = Agent(100, "sensor")
+    post = sensor.request(2, 3, 0b1)
+    expect sensor.send(post) == unknown_subscriber
+
+    write_file("clients.json", agents.list_of(subscribers: [3], publishers: [100]))
+    start([])
+    expect Agent(100, "eavesdropper").send(post) == old_counter
+
+    var pager = Agent(3, "pager")
+    expect pager.subscribe() == accepted and pager.notice() == (0, 0)
+    expect sensor.post(3, 0b10) == accepted and pager.notice() == (1, 0b10)
+  })
+}
+
+test "a forbidden mask is still refused once its sender is listed as a subscriber" {
+  with_server(() => {
+    var panel = Agent(101, "panel")
+    mask = panel.request(4, 0, 0b1)
+    expect panel.send(mask) == forbidden
+
+    write_file("clients.json", agents.list_of(subscribers: [101], publishers: [100]))
+    start([])
+    expect Agent(101, "eavesdropper").send(mask) == old_counter
+
+    var sensor = Agent(100, "sensor")
+    expect sensor.post(101, 0b1) == accepted
+    expect panel.subscribe() == accepted and panel.whole_notice() == [1, 0b1, 0]
+  })
+}
