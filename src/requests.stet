@@ -130,6 +130,9 @@ fn carry_out(clients: Clients, request: Request) -> Client fails Refusal {
 
   claim if succeeds { result == clients.get(request.subscriber) }
 
+  // Any answer but `try_again` is final, so it's given only once the store has a record of it.
+  claim fails :try_again or saved_state.Database.change returned _
+
   // The only number in a refusal is the one that `apply` gave, which is the sender's own counter.
   claim if fails :old_counter(latest) { State.apply returned some(Refusal.old_counter(latest)) }
 

@@ -1,0 +1,63 @@
+// Copies of old datagrams, which anyone who overheard them can send.
+import server/scenarios { power_loss, start, stored_rows, write_file }
+import ./agents { Agent, accepted, try_again, with_server }
+
+with scenarios
+
+// With only two clients, random requests often meet.
+type Id = u8 where 1 <= it <= 2
+type Role = subscriber | publisher | unlisted
+type Quoted = u64 where it <= 2
+
+type Request = subscribe | post(to: Id) | acknowledge(Quoted) | mask | unmask
+type Requests = List<(Id, Request)> where it.size <= 6
+
+// The requests that are made while clients 1 and 2 have these roles.
+data Period { roles: [Role; 2], requests: Requests }
+
+fn restart_with(roles: [Role; 2]) {
+  ids: List<u8> = [1, 2]
+  subscribers = ids.filter(id => roles[id - 1] is :subscriber)
+  publishers = ids.filter(id => roles[id - 1] is :publisher)
+  write_file("clients.json", agents.list_of(subscribers, publishers))
+  power_loss()
+  start([])
+}
+
+fn Agent.datagram_of(edit self, request: Request) -> List<u8> {
+  match request {
+    :subscribe => @request(1, 0, 0)
+    :post(to) => @request(2, u64(to), 0b1)
+    :acknowledge(quoted) => @request(3, quoted, 0b1)
+    :mask => @request(4, 0, 0b1)
+    :unmask => @request(5, 0, 0b1)
+  }
+}
+
+data Answered { sender: Id, datagram: List<u8>, was_accepted: Bool }
+
+test "however the list changes, a copy of a request that was answered changes no mailbox" (
+  periods: [Period; 3],
+) {
+  with_server(() => {
+    var clients = [Agent(1, "first"), Agent(2, "second")], answered = List<Answered>()
+    for period in periods {
+      restart_with(period.roles)
+      for (sender, request) in period.requests {
+        edit client = clients[sender - 1]
+        datagram = client.datagram_of(request)
+        outcome = client.send_and_listen(datagram).0 else continue
+        expect outcome != try_again
+        answered.push(Answered { sender, datagram, was_accepted: outcome == accepted })
+      }
+
+      before = stored_rows("mailboxes")
+      for original in answered {
+        sender = original.sender
+        (outcome, _) = Agent(sender, "eavesdropper {sender}").send_and_listen(original.datagram)
+        expect stored_rows("mailboxes") == before
+        expect original.was_accepted or outcome != accepted
+      }
+    }
+  })
+}
