@@ -25,6 +25,8 @@
 - An acknowledgement is accepted even if it clears nothing. The notice that follows says what's left.
 - Posts wait for a subscriber that has never subscribed. One that's taken off the list keeps its alarms, and gets them if its id is listed again.
 - Counters are kept for each sender, subscriber and secret, so a new secret may start from any counter.
+- A refused request uses up its counter, unless the answer is `try_again`. So once the list of clients is corrected, it has to be made again with a higher one.
+- `forbidden` and `unknown_subscriber` can start at most 10,000 counters for one sender and secret. After that, a request that would start another gets `try_again`. Requests that are allowed aren't limited.
 - A copy of a subscriber's latest request doesn't move its address, unless the server has none. The tag doesn't cover the address, so whoever gets a captured request to the server first receives the notices until the subscriber's next request. They can't clear anything.
 - While nothing can be saved, every new request gets `try_again`, even a subscription. Notices still go to the addresses that the server has.
 - At most 100 lines about refusals are logged each second, and one more says how many were left out.

@@ -70,8 +70,8 @@ A notice is sent after each new request that's accepted from the subscriber, and
 - Only a publisher may post, only to a listed subscriber, and it may do nothing else. A subscriber acts only on its own mailbox. Every request that's allowed is given to the store.
 - A request whose counter is new performs exactly its action on its subscriber's saved mailbox, so the rules above hold for what's saved. It's refused there only if it quotes a future sequence.
 - A request that's refused, or whose counter isn't new, changes no mailbox. The exception is `try_again`, after which the change may have been saved. No request is new twice, or changes more than one mailbox.
-- A reply says `accepted` only after the store has accepted the request and reported it saved.
-- Only the function that carries out a request makes a change in the store. No change removes a mailbox or a counter, takes back a sequence or a counter, or clears a masked bit. Those rules are also checked as each change is saved.
+- A reply says `accepted` only after the store has accepted the request and reported it saved. A refusal other than `try_again` also waits for the store, and after either answer the request's counter isn't new, whatever the list of clients says later.
+- Only the function that handles a request makes a change in the store. No change removes a mailbox or a counter, takes back a sequence or a counter, or clears a masked bit. Those rules are also checked as each change is saved.
 
 **Notices and addresses:**
 - The server sends only replies and notices. A notice's bytes have the sequence, the mask and exactly the unmasked pending bits of the saved mailbox that was just read, with its subscriber's id and tag.
@@ -89,7 +89,7 @@ They're about one request or one notice at a time, and cover the calls that retu
 - That a late acknowledgement still clears the older bits.
 - That the server keeps receiving and checking for due notices, and the delays between resends.
 - That confirmed changes survive crashes, power failures and a bad disk, and that a subscriber's alarms survive its being taken off the list.
-- The code of each refusal, the exit codes, reading the list of clients, and the log.
+- The code of each refusal, the limit on counters for refusals, the exit codes, reading the list of clients, and the log.
 - That no secret is written to the log or the disk.
 
 The tests include a comparison with a plain model, and a run of the built server with 10,000 subscribers.

@@ -37,7 +37,14 @@ test "notices follow a subscriber's new request, but not a copy of one" {
   })
 }
 
-type Rejected = wrong_tag | malformed | forbidden | old_counter | future_sequence | try_again
+type Rejected =
+  | wrong_tag
+  | malformed
+  | forbidden
+  | post_to_itself
+  | old_counter
+  | future_sequence
+  | try_again
 
 // Sends a datagram that names this subscriber, and that the server drops or refuses. The subscriber
 // has used counter 5, and hasn't seen sequence 9.
@@ -45,7 +52,8 @@ fn Agent.send_rejected(self, reason: Rejected) {
   match reason {
     :wrong_tag => expect @send(Agent { ..self, secret: [2; 16] }.datagram(1, [9, 0, 0])) is none
     :malformed => expect @send(@datagram(1, [9, 0, 0b1])) is none
-    :forbidden => expect @send(@datagram(2, [9, 1, 0b1])) == agents.forbidden
+    :forbidden => expect @send(@datagram(2, [9, 2, 0b1])) == agents.forbidden
+    :post_to_itself => expect @send(@datagram(2, [6, 1, 0b1])) == agents.forbidden
     :old_counter => expect @send(@datagram(4, [5, 0, 0b1])) == old_counter
     :future_sequence => expect @send(@datagram(3, [6, 9, 0b1])) == future_sequence
     :try_again => {

@@ -130,15 +130,21 @@ fn carry_out(clients: Clients, request: Request) -> Client fails Refusal {
 
   claim if succeeds { result == clients.get(request.subscriber) }
 
-  // Any answer but `try_again` is final, so it's given only once the store has a record of it.
+  // Any answer but `try_again` is final, so it's given only once the store has a record of it. A
+  // refusal is the one that `apply` gave, or else is for a request that isn't allowed.
   claim fails :try_again or saved_state.Database.change returned _
+  claim before State.refuse(_, refused) { not is_allowed and refused == request }
+  claim if fails reason and reason is not :try_again {
+    if is_allowed { State.apply returned some(reason) } else { State.refuse returned true }
+  }
 
   // The only number in a refusal is the one that `apply` gave, which is the sender's own counter.
   claim if fails :old_counter(latest) { State.apply returned some(Refusal.old_counter(latest)) }
 
   needed_role: Role = if request.action is :post(_) { :publisher } else { :subscriber }
-  if request.sender.role != needed_role { fail :forbidden }
-  subscriber = clients.subscriber(request.subscriber) else fail :unknown_subscriber
+  if request.sender.role != needed_role { fail turn_down(request, :forbidden) }
+  subscriber =
+    clients.subscriber(request.subscriber) else fail turn_down(request, :unknown_subscriber)
   refusal = database.change(rules.no_caller(), (state, _) => state.apply(request)) catch e {
     refusals.log_unsaved(e)
     fail :try_again
@@ -146,6 +152,16 @@ fn carry_out(clients: Clients, request: Request) -> Client fails Refusal {
 
   if refusal is some(reason) { fail reason }
   subscriber
+}
+
+// Returns the reason once the refusal is on disk, or `try_again` if it may not be.
+fn turn_down(request: Request, reason: Refusal) -> Refusal {
+  was_recorded = database.change(rules.no_caller(), (state, _) => state.refuse(request)) catch e {
+    refusals.log_unsaved(e)
+    return :try_again
+  }
+
+  if was_recorded { reason } else { :try_again }
 }
 
 // If the reply is lost, the client sends its request again.

@@ -201,3 +201,25 @@ test "a forbidden mask is still refused once its sender is listed as a subscribe
     expect panel.subscribe() == accepted and panel.whole_notice() == [1, 0b1, 0]
   })
 }
+
+test "a refusal isn't final until it's on disk, and is the same when it's repeated" {
+  with_server(() => {
+    var sensor = Agent(100, "sensor")
+    (request, refusal) =
+      each((sensor.request(2, 3, 0b1), unknown_subscriber), (sensor.request(1, 0, 0), forbidden))
+    set_disk_fault(:full)
+    expect sensor.send(request) == try_again
+
+    set_disk_fault(:ok)
+    expect sensor.send(request) == refusal and sensor.send(request) == refusal
+  })
+}
+
+test "a post to an unlisted subscriber doesn't hold up an earlier one that it overtook" {
+  with_server(() => {
+    var sensor = Agent(100, "sensor")
+    overtaken = sensor.request(2, 1, 0b1)
+    expect sensor.post(3, 0b1) == unknown_subscriber
+    expect sensor.send(overtaken) == accepted
+  })
+}

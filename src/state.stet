@@ -12,9 +12,15 @@ CounterKey is Ordered
 
 data LatestRequest { counter: u64, tag: u64, was_accepted: Bool }
 
+// A refused post can name any id, so without a limit one client could fill the store with counters.
+const max_counters_from_refusals = 10_000
+
 pub type State {
   mailboxes: store.Table<ClientId, Mailbox> = store.Table(),
   latest_requests: store.Table<CounterKey, LatestRequest> = store.Table(),
+
+  // How many counters began with a call of `refuse`, for each sender and secret's fingerprint.
+  counters_from_refusals: store.Table<(ClientId, u64), Int> = store.Table(),
 }
 
 pub State is store.Tables
@@ -160,4 +166,41 @@ pub fn State.apply(edit self, request: Request) -> Refusal? {
   // alarms once the sequence had caught up.
   @latest_requests.put(key, LatestRequest { counter, tag, was_accepted })
   if was_accepted { none } else { :future_sequence }
+}
+
+// Uses up the counter of a request that the list of clients doesn't allow. Otherwise a copy of it
+// would be carried out once the list had changed. Returns false if its sender is out of room.
+pub fn State.refuse(edit self, request: Request) -> Bool {
+  claim every id: ClientId { @mailbox(id) == (old self).mailbox(id) }
+  claim if result { not @is_new(request) }
+
+  // No request becomes new again, and the counters for other senders and subscribers are untouched.
+  claim every other: Request { (old self).is_new(other) or not @is_new(other) }
+  claim every other: Request {
+    if other.sender.id != request.sender.id or other.subscriber != request.subscriber {
+      @is_new(other) == (old self).is_new(other)
+    }
+  }
+
+  // No copy of it will be confirmed as a repeat, unless it had been accepted before.
+  claim @latest_requests.row(counter_key(request))
+    == if result and (old self).is_new(request) {
+      some(LatestRequest { counter: request.counter, tag: request.tag, was_accepted: false })
+    } else {
+      (old self).latest_requests.row(counter_key(request))
+    }
+
+  Request { counter, tag, .. } = request
+  key = counter_key(request)
+  if @latest_requests.get(key) is some(latest) {
+    if counter <= latest.counter { return true }
+  } else {
+    owner = (key.sender, key.fingerprint)
+    so_far = @counters_from_refusals.get(owner) else 0
+    if so_far >= max_counters_from_refusals { return false }
+    @counters_from_refusals.put(owner, so_far + 1)
+  }
+
+  @latest_requests.put(key, LatestRequest { counter, tag, was_accepted: false })
+  true
 }

@@ -113,3 +113,20 @@ test "the store refuses a change that would let a request be replayed" {
   run_rules(before, after, edit tx)
   expect tx.broken_rule is not none
 }
+
+test "refusals can start only so many counters for one sender, and that stops nothing else" {
+  var state = State {}
+  expect state.apply(request(100, 2, [1, 1, 0b1])) is none
+  for id in 0..max_counters_from_refusals {
+    expect state.refuse(request(100, 2, [1, u64(1000 + id), 0b1]))
+  }
+
+  counters = state.latest_requests.size()
+  expect not state.refuse(request(100, 2, [2, 999, 0b1]))
+  expect state.latest_requests.size() == counters
+
+  // It can still be refused where it has a counter, and accepted where it has none.
+  expect state.refuse(request(100, 2, [3, each(1, 1000), 0b1]))
+  expect state.apply(request(100, 2, [4, 2, 0b1])) is none
+  expect state.refuse(request(101, 2, [1, 999, 0b1]))
+}

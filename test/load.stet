@@ -1,5 +1,6 @@
 // Runs the built server with 10,000 subscribers, each of which has all 64 of its bits posted, and
-// checks that a kill and a flood of junk lose none of them.
+// checks that a kill and a flood of junk lose none of them. It also fills one client's room for
+// refusals.
 import codec
 import exec
 import io
@@ -12,6 +13,10 @@ const subscribers = 10_000
 const publisher: u32 = 0
 const secret = [u8(7); 16]
 const all_bits = u64.max_value()
+
+const accepted: u64 = 0
+const try_again: u64 = 1
+const unknown_subscriber: u64 = 3
 
 fn write_clients() {
   entry =
@@ -56,8 +61,10 @@ fn send_until(socket: net.Socket, request: [u8], is_awaited: fn([u8]) -> Bool) {
   panic("the awaited datagram never came")
 }
 
-fn is_acceptance(bytes: [u8], request: [u8]) -> Bool {
-  bytes[1] == 129 and bytes.be64(6) == request.be64(30) and bytes.be64(14) == 0
+fn expect_outcome(socket: net.Socket, request: [u8], outcome: u64) {
+  send_until(socket, request, bytes => {
+    bytes[1] == 129 and bytes.be64(6) == request.be64(30) and bytes.be64(14) == outcome
+  })
 }
 
 fn is_notice(bytes: [u8], subscriber: u32, sequence: u64, bits: u64) -> Bool {
@@ -81,8 +88,11 @@ fn main() {
 
   first_server = start_server(port)
   for_each_subscriber("posts", port, (socket, id) => {
-    post = request(2, publisher, [1, u64(id), all_bits])
-    send_until(socket, post, bytes => is_acceptance(bytes, post))
+    expect_outcome(socket, request(2, publisher, [1, u64(id), all_bits]), accepted)
+  })
+
+  for_each_subscriber("posts to unlisted ids", port, (socket, id) => {
+    expect_outcome(socket, request(2, publisher, [1, u64(id + subscribers), 1]), unknown_subscriber)
   })
 
   _ = exec.stop(first_server, :kill, 10s)
@@ -96,6 +106,10 @@ fn main() {
   for_each_subscriber("acknowledgements", port, (socket, id) => {
     send_until(socket, request(3, id, [2, 1, all_bits]), bytes => is_notice(bytes, id, 2, 0))
   })
+
+  :ok(sensor) = Udp.connect("127.0.0.1", port) else panic("no socket")
+  expect_outcome(sensor, request(2, publisher, [2, 2 * subscribers + 1, 1]), try_again)
+  expect_outcome(sensor, request(2, publisher, [3, 1, 1]), accepted)
 
   if exec.stop(server, :term, 10s) is not :exited(0) { panic("the server didn't stop cleanly") }
 }
