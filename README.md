@@ -71,11 +71,11 @@ A notice is sent after each new request that's accepted from the subscriber, and
 - A request whose counter is new performs exactly its action on its subscriber's saved mailbox, so the rules above hold for what's saved. It's refused there only if it quotes a future sequence.
 - A request that's refused, or whose counter isn't new, changes no mailbox. The exception is `try_again`, after which the change may have been saved. No request is new twice, or changes more than one mailbox.
 - A reply says `accepted` only after the store has accepted the request and reported it saved. A refusal other than `try_again` also waits for the store, and after either answer the request's counter isn't new, whatever the list of clients says later.
-- Only the function that handles a request makes a change in the store. No change removes a mailbox or a counter, takes back a sequence or a counter, or clears a masked bit. Those rules are also checked as each change is saved.
+- Only the function that carries out a request makes a change in the store. No change removes a mailbox or a counter, takes back a sequence or a counter, or clears a masked bit. Those rules are also checked as each change is saved.
 
 **Notices and addresses:**
 - The server sends only replies and notices. A notice's bytes have the sequence, the mask and exactly the unmasked pending bits of the saved mailbox that was just read, with its subscriber's id and tag.
-- A notice goes to its subscriber's address. Only that subscriber's own accepted request sets that, and only one with a higher counter moves it.
+- A notice goes to its subscriber's address. An accepted request with that subscriber's tag gives it an address, and nothing else does. Only one with a higher counter moves it.
 - When the server checks whether a notice is due, it sends it to a subscriber that has an address, unless that notice was the last one sent and either shows nothing or went less than 30 seconds ago.
 
 **Secrets:**

@@ -84,6 +84,11 @@ fn handle(socket: net.Socket, clients: Clients, received: Received) {
       and peer == received.peer
   }
 
+  // Each of those is noted before it's confirmed, so its subscriber isn't left without an address.
+  claim before reply(_, _, refusal) {
+    refusal is not none or received.request.sender.role is :publisher or Routes.note_request called
+  }
+
   // A mask is confirmed only when no notice that shows its bits is still being sent.
   claim before reply(_, _, refusal) {
     if refusal is none and received.request.action is :mask(bits) {
