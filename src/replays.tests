@@ -61,3 +61,18 @@ test "however the list changes, a copy of a request that was answered changes no
     }
   })
 }
+
+test "whatever fails, a post that was refused for good isn't carried out under a later list" {
+  with_server(() => {
+    var sensor = Agent(1, "sensor")
+    restart_with([:publisher, :unlisted])
+    post = sensor.datagram_of(:post(2))
+    outcome = simulate(() => sensor.send(post))
+    expect outcome != accepted
+
+    restart_with([:publisher, :subscriber])
+    if outcome == agents.unknown_subscriber {
+      expect Agent(1, "eavesdropper").send(post) == agents.old_counter
+    }
+  })
+}
