@@ -5,6 +5,10 @@
 - **Does a mask end by itself?** The spec says "for a while", and also "until they're unmasked". Here a mask lasts until the subscriber lifts it.
 - **Can a masked bit be acknowledged,** if it was delivered before it was masked? Here it can't, since it's "never lost while masked". It's delivered again once it's unmasked.
 - **From when is a masked bit "never delivered"?** Here it's from when the server confirms the mask. It sends no notice with the bit after that reply, but the network can still bring an earlier one late.
+- **Must a subscriber prove its address?** The tag doesn't cover the address. Whoever gets a captured request to the server first receives the notices until the subscriber's next request, though the subscriber is told `accepted`. They can't clear anything, but if they win each time, the subscriber hears no alarms. The cure is a challenge in the protocol, or a fixed address for each subscriber in the list.
+- **Should a subscription work while the disk is full?** Here it doesn't, since its counter has to be saved. So if the server restarts with a full disk, subscribers don't hear of their saved alarms until there's room. Taking it unsaved would mend that, but a copy of it could then divert the notices after another restart.
+- **May two clients have the same secret?** Here the server doesn't check, and either could then clear or mask the other's alarms. It could refuse to start instead.
+- **What if the data is restored from a backup, or lost?** Sequences and counters go back with it, so a copy of an old acknowledgement can clear a new alarm. Here the operator has to change the secrets, as README.md says. The alternative is to put an id for each start into the protocol.
 - **What is an alarm channel?** Here it's one of a subscriber's 64 bits. A subscriber hears all of them, and masks those that it doesn't want.
 
 ## Rules that must always hold
@@ -27,7 +31,7 @@
 - Counters are kept for each sender, subscriber and secret, so a new secret may start from any counter.
 - A refused request uses up its counter, unless the answer is `try_again`. So once the list of clients is corrected, it has to be made again with a higher one.
 - `forbidden` and `unknown_subscriber` can start at most 10,000 counters for one sender and secret. After that, a request that would start another gets `try_again`. Requests that are allowed aren't limited.
-- A copy of a subscriber's latest request doesn't move its address, unless the server has none. The tag doesn't cover the address, so whoever gets a captured request to the server first receives the notices until the subscriber's next request. They can't clear anything.
+- A copy of a subscriber's latest request doesn't move its address, unless the server has none.
 - While nothing can be saved, every new request gets `try_again`, even a subscription. Notices still go to the addresses that the server has.
 - At most 100 lines about refusals are logged each second, and one more says how many were left out.
 - The exit code is 2 for a bad option or list of clients, 3 if the data is in use, 4 if it's damaged, and 1 for any other failure.

@@ -16,7 +16,9 @@ The alarms are saved in ./data, or in the folder that `--data` names. Refused da
 
 Bit 5 stays pending, since it was posted again after sequence 2.
 
-For real use, write your own file in the shape of demo/clients.json, and keep it private. Give each client a different 32-bit id, and a secret of 32 random hex digits. The file is read at startup.
+For real use, write your own file in the shape of demo/clients.json, and keep it private. Give each client a different 32-bit id, and a different secret of 32 random hex digits. The file is read at startup.
+
+If you restore the data from a backup, or start again without it, give every client a new secret and restart it. Otherwise an old acknowledgement could clear a new alarm.
 
 ## The protocol
 Every datagram is 38 bytes, and its numbers are big-endian.
@@ -82,7 +84,7 @@ A notice is sent after each new request that's accepted from the subscriber, and
 - If a datagram doesn't have a client's tag, that client's secret makes no difference to whether it's dropped, or why. The only detail in a refusal is the sender's own counter. This says nothing about timing.
 
 ### Where the proofs stop
-They're about one request or one notice at a time, and cover the calls that return. They take on trust the store, the sockets and the pool of workers that passes each request from the socket to its handler. They don't show that SipHash is hard to forge. The line that gives the store its change is proved to apply the right request, but it's only tested that it applies it to the saved state and does nothing else.
+They're about one request or one notice at a time, and cover the calls that return. They take on trust the store, the sockets and the pool of workers that passes each request from the socket to its handler. They don't show that SipHash is hard to forge, or that a request came from the client that tagged it: an eavesdropper whose copy arrives first gets the notices until the subscriber's next request. The store is proved to be given the right request, but it's only tested that this is applied to the saved state and that nothing else is done.
 
 ### What's only tested
 - That no notice shows a bit after its mask is confirmed, when the mask races a post, a resend or a send that's held up. It's proved that the reply waits for such sends, but keeping track of them is only tested.
