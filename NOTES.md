@@ -1,15 +1,8 @@
 # Notes
 
 ## Open questions about the spec
-- **Whose secret tags a post?** The spec gives secrets only to subscribers. A publisher that knew a subscriber's secret could forge its acknowledgements, so here each publisher has a secret of its own. Any publisher may post to any subscriber.
-- **Does a mask end by itself?** The spec says "for a while", and also "until they're unmasked". Here a mask lasts until the subscriber lifts it.
-- **Can a masked bit be acknowledged,** if it was delivered before it was masked? Here it can't, since it's "never lost while masked". It's delivered again once it's unmasked.
-- **From when is a masked bit "never delivered"?** Here it's from when the server confirms the mask. It sends no notice with the bit after that reply, but the network can still bring an earlier one late.
 - **Must a subscriber prove its address?** The tag doesn't cover the address. Whoever gets a captured request to the server first receives the notices until the subscriber's next request, though the subscriber is told `accepted`. They can't clear anything, but if they win each time, the subscriber hears no alarms. The cure is a challenge in the protocol, or a fixed address for each subscriber in the list.
-- **Should a subscription work while the disk is full?** Here it doesn't, since its counter has to be saved. So if the server restarts with a full disk, subscribers don't hear of their saved alarms until there's room. Taking it unsaved would mend that, but a copy of it could then divert the notices after another restart.
 - **May two clients have the same secret?** Here the server doesn't check, and either could then clear or mask the other's alarms. It could refuse to start instead.
-- **What if the data is restored from a backup, or lost?** Sequences and counters go back with it, so a copy of an old acknowledgement can clear a new alarm. Here the operator has to change the secrets, as README.md says. The alternative is to put an id for each start into the protocol.
-- **What is an alarm channel?** Here it's one of a subscriber's 64 bits. A subscriber hears all of them, and masks those that it doesn't want.
 
 ## Rules that must always hold
 1. A late acknowledgement never clears an alarm that was posted after the sequence that it quotes.
@@ -22,6 +15,11 @@
 8. My secret never shows in a datagram, the log or the saved data.
 
 ## Other rules
+- Each publisher has a secret of its own, and may post to any subscriber.
+- An alarm channel is one of a subscriber's 64 bits. A subscriber hears all of them, and masks those that it doesn't want.
+- A mask lasts until the subscriber lifts it.
+- A masked bit can't be acknowledged, even if it was delivered before it was masked. It's delivered again once it's unmasked.
+- A masked bit is "never delivered" from when the server confirms the mask. The network can still bring an earlier notice late.
 - A post of a bit that's already pending is a new event, and advances the sequence. Several posts of one bit are cleared by one acknowledgement of the last.
 - A post of only masked bits, or any request that changes nothing, doesn't advance the sequence.
 - A mask's reply waits for any notice that shows its bits and is still being sent, as when the socket's buffer is full.
@@ -33,5 +31,6 @@
 - `forbidden` and `unknown_subscriber` can start at most 10,000 counters for one sender and secret. After that, a request that would start another gets `try_again`. Requests that are allowed aren't limited.
 - A copy of a subscriber's latest request doesn't move its address, unless the server has none.
 - While nothing can be saved, every new request gets `try_again`, even a subscription. Notices still go to the addresses that the server has.
+- After the data is restored from a backup, or lost, the operator changes the secrets, since sequences and counters go back with it.
 - At most 100 lines about refusals are logged each second, and one more says how many were left out.
 - The exit code is 2 for a bad option or list of clients, 3 if the data is in use, 4 if it's damaged, and 1 for any other failure.
