@@ -33,6 +33,22 @@ test "a mistake in the list of clients stops the server, and no secret is logged
   })
 }
 
+test "the server won't start if a subscriber's secret is another client's too, in capitals" {
+  secret = "000102030405060708090a0b0c0d0e0f"
+  first = `{"id": 1, "secret": "` + secret + `"}`
+  second = `{"id": 100, "secret": "` + secret.upper_ascii() + `"}`
+  text = each(
+    "\{\"subscribers\": [{first}], \"publishers\": [{second}]}",
+    "\{\"subscribers\": [{first}, {second}], \"publishers\": []}",
+  )
+  scenarios.run(main, autostart: false, files: [("clients.json", text)], () => {
+    since = checkpoint()
+    server = start_command("--listen 127.0.0.1:8090 --clients clients.json")
+    expect server.wait_for_exit(1s) == 2
+    expect since.log_lines() == ["error: --clients: clients 1 and 100 have the same secret"]
+  })
+}
+
 test "a second server exits with a code that says what's wrong, and the first carries on" {
   (arguments, code, message) = each(
     ("--listen nowhere --clients clients.json", 2, "--listen has to be HOST:PORT"),
