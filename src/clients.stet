@@ -21,6 +21,11 @@ pub fn Client.fingerprint(self) -> u64 { @tag("fingerprint") }
 pub type Clients { by_id: Map<ClientId, Client> = Map() }
   claim every id, client in @by_id { client.id == id }
 
+  // Whoever had another client's secret could act as that client.
+  claim every _, one in @by_id {
+    every _, other in @by_id { one.id == other.id or one.secret != other.secret }
+  }
+
 pub fn Clients.get(self, id: ClientId) -> Client? {
   claim if result is some(client) { client.id == id }
 

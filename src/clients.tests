@@ -1,0 +1,48 @@
+// Reading the list of clients.
+import system { FakeDisk }
+
+with Fs, Disk, FileInfo, FileControl = FakeDisk.new()
+
+fn load_list(subscribers: [Text], publishers: [Text]) -> Clients {
+  text = "\{\"subscribers\": [{subscribers.join(", ")}], \"publishers\": [{publishers.join(", ")}]}"
+  Fs.files["clients.json"] = copy text.bytes
+  load("clients.json")
+}
+
+// With so few secrets, two clients often have the same one. They differ only at their ends.
+table Secret | hex: Str {
+  plain      | "abababababababababababababababab"
+  first_byte | "cdababababababababababababababab"
+  last_byte  | "abababababababababababababababac"
+  both_ends  | "cdabababababababababababababab0f"
+}
+
+data Listed { role: Role, secret: Secret, is_in_capitals: Bool }
+type FewListed = List<Listed> where it.size <= 5
+
+test "a list is refused just when two clients have one secret, and the message names them" (
+  listed: FewListed,
+) {
+  var subscribers = List<Text>(), publishers = List<Text>(), messages = List<Text>()
+  for id, client in listed {
+    hex: Text = if client.is_in_capitals {
+      client.secret.hex.upper_ascii()
+    } else {
+      client.secret.hex
+    }
+
+    entry = "\{\"id\": {id}, \"secret\": \"{hex}\"}"
+    if client.role is :subscriber { subscribers.push(entry) } else { publishers.push(entry) }
+    for other_id, other in listed {
+      if other_id != id and other.secret == client.secret {
+        messages.push("--clients: clients {id} and {other_id} have the same secret")
+      }
+    }
+  }
+
+  if messages.is_empty() {
+    expect load_list(subscribers, publishers).by_id.size == listed.size
+  } else {
+    expect load_list(subscribers, publishers) fails e and messages.has("{e}")
+  }
+}
