@@ -2,7 +2,6 @@
 
 ## Open questions about the spec
 - **Must a subscriber prove its address?** The tag doesn't cover the address. Whoever gets a captured request to the server first receives the notices until the subscriber's next request, though the subscriber is told `accepted`. They can't clear anything, but if they win each time, the subscriber hears no alarms. The cure is a challenge in the protocol, or a fixed address for each subscriber in the list.
-- **May two clients have the same secret?** Here the server doesn't check, and either could then clear or mask the other's alarms. It could refuse to start instead.
 
 ## Rules that must always hold
 1. A late acknowledgement never clears an alarm that was posted after the sequence that it quotes.
@@ -13,6 +12,7 @@
 6. A copy of an old datagram can't mask my alarms, clear them or raise them again.
 7. A datagram that's dropped or refused never changes where my alarms are sent.
 8. My secret never shows in a datagram, the log or the saved data.
+9. The server never runs with a list in which another client has my secret.
 
 ## Other rules
 - Each publisher has a secret of its own, and may post to any subscriber.

@@ -16,7 +16,7 @@ The alarms are saved in ./data, or in the folder that `--data` names. Refused da
 
 Bit 5 stays pending, since it was posted again after sequence 2.
 
-For real use, write your own file in the shape of demo/clients.json, and keep it private. Give each client a different 32-bit id, and a different secret of 32 random hex digits. The file is read at startup.
+For real use, write your own file in the shape of demo/clients.json, and keep it private. Give each client a different 32-bit id, and a different secret of 32 random hex digits. The file is read at startup, and the server won't start if two clients have the same id or secret.
 
 If you restore the data from a backup, or start again without it, give every client a new secret and restart it. Otherwise an old acknowledgement could clear a new alarm.
 
@@ -81,6 +81,7 @@ A notice is sent after each new request that's accepted from the subscriber, and
 - When the server checks whether a notice is due, it sends it to a subscriber that has an address, unless that notice was the last one sent and either shows nothing or went less than 30 seconds ago.
 
 **Secrets:**
+- No two clients in the list that the server runs with have the same secret.
 - If a datagram doesn't have a client's tag, that client's secret makes no difference to whether it's dropped, or why. The only detail in a refusal is the sender's own counter. This says nothing about timing.
 
 ### Where the proofs stop

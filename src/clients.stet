@@ -18,8 +18,12 @@ pub fn Client.tag(self, bytes: [u8]) -> u64 {
 // can't be used as a tag.
 pub fn Client.fingerprint(self) -> u64 { @tag("fingerprint") }
 
-pub type Clients { by_id: Map<ClientId, Client> = Map() }
+pub type Clients {
+  by_id: Map<ClientId, Client> = Map(),
+  id_by_secret: Map<[u8; 16], ClientId> = Map(),
+}
   claim every id, client in @by_id { client.id == id }
+  claim every id, client in @by_id { @id_by_secret.get(client.secret) == id }
 
   // Whoever had another client's secret could act as that client.
   claim every _, one in @by_id {
@@ -58,6 +62,11 @@ fn Clients.add(edit self, entry: Entry, role: Role) {
 
   secret = parse_secret(entry.secret)
     else fail settings.invalid("--clients", "the secret of client {id} has to be 32 hex digits")
+  if @id_by_secret.get(secret) is some(other) {
+    fail settings.invalid("--clients", "clients {other} and {id} have the same secret")
+  }
+
+  @id_by_secret[secret] = id
   @by_id[id] = Client { id, role, secret }
 }
 

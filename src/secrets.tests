@@ -7,8 +7,12 @@ import ./agents { Agent, accepted, with_server }
 
 with scenarios
 
-fn restart_with_panel_secret(secret: [u8; 16]) {
+fn list_panel_secret(secret: [u8; 16]) {
   write_file("clients.json", agents.clients_json.replace("01".repeat(16), codec.hex(secret)))
+}
+
+fn restart_with_panel_secret(secret: [u8; 16]) {
+  list_panel_secret(secret)
   start([])
   wait(1s)
 }
@@ -18,6 +22,12 @@ test "whatever a subscriber's secret is, the log and the other clients get the s
   secret: [u8; 16],
 ) {
   with_server(() => {
+    if [u8(2), 100, 101].any(other => secret == [other; 16]) {
+      list_panel_secret(secret)
+      expect run_command("--listen 127.0.0.1:8090 --clients clients.json").exit_code == 2
+      return
+    }
+
     restart_with_panel_secret(secret)
     var sensor = Agent(100, "sensor"), pager = Agent(2, "pager")
     var panel = Agent { ..Agent(1, "panel"), secret }

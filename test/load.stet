@@ -11,16 +11,23 @@ import tasks
 
 const subscribers = 10_000
 const publisher: u32 = 0
-const secret = [u8(7); 16]
 const all_bits = u64.max_value()
 
 const accepted: u64 = 0
 const try_again: u64 = 1
 const unknown_subscriber: u64 = 3
 
+fn secret_of(client: u32) -> [u8; 16] {
+  var secret = [u8(7); 16]
+  for i, byte in client.be_bytes() { secret[i] = byte }
+  secret
+}
+
 fn write_clients() {
-  entry =
-    List.filled_by(subscribers + 1, id => "\{\"id\": {id}, \"secret\": \"{codec.hex(secret)}\"}")
+  entry = List.filled_by(
+    subscribers + 1,
+    id => "\{\"id\": {id}, \"secret\": \"{codec.hex(secret_of(u32(id)))}\"}",
+  )
   io.save(
     "clients.json",
     "\{\"publishers\": [{entry[0]}], \"subscribers\": [{entry[1..].join(",")}]}",
@@ -39,7 +46,7 @@ fn request(kind: u8, client: u32, words: [u64; 3]) -> List<u8> {
   var bytes: List<u8> = [1, kind]
   bytes.put_be32(client)
   for word in words { bytes.put_be64(word) }
-  bytes.put_be64(siphash.siphash(secret, bytes))
+  bytes.put_be64(siphash.siphash(secret_of(client), bytes))
   bytes
 }
 
