@@ -1,4 +1,5 @@
 // Who may use the server. Only this module can read a client's secret.
+import addr
 import codec
 import json { Json }
 import settings
@@ -6,7 +7,14 @@ import siphash
 
 pub type ClientId = u32
 pub type Role = subscriber | publisher
-pub type Client { pub readonly id: ClientId, pub readonly role: Role, secret: [u8; 16] }
+
+pub type Client {
+  pub readonly id: ClientId,
+  pub readonly role: Role,
+  pub readonly fixed_address: addr.Endpoint?,
+  secret: [u8; 16],
+}
+  claim if @fixed_address is some(address) { @role is :subscriber and address.port != 0 }
 
 pub fn Client.tag(self, bytes: [u8]) -> u64 {
   claim result == siphash.siphash_spec(@secret, bytes, 2, 4)
@@ -43,7 +51,8 @@ pub fn Clients.subscriber(self, id: ClientId) -> Client? {
   if client.role is :subscriber { client } else { none }
 }
 
-data Entry { id: ClientId, secret: Text }
+// `address` takes any JSON, so that a null or a number is refused with its client's id too.
+data Entry { id: ClientId, secret: Text, address: json.Tree? }
 data ClientsFile is Json { subscribers: List<Entry>, publishers: List<Entry> }
 
 pub fn load(path: Path) -> Clients {
@@ -66,8 +75,32 @@ fn Clients.add(edit self, entry: Entry, role: Role) {
     fail settings.invalid("--clients", "clients {other} and {id} have the same secret")
   }
 
+  fixed_address = read_address(entry, role)
   @id_by_secret[secret] = id
-  @by_id[id] = Client { id, role, secret }
+  @by_id[id] = Client { id, role, fixed_address, secret }
+}
+
+// A message doesn't quote the address, which could be a secret that was put in the wrong place.
+fn read_address(entry: Entry, role: Role) -> addr.Endpoint? {
+  // An address is never ignored, which would leave its subscriber open to being diverted.
+  claim if succeeds { (result is none) == (entry.address is none) }
+
+  written = try entry.address
+  if role is :publisher {
+    fail settings.invalid(
+      "--clients",
+      "client {entry.id} is a publisher, so it can't have an address",
+    )
+  }
+
+  if written is :text(text) and addr.parse_endpoint(text) is some(address) and address.port != 0 {
+    return address
+  }
+
+  fail settings.invalid(
+    "--clients",
+    "the address of client {entry.id} has to be a numeric IP address and a port from 1 to 65535",
+  )
 }
 
 fn parse_secret(hex: Str) -> [u8; 16]? {

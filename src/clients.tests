@@ -46,3 +46,20 @@ test "a list is refused just when two clients have one secret, and the message n
     expect load_list(subscribers, publishers) fails e and messages.has("{e}")
   }
 }
+
+test "a subscriber's address is read as it's written, and others may have the same one" {
+  (text, address) = each(
+    ("192.0.2.17:9100", addr.Endpoint { address: :v4(0xc000_0211), port: 9100 }),
+    ("192.0.2.17:1", addr.Endpoint { address: :v4(0xc000_0211), port: 1 }),
+    ("[2001:DB8::17]:65535", addr.Endpoint { address: :v6(0x2001_0db8 << 32, 0x17), port: 65_535 }),
+  )
+  clients = load_list(
+    subscribers: [
+      "\{\"id\": 1, \"secret\": \"{"01".repeat(16)}\", \"address\": \"{text}\"}",
+      "\{\"id\": 2, \"secret\": \"{"02".repeat(16)}\", \"address\": \"{text}\"}",
+      "\{\"id\": 3, \"secret\": \"{"03".repeat(16)}\"}",
+    ],
+    publishers: [],
+  )
+  expect clients.by_id.values().map(client => client.fixed_address) == [address, address, none]
+}

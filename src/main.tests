@@ -49,6 +49,42 @@ test "the server won't start if a subscriber's secret is another client's too, i
   })
 }
 
+test "a bad address stops the server, and the message names its client but doesn't quote it" {
+  (id, address) = each(
+    (1, `"192.0.2.17"`),
+    (1, `"192.0.2.17:0"`),
+    (1, `"192.0.2.17:65536"`),
+    (1, `"pump-7:9100"`),
+    (1, `""`),
+    (100, `"192.0.2.17:9100"`),
+    (100, `null`),
+    (1, `"localhost:9100"`),
+    (1, `"192.2:9100"`),
+    (1, `"192.0.2.17:+9100"`),
+    (1, `" 192.0.2.17:9100"`),
+    (1, `"[192.0.2.17]:9100"`),
+    (1, `"2001:db8::17:9100"`),
+    (1, `"[2001:db8::17]:0"`),
+    (1, `"[fe80::17%eth0]:9100"`),
+    (1, `"01010101010101010101010101010101"`),
+    (1, `null`),
+    (1, `9100`),
+    (1, `["192.0.2.17:9100"]`),
+  )
+  text = agents.clients_json.replace("\"id\": {id},", "\"id\": {id}, \"address\": {address},")
+  message = if id == 1 {
+    "the address of client 1 has to be a numeric IP address and a port from 1 to 65535"
+  } else {
+    "client 100 is a publisher, so it can't have an address"
+  }
+
+  scenarios.run(main, autostart: false, files: [("clients.json", text)], () => {
+    since = checkpoint()
+    server = start_command("--listen 127.0.0.1:8090 --clients clients.json")
+    expect server.wait_for_exit(1s) == 2 and since.log_lines() == ["error: --clients: {message}"]
+  })
+}
+
 test "a second server exits with a code that says what's wrong, and the first carries on" {
   (arguments, code, message) = each(
     ("--listen nowhere --clients clients.json", 2, "--listen has to be HOST:PORT"),
