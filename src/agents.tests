@@ -1,7 +1,8 @@
 // Clients for the scenario tests. They build and read datagrams without the server's code.
 import codec
+import net
 import siphash
-import server/scenarios { udp_connect_to, write_bytes }
+import server/scenarios { udp_connect_to, udp_listen_at, write_bytes }
 import ./main
 
 pub const clients_json = """
@@ -24,6 +25,16 @@ pub fn list_of(subscribers: [u8], publishers: [u8]) -> Text {
 
 fn entries(ids: [u8]) -> Text {
   ids.map(id => "\{\"id\": {id}, \"secret\": \"{codec.hex([id; 16])}\"}").join(", ")
+}
+
+// The list, with a fixed address for each of these clients.
+pub fn with_addresses(list: Str, addresses: [(Int, Str)]) -> Text {
+  var text: Text = list
+  for (id, address) in addresses {
+    text = text.replace("\"id\": {id},", "\"id\": {id}, \"address\": \"{address}\",")
+  }
+
+  text
 }
 
 pub fn with_server(scene: fn()) {
@@ -49,6 +60,13 @@ pub data Agent { id: u8, address: Text, secret: [u8; 16], counter: u64 = 0 }
 pub fn Agent.new(id: u8, address: Str) -> Agent {
   udp_connect_to(address, 8090)
   Agent { id, address, secret: [id; 16] }
+}
+
+// An agent whose socket is at this port of 127.0.0.1.
+pub fn Agent.at(id: u8, port: net.Port) -> Agent {
+  address = "port {port}"
+  udp_listen_at(address, port)
+  Agent(id, address)
 }
 
 pub fn Agent.datagram(self, kind: u8, words: [u64; 3]) -> List<u8> {
