@@ -129,6 +129,12 @@ pub fn Agent.notice(self, limit: Duration = 50ms) -> (u64, u64)? {
   @whole_notice(limit).map(words => (words[0], words[1]))
 }
 
+pub fn Agent.notices_waiting(self) -> List<[u64; 3]> {
+  var notices = List<[u64; 3]>()
+  while @whole_notice() is some(notice) { notices.push(notice) }
+  notices
+}
+
 // A request's outcome, and the notices that arrived on each side of its first reply.
 pub data Heard { outcome: u64? = none, before: List<[u64; 3]> = [], after: List<[u64; 3]> = [] }
 

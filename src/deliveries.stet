@@ -144,6 +144,9 @@ pub fn send_if_due(socket: net.Socket, subscriber: Client) {
       and address == to
   }
 
+  // No datagram can choose where a subscriber's notices go if its address is fixed.
+  claim before Udp.reply(_, _, _) { subscriber.fixed_address is none }
+
   // Every notice that's due is sent.
   claim before Routes.take_due(id, checked, now) {
     id == subscriber.id
