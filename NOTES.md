@@ -1,7 +1,7 @@
 # Notes
 
 ## Open questions about the spec
-- **Must a subscriber prove its address?** The tag doesn't cover the address. Whoever gets a captured request to the server first receives the notices until the subscriber's next request, though the subscriber is told `accepted`. They can't clear anything, but if they win each time, the subscriber hears no alarms. The cure is a challenge in the protocol, or a fixed address for each subscriber in the list.
+None.
 
 ## Rules that must always hold
 1. A late acknowledgement never clears an alarm that was posted after the sequence that it quotes.
@@ -13,6 +13,7 @@
 7. A datagram that's dropped or refused never changes where my alarms are sent.
 8. My secret never shows in a datagram, the log or the saved data.
 9. The server never runs with a list in which another client has my secret.
+10. If I have a fixed address, my notices go there and nowhere else, whatever datagrams arrive.
 
 ## Other rules
 - Each publisher has a secret of its own, and may post to any subscriber.
@@ -29,7 +30,8 @@
 - Counters are kept for each sender, subscriber and secret, so a new secret may start from any counter.
 - A refused request uses up its counter, unless the answer is `try_again`. So once the list of clients is corrected, it has to be made again with a higher one.
 - `forbidden` and `unknown_subscriber` can start at most 10,000 counters for one sender and secret. After that, a request that would start another gets `try_again`. Requests that are allowed aren't limited.
-- A copy of a subscriber's latest request doesn't move its address, unless the server has none.
+- A copy of a subscriber's latest request brings no notice and doesn't move its address, unless it's the subscriber's first accepted request since the server started.
+- An `address` that's null, or isn't a text, is a bad list of clients. So is an IPv6 address with a zone, or a number with a leading zero in an IPv4 address or a port.
 - While nothing can be saved, every new request gets `try_again`, even a subscription. Notices still go to the addresses that the server has.
 - After the data is restored from a backup, or lost, the operator changes the secrets, since sequences and counters go back with it.
 - At most 100 lines about refusals are logged each second, and one more says how many were left out.

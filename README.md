@@ -20,6 +20,19 @@ For real use, write your own file in the shape of demo/clients.json, and keep it
 
 If you restore the data from a backup, or start again without it, give every client a new secret and restart it. Otherwise an old acknowledgement could clear a new alarm.
 
+## Fixed addresses
+Give each subscriber that never moves an `address` in the list, which is a numeric IPv4 or IPv6 address and a port from 1 to 65535:
+
+    {"id": 1, "secret": "…", "address": "192.0.2.17:9100"}
+    {"id": 2, "secret": "…", "address": "[2001:db8::17]:9100"}
+
+- Its notices go there and nowhere else, from the address that the server listens on. It needn't subscribe.
+- Its requests are carried out wherever they come from, and each reply goes back to where its request came from.
+- Several subscribers may have the same address. A publisher can't have one.
+- A changed or removed address takes effect at the next start.
+
+**A subscriber without a fixed address can be diverted.** Its notices go to wherever its latest request came from, so an eavesdropper whose copy of that request arrives first gets them, while the subscriber is told `accepted`. And after the server restarts, such a subscriber hears nothing until a request of its own can be saved, which it can't be while the disk is full.
+
 ## The protocol
 Every datagram is 38 bytes, and its numbers are big-endian.
 
@@ -55,7 +68,7 @@ A datagram that's malformed, is from an unknown client or has the wrong tag gets
 A client has to do these things:
 - **Use a higher counter for each new request,** even after it restarts. The time will do.
 - **Send the same bytes until a reply comes.** They're carried out at most once. Wait for that reply before making another request about the same subscriber.
-- **As a subscriber, subscribe again every half a minute or so.** Notices go to the address of its latest accepted request, which the server forgets when it restarts.
+- **As a subscriber without a fixed address, subscribe again every half a minute or so.** Notices go to the address of its latest accepted request, which the server forgets when it restarts.
 - **As a subscriber, expect late notices,** since the network can reorder datagrams. One from before a mask may still show its bits.
 
 A notice is sent after each new request that's accepted from the subscriber, and whenever its sequence changes. While it shows any bits, it's sent again after 1, 2, 4, 8 and 16 seconds, and then every 30.
@@ -77,7 +90,8 @@ A notice is sent after each new request that's accepted from the subscriber, and
 
 **Notices and addresses:**
 - The server sends only replies and notices. A notice's bytes have the sequence, the mask and exactly the unmasked pending bits of the saved mailbox that was just read, with its subscriber's id and tag.
-- A notice goes to its subscriber's address. An accepted request with that subscriber's tag gives it an address, and nothing else does. Only one with a higher counter moves it.
+- A notice for a subscriber with a fixed address is sent to that address and port, and to no other.
+- Any other notice goes to the address that its subscriber was given. An accepted request with that subscriber's tag gives it an address, and nothing else does. Only one with a higher counter moves it.
 - When the server checks whether a notice is due, it sends it to a subscriber that has an address, unless that notice was the last one sent and either shows nothing or went less than 30 seconds ago.
 
 **Secrets:**
@@ -85,7 +99,7 @@ A notice is sent after each new request that's accepted from the subscriber, and
 - If a datagram doesn't have a client's tag, that client's secret makes no difference to whether it's dropped, or why. The only detail in a refusal is the sender's own counter. This says nothing about timing.
 
 ### Where the proofs stop
-They're about one request or one notice at a time, and cover the calls that return. They take on trust the store, the sockets and the pool of workers that passes each request from the socket to its handler. They don't show that SipHash is hard to forge, or that a request came from the client that tagged it: an eavesdropper whose copy arrives first gets the notices until the subscriber's next request. The store is proved to be given the right request, but it's only tested that this is applied to the saved state and that nothing else is done.
+They're about one request or one notice at a time, and cover the calls that return. They take on trust the store, the sockets and the pool of workers that passes each request from the socket to its handler. They don't show that SipHash is hard to forge, or that a request came from the client that tagged it: an eavesdropper whose copy arrives first gets the notices until the subscriber's next request, unless its address is fixed. The store is proved to be given the right request, but it's only tested that this is applied to the saved state and that nothing else is done.
 
 ### What's only tested
 - That no notice shows a bit after its mask is confirmed, when the mask races a post, a resend or a send that's held up. It's proved that the reply waits for such sends, but keeping track of them is only tested.

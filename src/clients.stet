@@ -51,6 +51,10 @@ pub fn Clients.subscriber(self, id: ClientId) -> Client? {
   if client.role is :subscriber { client } else { none }
 }
 
+pub fn Clients.with_fixed_addresses(self) -> List<ClientId> {
+  @by_id.filter_map((id, client) => client.fixed_address.map(_ => id))
+}
+
 // `address` takes any JSON, so that a null or a number is refused with its client's id too.
 data Entry { id: ClientId, secret: Text, address: json.Tree? }
 data ClientsFile is Json { subscribers: List<Entry>, publishers: List<Entry> }

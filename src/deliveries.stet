@@ -1,5 +1,6 @@
-// Sends each subscriber its notices. Addresses are kept only in memory, so after a restart a
-// subscriber hears nothing until its next request.
+// Sends each subscriber its notices, at its fixed address if it has one. Any other address is kept
+// only in memory, so after a restart such a subscriber hears nothing until its next request.
+import addr
 import logging
 import net
 import tasks
@@ -14,7 +15,9 @@ const max_resend_delay = 30s
 const check_interval = 250ms
 
 pub shared port Routes = RouteTable {
+  add_fixed,
   note_request,
+  peer,
   take_due,
   subscribers,
   begin_sending,
@@ -27,8 +30,12 @@ const send_ended = tasks.Notify.new()
 // The latest notice that went to a subscriber, and how long to wait before it's sent again.
 data Sent { sequence: Sequence, at: MonotonicTime, delay: Duration } where delay <= max_resend_delay
 
-// `counter` is that of the request which gave the address.
-type Route { peer: net.Peer, counter: u64, sent: Sent? = none }
+// Where the first copy of a subscriber's latest accepted request came from, and its counter.
+data Origin { peer: net.Peer, counter: u64 }
+
+type Route { origin: Origin? = none, sent: Sent? = none }
+
+type Destination = fixed(addr.Endpoint) | learned(net.Peer)
 
 pub type RouteTable {
   routes: Map<ClientId, Route> = Map(),
@@ -37,72 +44,86 @@ pub type RouteTable {
   sending: List<(ClientId, Bits)> = [],
 }
   claim every method except [note_request] {
-    every id: ClientId { @address(id) == (old self).address(id) }
+    every id: ClientId { @origin(id) == (old self).origin(id) }
   }
 
 pub unique type Sending { subscriber: ClientId, bits: Bits }
   cleanup Routes.end_sending(subscriber, bits)
 
-spec fn RouteTable.address(self, subscriber: ClientId) -> net.Peer? {
-  @routes.get(subscriber)?.peer
-}
+fn RouteTable.origin(self, subscriber: ClientId) -> Origin? { @routes.get(subscriber)?.origin }
 
 pub fn RouteTable.new() -> RouteTable { RouteTable {} }
 
-// A new request shows where its subscriber is, and makes a notice due. A copy of one does neither,
-// or anyone who had overheard it could divert the subscriber's alarms.
+// Gives a subscriber a route before it has made any request. If its notice shows no bits, that
+// counts as sent, so nothing is due until there's a new one.
+pub fn RouteTable.add_fixed(edit self, subscriber: ClientId, notice: Notice, now: MonotonicTime) {
+  claim @routes.get(subscriber) is some(route) and (route.sent is none) == (notice.bits != 0)
+  claim every other: ClientId {
+    other == subscriber or @routes.get(other) == (old @routes).get(other)
+  }
+
+  sent = Sent { sequence: notice.sequence, at: now, delay: first_resend_delay }
+  @routes.get_or_insert(subscriber, Route {}).sent = if notice.bits == 0 { sent } else { none }
+}
+
+// A new request makes a notice due, and shows where its subscriber is unless that's fixed. A copy
+// of one does neither, or anyone who had overheard it could divert the subscriber's alarms.
 pub fn RouteTable.note_request(edit self, subscriber: ClientId, counter: u64, peer: net.Peer) {
   spec was = (old self).routes.get(subscriber)
   claim @routes.get(subscriber)
-    == if was is some(route) and counter <= route.counter {
+    == if was?.origin is some(latest) and counter <= latest.counter {
       was
     } else {
-      some(Route { peer, counter })
+      some(Route { origin: Origin { peer, counter } })
     }
 
   claim every other: ClientId {
     other == subscriber or @routes.get(other) == (old @routes).get(other)
   }
 
-  if @routes.get(subscriber) is some(route) and counter <= route.counter { return }
-  @routes[subscriber] = Route { peer, counter }
+  if @origin(subscriber) is some(latest) and counter <= latest.counter { return }
+  @routes[subscriber] = Route { origin: Origin { peer, counter } }
 }
 
-// If the notice is due, counts it as sent and returns where to send it. A new one is due at once.
+pub fn RouteTable.peer(self, subscriber: ClientId) -> net.Peer? {
+  claim result == @routes.get(subscriber)?.origin?.peer
+
+  @origin(subscriber)?.peer
+}
+
+// If the notice is due, counts it as sent and returns true. A new one is due at once.
 // One that shows any bits may have been lost, so it's due again after a delay that keeps doubling.
 pub fn RouteTable.take_due(
   edit self,
   subscriber: ClientId,
   notice: Notice,
   now: MonotonicTime,
-) -> net.Peer? {
-  // It goes only to the subscriber's own address, and only then is it counted as sent.
-  claim result is none or result == (old self).address(subscriber)
+) -> Bool {
   claim every id: ClientId {
-    if id == subscriber and result is not none {
+    if id == subscriber and result {
       @routes.get(id)?.sent is some(sent) and sent.sequence == notice.sequence and sent.at == now
     } else {
       @routes.get(id) == (old @routes).get(id)
     }
   }
 
-  // If there's an address, a notice is held back only if it was the last one sent, and either it
-  // shows nothing or that was under 30 s ago.
-  claim if result is none and (old @routes).get(subscriber) is some(route) {
-    route.sent is some(sent)
+  // A notice is held back only if it was the last one sent, and either it shows nothing or that was
+  // under 30 s ago.
+  claim if not result {
+    (old @routes).get(subscriber)?.sent is some(sent)
       and sent.sequence == notice.sequence
       and (notice.bits == 0 or now < sent.at + 30s)
   }
 
-  edit route = @routes.get(subscriber) else return none
+  edit route = @routes.get_or_insert(subscriber, Route {})
   var delay = first_resend_delay
   if route.sent is some(sent) and sent.sequence == notice.sequence {
-    if notice.bits == 0 or now < sent.at + sent.delay { return none }
+    if notice.bits == 0 or now < sent.at + sent.delay { return false }
     delay = min(sent.delay * 2, max_resend_delay)
   }
 
   route.sent = Sent { sequence: notice.sequence, at: now, delay }
-  route.peer
+  true
 }
 
 pub fn RouteTable.subscribers(self) -> List<ClientId> { @routes.keys() }
@@ -133,15 +154,41 @@ spec fn is_notice_of(bytes: [u8], subscriber: Client, mailbox: Mailbox) -> Bool 
   protocol.is_datagram(bytes, 130, subscriber, words)
 }
 
+// This has to come before any request is served.
+pub fn add_fixed_routes(clients: Clients) {
+  for id in clients.with_fixed_addresses() {
+    Routes.add_fixed(id, database.state().mailbox(id).notice(), Clock.monotonic())
+  }
+}
+
+fn destination_of(subscriber: Client) -> Destination? {
+  if subscriber.fixed_address is some(address) { return :fixed(address) }
+  :learned(try Routes.peer(subscriber.id))
+}
+
+// The list isn't read as a config, which would let the limits allow just its addresses. Those are
+// then searched at each send, which takes seconds for 10,000, and it couldn't be in the data
+// folder.
+fn host_of(address: addr.Endpoint) -> net.Host { net.any_host("{address.address}") }
+
 // The notice is read from what's on disk, so its sequence can't be used again after a crash.
 pub fn send_if_due(socket: net.Socket, subscriber: Client) {
   // What's sent is the notice of the subscriber's saved mailbox, and it goes to its own address.
   claim before Udp.reply(_, to, bytes) {
     last saved_state.Database<State>.state returned saved
       and is_notice_of(bytes, subscriber, saved.mailbox(subscriber.id))
-      and last Routes.take_due(id, _, _) returned some(address)
+      and last Routes.peer(id) returned some(address)
       and id == subscriber.id
       and address == to
+  }
+
+  claim before Udp.send(from, host, port, bytes) {
+    last saved_state.Database<State>.state returned saved
+      and is_notice_of(bytes, subscriber, saved.mailbox(subscriber.id))
+      and subscriber.fixed_address is some(address)
+      and host == net.any_host("{address.address}")
+      and Int(port) == address.port
+      and from == socket
   }
 
   // No datagram can choose where a subscriber's notices go if its address is fixed.
@@ -156,20 +203,26 @@ pub fn send_if_due(socket: net.Socket, subscriber: Client) {
       and time == now
   }
 
-  claim Routes.take_due called
-  claim Routes.take_due returned none or Udp.reply called
+  claim Routes.take_due called or (subscriber.fixed_address is none and Routes.peer returned none)
+  claim (Routes.take_due returned true) == (Udp.send called or Udp.reply called)
 
+  destination = destination_of(subscriber) else return
   notice = database.state().mailbox(subscriber.id).notice()
-  peer = Routes.take_due(subscriber.id, notice, Clock.monotonic()) else return
+  if not Routes.take_due(subscriber.id, notice, Clock.monotonic()) { return }
   _sending = Routes.begin_sending(subscriber.id, notice.bits)
-  result = Udp.reply(socket, peer, protocol.encode_notice(subscriber, notice))
+  datagram = protocol.encode_notice(subscriber, notice)
+  was_sent = match destination {
+    :fixed(address) => Udp.send(socket, host_of(address), net.Port(address.port), datagram) is :sent
+    :learned(peer) => Udp.reply(socket, peer, datagram) is :sent
+  }
+
   fields: [(LogLine, LogLine); 3] = [
     ("subscriber", "{subscriber.id}"),
     ("sequence", "{notice.sequence}"),
     ("bits", "0x{notice.bits.hex(16)}"),
   ]
 
-  if result is :sent {
+  if was_sent {
     logging.info("sent a notice", fields)
   } else {
     logging.warn("can't send a notice", fields)

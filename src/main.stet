@@ -24,6 +24,10 @@ claim never uses Udp except [net.listen_udp, Udp.receive, requests.reply, delive
 claim never uses requests.reply except [requests.handle]
 claim never uses Routes.note_request except [requests.handle]
 
+// A notice counts as sent only when it's being sent, or if it's empty at startup.
+claim never uses Routes.add_fixed except [deliveries.add_fixed_routes]
+claim never uses Routes.take_due except [deliveries.send_if_due]
+
 data Options is cli.Cli {
   listen: net.Address,  // where clients send their datagrams
   clients: cli.File,    // the JSON file that lists the clients and their secrets
@@ -33,6 +37,7 @@ data Options is cli.Cli {
 fn serve_until_stopped(address: net.Address, clients: Clients) {
   _serving = serving.begin()
   socket = net.listen_udp(address.host, address.port)
+  deliveries.add_fixed_routes(clients)
   Console.line("listening on {address}")
   (was_told_to_stop, _, _, _) = tasks.race(
     () => {
