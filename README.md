@@ -27,6 +27,7 @@ Give each subscriber that never moves an `address` in the list, which is a numer
     {"id": 2, "secret": "…", "address": "[2001:db8::17]:9100"}
 
 - Its notices go there and nowhere else, from the address that the server listens on. It needn't subscribe.
+- If its notice shows any bits at startup, that's sent at once, even if the disk is full. If it shows none, nothing is sent then.
 - Its requests are carried out wherever they come from, and each reply goes back to where its request came from.
 - Several subscribers may have the same address. A publisher can't have one.
 - A changed or removed address takes effect at the next start.

@@ -229,12 +229,14 @@ pub fn send_if_due(socket: net.Socket, subscriber: Client) {
   }
 }
 
-// Runs until it's canceled.
+// Runs until it's canceled. Its first check sends the fixed addresses what was pending at startup.
 pub fn keep_resending(socket: net.Socket, clients: Clients) {
-  while tasks.sleep(check_interval) is :woke {
+  loop {
     for id in Routes.subscribers() {
       send_if_due(socket, clients.subscriber(id) else panic("only a subscriber has a route"))
       if not tasks.yield_now() { return }
     }
+
+    if tasks.sleep(check_interval) is not :woke { return }
   }
 }

@@ -1,10 +1,13 @@
 // Subscribers whose addresses are in the list of clients.
-import server/scenarios { power_loss, start, write_file }
+import server/scenarios {
+  checkpoint, kill, power_loss, set_disk_fault, start, write_bytes, write_file,
+}
 import ./agents { Agent, accepted, with_server }
 
 with scenarios
 
 const a = "127.0.0.1:9101"
+const b = "127.0.0.1:9102"
 
 fn list_addresses(addresses: [(Int, Str)], subscribers: [u8] = [1, 2, 3]) {
   write_file("clients.json", agents.with_addresses(agents.list_of(subscribers, [100]), addresses))
@@ -24,6 +27,115 @@ test "an eavesdropper whose copy of each subscription arrives first gets no noti
       expect sensor.post(1, 0b1) == accepted
       expect panel.notice() == (sequence, 0b1) and eavesdropper.notice() is none
     }
+  })
+}
+
+// Expects this notice after the delay, give or take the time between the server's checks.
+fn Agent.expect_resend(self, notice: [u64; 3], delay: Duration) {
+  since = checkpoint()
+  expect @whole_notice(1m) == notice
+  expect (checkpoint().at - since.at - delay.ms()).abs() <= 300
+}
+
+test "notices follow the list through copies, a full disk, a changed address and a failed send" {
+  with_server(() => {
+    var sensor = Agent(100, "sensor"), at_a = Agent.at(1, 9101), at_b = Agent.at(2, 9102)
+    var at_e = Agent(1, "elsewhere"), roamer = Agent(3, "roamer")
+    list_addresses([(1, a), (2, b)])
+    start([])
+
+    // Nobody has subscribed.
+    expect sensor.post(3, 1 << 0) == accepted and sensor.post(1, 1 << 3) == accepted
+    expect at_a.whole_notice() == [1, 1 << 3, 0]
+    for delay in [1s, 2s] { at_a.expect_resend([1, 1 << 3, 0], delay) }
+    expect at_b.notice() is none
+
+    // A new request brings a notice, wherever it's from, and its copy doesn't.
+    subscription = at_e.request(1, 0, 0)
+    expect at_e.send(subscription) == accepted and at_a.whole_notice() == [1, 1 << 3, 0]
+    expect at_a.send_and_listen(subscription) == (accepted, [])
+    expect sensor.post(1, 1 << 5) == accepted and at_a.whole_notice() == [2, 1 << 3 | 1 << 5, 0]
+    expect at_e.notice() is none
+
+    expect at_e.send_and_listen(at_e.request(4, 0, 1 << 5)) == (accepted, [])
+    expect at_a.whole_notice() == [3, 1 << 3, 1 << 5]
+
+    kill()
+    expect at_a.notices_waiting().is_empty()
+    set_disk_fault(:full)
+    start([])
+    expect at_a.whole_notice() == [3, 1 << 3, 1 << 5]
+    at_a.expect_resend([3, 1 << 3, 1 << 5], 1s)
+    expect at_b.notice() is none and roamer.notice() is none and at_e.notice() is none
+    expect roamer.subscribe() == agents.try_again
+
+    // Subscriber 1 moves to subscriber 2's address.
+    kill()
+    expect at_a.notices_waiting().is_empty()
+    set_disk_fault(:ok)
+    list_addresses([(1, b), (2, b)])
+    start([])
+    moved = Agent(1, at_b.address)
+    expect moved.whole_notice() == [3, 1 << 3, 1 << 5] and at_a.notice() is none
+    expect at_a.send_and_listen(at_a.datagram(3, [3, 3, 1 << 3])) == (accepted, [])
+    expect moved.whole_notice() == [4, 0, 1 << 5] and moved.notice(1m) is none
+
+    // Nothing listens at subscriber 4's address, and the server can't send to subscriber 5's.
+    list_addresses(
+      [(1, b), (2, b), (4, "127.0.0.1:9104"), (5, "[2001:db8::17]:9100")],
+      subscribers: [4, 5, 1, 2, 3],
+    )
+    start([])
+    since = checkpoint()
+    for id in [u64(4), 5, 2] { expect sensor.post(id, 1 << 1) == accepted }
+    expect at_b.whole_notice() == [1, 1 << 1, 0]
+    at_b.expect_resend([1, 1 << 1, 0], 1s)
+    expect since.was_logged("can't send a notice subscriber=5 sequence=1")
+  })
+}
+
+test "a notice comes from the address that the server listens on" {
+  with_server(() => {
+    var sensor = Agent(100, "sensor"), panel = Agent.at(1, 9101)
+    list_addresses([(1, a)])
+    start([])
+    expect sensor.post(1, 0b1) == accepted
+    expect write_bytes(panel.address, "", 50ms).header("from") == "127.0.0.1:8090"
+  })
+}
+
+test "an empty notice isn't sent at startup, but is after a request or when it changes" {
+  with_server(() => {
+    var sensor = Agent(100, "sensor"), panel = Agent.at(1, 9101)
+    list_addresses([(1, a)])
+    start([])
+    mask = panel.datagram(4, [0, 0, 0b1])
+    expect panel.send_and_listen(mask) == (accepted, [[1, 0, 0b1]])
+    expect sensor.post(1, 0b1) == accepted
+
+    start([])
+    expect sensor.post(1, 0b1) == accepted and panel.notice(1m) is none
+    (request, notice) = each(
+      (mask, [u64(1), 0, 0b1]),
+      (panel.request(1, 0, 0), [u64(1), 0, 0b1]),
+      (panel.request(5, 0, 0b1), [u64(2), 0b1, 0]),
+    )
+    expect panel.send_and_listen(request) == (accepted, [notice])
+  })
+}
+
+test "a subscriber whose address is taken out of the list hears nothing until it subscribes" {
+  with_server(() => {
+    var sensor = Agent(100, "sensor"), panel = Agent.at(1, 9101), moved = Agent(1, "new desk")
+    list_addresses([(1, a)])
+    start([])
+    expect sensor.post(1, 0b1) == accepted and panel.notice() == (1, 0b1)
+
+    list_addresses([])
+    start([])
+    expect panel.notice(2s) is none
+    expect moved.subscribe() == accepted and moved.notice() == (1, 0b1)
+    expect panel.notice(2s) is none
   })
 }
 
