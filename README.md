@@ -30,6 +30,7 @@ Give each subscriber that never moves an `address` in the list, which is a numer
 - If its notice shows any bits at startup, that's sent at once, even if the disk is full. If it shows none, nothing is sent then.
 - Its requests are carried out wherever they come from, and each reply goes back to where its request came from.
 - Several subscribers may have the same address. A publisher can't have one.
+- A notice that can't be sent, as to an IPv6 address from a server that listens on IPv4, is logged and holds up no other subscriber.
 - A changed or removed address takes effect at the next start.
 
 **A subscriber without a fixed address can be diverted.** Its notices go to wherever its latest request came from, so an eavesdropper whose copy of that request arrives first gets them, while the subscriber is told `accepted`. And after the server restarts, such a subscriber hears nothing until a request of its own can be saved, which it can't be while the disk is full.

@@ -3,6 +3,7 @@
 import addr
 import logging
 import net
+import queue
 import tasks
 import server/saved_state
 import ./clients { Client, ClientId, Clients }
@@ -14,10 +15,14 @@ const first_resend_delay = 1s
 const max_resend_delay = 30s
 const check_interval = 250ms
 
+// If this many are waiting, the socket's buffer is full, and another would only wait too.
+const max_resends_at_once = 1024
+
 pub shared port Routes = RouteTable {
   add_fixed,
   note_request,
   peer,
+  is_due,
   take_due,
   subscribers,
   begin_sending,
@@ -91,14 +96,21 @@ pub fn RouteTable.peer(self, subscriber: ClientId) -> net.Peer? {
   @origin(subscriber)?.peer
 }
 
-// If the notice is due, counts it as sent and returns true. A new one is due at once.
-// One that shows any bits may have been lost, so it's due again after a delay that keeps doubling.
+// A new notice is due at once. One that shows any bits may have been lost, so it's due again after
+// a delay.
+pub fn RouteTable.is_due(self, subscriber: ClientId, notice: Notice, now: MonotonicTime) -> Bool {
+  sent = @routes.get(subscriber)?.sent else return true
+  sent.sequence != notice.sequence or (notice.bits != 0 and now >= sent.at + sent.delay)
+}
+
+// If the notice is due, counts it as sent and returns true. Each resend doubles the next delay.
 pub fn RouteTable.take_due(
   edit self,
   subscriber: ClientId,
   notice: Notice,
   now: MonotonicTime,
 ) -> Bool {
+  claim result == (old self).is_due(subscriber, notice, now)
   claim every id: ClientId {
     if id == subscriber and result {
       @routes.get(id)?.sent is some(sent) and sent.sequence == notice.sequence and sent.at == now
@@ -115,10 +127,10 @@ pub fn RouteTable.take_due(
       and (notice.bits == 0 or now < sent.at + 30s)
   }
 
+  if not @is_due(subscriber, notice, now) { return false }
   edit route = @routes.get_or_insert(subscriber, Route {})
   var delay = first_resend_delay
   if route.sent is some(sent) and sent.sequence == notice.sequence {
-    if notice.bits == 0 or now < sent.at + sent.delay { return false }
     delay = min(sent.delay * 2, max_resend_delay)
   }
 
@@ -230,10 +242,22 @@ pub fn send_if_due(socket: net.Socket, subscriber: Client) {
 }
 
 // Runs until it's canceled. Its first check sends the fixed addresses what was pending at startup.
+// Each send has its own task, so that one which waits doesn't hold up the other subscribers.
 pub fn keep_resending(socket: net.Socket, clients: Clients) {
+  queue.Queue<ClientId>.new(1).feed_workers(
+    max_tasks: max_resends_at_once,
+    keep_finding_due,
+    id => send_if_due(socket, clients.subscriber(id) else panic("only a subscriber has a route")),
+  ) catch queue.Unfinished { .. } {}  // The server is stopping, and the alarms are still pending.
+}
+
+fn keep_finding_due(start_sending: fn(take ClientId) -> Bool) {
   loop {
     for id in Routes.subscribers() {
-      send_if_due(socket, clients.subscriber(id) else panic("only a subscriber has a route"))
+      // It waits for an earlier notice that's held up, so as not to overtake it.
+      is_ready = Routes.is_due(id, database.state().mailbox(id).notice(), Clock.monotonic())
+        and not Routes.is_sending(id, Bits.max_value())
+      if is_ready and not start_sending(id) { return }
       if not tasks.yield_now() { return }
     }
 

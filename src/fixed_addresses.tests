@@ -1,6 +1,7 @@
 // Subscribers whose addresses are in the list of clients.
+import tasks
 import server/scenarios {
-  checkpoint, kill, power_loss, set_disk_fault, start, write_bytes, write_file,
+  checkpoint, kill, power_loss, set_disk_fault, start, wait, write_bytes, write_file,
 }
 import ./agents { Agent, accepted, with_server }
 
@@ -136,6 +137,58 @@ test "a subscriber whose address is taken out of the list hears nothing until it
     expect panel.notice(2s) is none
     expect moved.subscribe() == accepted and moved.notice() == (1, 0b1)
     expect panel.notice(2s) is none
+  })
+}
+
+test "a resend that's held up doesn't hold up another subscriber's" {
+  with_server(() => {
+    var sensor = Agent(100, "sensor"), panel = Agent.at(1, 9101), pager = Agent.at(2, 9102)
+    list_addresses([(1, a), (2, b)])
+    start([])
+    expect sensor.post(1, 0b1) == accepted and panel.notice() == (1, 0b1)
+    expect sensor.post(2, 0b1) == accepted and pager.notice() == (1, 0b1)
+
+    simulate(replay: "slow(Udp.send, 1, 8s)", () => {
+      for delay in [1s, 2s, 4s] { pager.expect_resend([1, 0b1, 0], delay) }
+    })
+  })
+}
+
+test "a mask from elsewhere isn't confirmed while a notice that shows the bit is held up" {
+  with_server(() => {
+    var sensor = Agent(100, "sensor"), panel = Agent.at(1, 9101), laptop = Agent(1, "laptop")
+    list_addresses([(1, a)])
+    start([])
+    expect sensor.post(1, 0b11) == accepted and panel.notice() == (1, 0b11)
+
+    since = checkpoint()
+    simulate(replay: "slow(Udp.send, 1, 2s)", () => {
+      wait(1400ms)
+      expect laptop.mask(0b1) == accepted
+        and since.was_logged("sent a notice subscriber=1 sequence=1")
+    })
+
+    expect panel.notices_waiting() == [[1, 0b11, 0], [2, 0b10, 0b1]]
+  })
+}
+
+test "whatever fails, an accepted post reaches the fixed address and not a racing eavesdropper" {
+  with_server(() => {
+    var sensor = Agent(100, "sensor"), panel = Agent.at(1, 9101)
+    eavesdropper = Agent(1, "eavesdropper")
+    list_addresses([(1, a)])
+    start([])
+
+    post = sensor.request(2, 1, 0b1)
+    subscription = panel.request(1, 0, 0)
+    (outcome, (_, overheard)) = simulate(
+      () => tasks.all(() => sensor.send(post), () => eavesdropper.send_and_listen(subscription))
+    )
+    expect overheard.is_empty()
+
+    wait(31s)
+    if outcome == accepted { expect panel.notices_waiting().last() == [1, 0b1, 0] }
+    expect eavesdropper.send_and_listen(subscription).1.is_empty()
   })
 }
 
