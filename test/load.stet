@@ -1,12 +1,14 @@
 // Runs the built server with 10,000 subscribers, each of which has all 64 of its bits posted, and
 // checks that a kill and a flood of junk lose none of them. It also fills one client's room for
-// refusals.
+// refusals, and then gives every subscriber a fixed address.
 import codec
 import exec
 import io
+import json
 import net
 import settings
 import siphash
+import sockets { Datagrams }
 import tasks
 
 const subscribers = 10_000
@@ -23,11 +25,14 @@ fn secret_of(client: u32) -> [u8; 16] {
   secret
 }
 
-fn write_clients() {
-  entry = List.filled_by(
-    subscribers + 1,
-    id => "\{\"id\": {id}, \"secret\": \"{codec.hex(secret_of(u32(id)))}\"}",
-  )
+// The subscribers take turns among the fixed addresses, if there are any.
+fn write_clients(addresses: [Text]) {
+  entry = List.filled_by(subscribers + 1, id => {
+    fields = json.object().put("id", id).put("secret", codec.hex(secret_of(u32(id))))
+    if id == publisher or addresses.is_empty() { return fields.finish() }
+    fields.put("address", addresses[(id - 1) % addresses.size]).finish()
+  })
+
   io.save(
     "clients.json",
     "\{\"publishers\": [{entry[0]}], \"subscribers\": [{entry[1..].join(",")}]}",
@@ -89,9 +94,41 @@ fn for_each_subscriber(title: Str, port: net.Port, visit: concurrent fn(net.Sock
   Console.line("{title}: {Clock.monotonic() - began}")
 }
 
+// Waits for a notice of every bit for each of the gateway's subscribers, and for nobody else.
+fn expect_notices(gateway: net.Socket, lane: Int) {
+  var awaited = Set<u32>()
+  for id in lane + 1..=subscribers by 100 { awaited.add(u32(id)) }
+  while not awaited.is_empty() {
+    var bytes = List<u8>()
+    :ok(_, _) = Udp.receive(gateway, edit bytes, 64) else panic("a notice never came")
+    id = bytes.be32(2) else panic("a notice has an id")
+    if (id - 1) % 100 != lane or not is_notice(bytes, id, 3, all_bits) {
+      panic("a wrong notice came")
+    }
+
+    awaited.swap_remove(id)
+  }
+}
+
+// Starts the server with the subscribers behind 100 gateways, none of which sends anything.
+fn check_fixed_addresses(port: net.Port) {
+  gateways = List.filled_by(100, _ => net.listen_udp("127.0.0.1", 0))
+  write_clients(gateways.map(it => "{Datagrams.local_address(it) else panic("no address")}"))
+
+  began = Clock.monotonic()
+  server = start_server(port)
+  tasks.limit_waits(60s, () => tasks.each_index(100, lane => expect_notices(gateways[lane], lane)))
+  Console.line("notices at startup: {Clock.monotonic() - began}")
+  stop_cleanly(server)
+}
+
+fn stop_cleanly(server: exec.Child) {
+  if exec.stop(server, :term, 10s) is not :exited(0) { panic("the server didn't stop cleanly") }
+}
+
 fn main() {
   port = settings.port("PORT") else panic("PORT isn't set")
-  write_clients()
+  write_clients([])
 
   first_server = start_server(port)
   for_each_subscriber("posts", port, (socket, id) => {
@@ -116,7 +153,10 @@ fn main() {
 
   :ok(sensor) = Udp.connect("127.0.0.1", port) else panic("no socket")
   expect_outcome(sensor, request(2, publisher, [2, 2 * subscribers + 1, 1]), try_again)
-  expect_outcome(sensor, request(2, publisher, [3, 1, 1]), accepted)
+  for_each_subscriber("posts with no room for refusals", port, (socket, id) => {
+    expect_outcome(socket, request(2, publisher, [3, u64(id), all_bits]), accepted)
+  })
 
-  if exec.stop(server, :term, 10s) is not :exited(0) { panic("the server didn't stop cleanly") }
+  stop_cleanly(server)
+  check_fixed_addresses(port)
 }
