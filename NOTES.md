@@ -1,7 +1,7 @@
 # Notes
 
 ## Open questions about the spec
-None.
+- **May a full socket hold up every subscriber?** Notices come from the listening address, so they all share one socket's send buffer. Linux keeps a datagram for a local host that's switched off in that buffer for some 3 seconds, so a few hundred such hosts with alarms could fill it. Here every send then waits for room, and the operator can raise `net.core.wmem_default`. The alternative is to send from other ports.
 
 ## Rules that must always hold
 1. A late acknowledgement never clears an alarm that was posted after the sequence that it quotes.
@@ -32,6 +32,7 @@ None.
 - `forbidden` and `unknown_subscriber` can start at most 10,000 counters for one sender and secret. After that, a request that would start another gets `try_again`. Requests that are allowed aren't limited.
 - A copy of a subscriber's latest request brings no notice and doesn't move its address, unless it's the subscriber's first accepted request since the server started.
 - An `address` that's null, or isn't a text, is a bad list of clients. So is an IPv6 address with a zone, or a number with a leading zero in an IPv4 address or a port.
+- If the server listens on every interface, the system picks which of its addresses a notice to a fixed address comes from.
 - While nothing can be saved, every new request gets `try_again`, even a subscription. Notices still go to the addresses that the server has.
 - After the data is restored from a backup, or lost, the operator changes the secrets, since sequences and counters go back with it.
 - At most 100 lines about refusals are logged each second, and one more says how many were left out.

@@ -30,7 +30,7 @@ Give each subscriber that never moves an `address` in the list, which is a numer
 - If its notice shows any bits at startup, that's sent at once, even if the disk is full. If it shows none, nothing is sent then.
 - Its requests are carried out wherever they come from, and each reply goes back to where its request came from.
 - Several subscribers may have the same address. A publisher can't have one.
-- A notice that can't be sent, as to an IPv6 address from a server that listens on IPv4, is logged and holds up no other subscriber.
+- A notice that can't be sent, as to an IPv6 address from a server that listens on IPv4, is logged and holds up no other subscriber. All of them do wait while the server's one socket has a full send buffer.
 - A changed or removed address takes effect at the next start.
 
 **A subscriber without a fixed address can be diverted.** Its notices go to wherever its latest request came from, so an eavesdropper whose copy of that request arrives first gets them, while the subscriber is told `accepted`. And after the server restarts, such a subscriber hears nothing until a request of its own can be saved, which it can't be while the disk is full.
@@ -94,7 +94,7 @@ A notice is sent after each new request that's accepted from the subscriber, and
 - The server sends only replies and notices. A notice's bytes have the sequence, the mask and exactly the unmasked pending bits of the saved mailbox that was just read, with its subscriber's id and tag.
 - A notice for a subscriber with a fixed address is sent to that address and port, and to no other.
 - Any other notice goes to the address that its subscriber was given. An accepted request with that subscriber's tag gives it an address, and nothing else does. Only one with a higher counter moves it.
-- When the server checks whether a notice is due, it sends it to a subscriber that has an address, unless that notice was the last one sent and either shows nothing or went less than 30 seconds ago.
+- When the server goes to send a notice to a subscriber that has an address, it does, unless that notice was the last one sent and either shows nothing or went less than 30 seconds ago. An empty notice at startup counts as sent.
 
 **Secrets:**
 - No two clients in the list that the server runs with have the same secret.
@@ -106,9 +106,9 @@ They're about one request or one notice at a time, and cover the calls that retu
 ### What's only tested
 - That no notice shows a bit after its mask is confirmed, when the mask races a post, a resend or a send that's held up. It's proved that the reply waits for such sends, but keeping track of them is only tested.
 - That a late acknowledgement still clears the older bits.
-- That the server keeps receiving and checking for due notices, and the delays between resends.
+- That the server keeps receiving and finding the notices that are due, what it sends at startup, the delays between resends, and that one subscriber's failed or slow send doesn't hold up another's.
 - That confirmed changes survive crashes, power failures and a bad disk, and that a subscriber's alarms survive its being taken off the list.
-- The code of each refusal, the limit on counters for refusals, the exit codes, reading the list of clients, and the log.
+- The code of each refusal, the limit on counters for refusals, the exit codes, reading the list of clients and its addresses, and the log.
 - That no secret is written to the log or the disk.
 
-The tests include a comparison with a plain model, and a run of the built server with 10,000 subscribers.
+The tests include a comparison with a plain model, and a run of the built server with 10,000 subscribers, with and without fixed addresses.

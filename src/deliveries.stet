@@ -178,9 +178,8 @@ fn destination_of(subscriber: Client) -> Destination? {
   :learned(try Routes.peer(subscriber.id))
 }
 
-// The list isn't read as a config, which would let the limits allow just its addresses. Those are
-// then searched at each send, which takes seconds for 10,000, and it couldn't be in the data
-// folder.
+// With `settings.load`, the limits could allow just the listed addresses. But 10,000 of them would
+// take seconds to load and to send to, and the list couldn't be kept in the data folder.
 fn host_of(address: addr.Endpoint) -> net.Host { net.any_host("{address.address}") }
 
 // The notice is read from what's on disk, so its sequence can't be used again after a crash.
@@ -254,7 +253,7 @@ pub fn keep_resending(socket: net.Socket, clients: Clients) {
 fn keep_finding_due(start_sending: fn(take ClientId) -> Bool) {
   loop {
     for id in Routes.subscribers() {
-      // It waits for an earlier notice that's held up, so as not to overtake it.
+      // A subscriber is skipped while its earlier notice is held up, so that isn't overtaken.
       is_ready = Routes.is_due(id, database.state().mailbox(id).notice(), Clock.monotonic())
         and not Routes.is_sending(id, Bits.max_value())
       if is_ready and not start_sending(id) { return }

@@ -61,6 +61,8 @@ test "a bad address stops the server, and the message names its client but doesn
     (1, `"localhost:9100"`),
     (1, `"192.2:9100"`),
     (1, `"192.0.2.17:+9100"`),
+    (1, `"192.0.2.017:9100"`),
+    (1, `"192.0.2.17:09100"`),
     (1, `" 192.0.2.17:9100"`),
     (1, `"[192.0.2.17]:9100"`),
     (1, `"2001:db8::17:9100"`),
