@@ -1,7 +1,7 @@
 # Notes
 
 ## Open questions about the spec
-- **May a full socket hold up every subscriber?** Notices come from the listening address, so they all share one socket's send buffer. Linux keeps a datagram for a local host that's switched off in that buffer for some 3 seconds, so a few hundred such hosts with alarms could fill it. Here every send then waits for room, and the operator can raise `net.core.wmem_default`. The alternative is to send from other ports.
+None.
 
 ## Rules that must always hold
 1. A late acknowledgement never clears an alarm that was posted after the sequence that it quotes.
@@ -14,6 +14,8 @@
 8. My secret never shows in a datagram, the log or the saved data.
 9. The server never runs with a list in which another client has my secret.
 10. If I have a fixed address, my notices go there and nowhere else, whatever datagrams arrive.
+11. An alarm of mine that stays overdue is escalated exactly once, even if the server loses power, and one that isn't overdue never is.
+12. A subscriber's question changes nothing, and tells it only of those that it supervises.
 
 ## Other rules
 - Each publisher has a secret of its own, and may post to any subscriber.
@@ -33,7 +35,16 @@
 - A copy of a subscriber's latest request brings no notice and doesn't move its address, unless it's the subscriber's first accepted request since the server started.
 - An `address` that's null, or isn't a text, is a bad list of clients. So is an IPv6 address with a zone, or a number with a leading zero in an IPv4 address or a port.
 - If the server listens on every interface, the system picks which of its addresses a notice to a fixed address comes from.
-- While nothing can be saved, every new request gets `try_again`, even a subscription. Notices still go to the addresses that the server has.
+- A full socket may hold up every subscriber, since all notices share its send buffer. A few hundred local hosts that are switched off and have alarms could fill it, and the operator can raise `net.core.wmem_default`.
+- While nothing can be saved, every new request gets `try_again`, even a subscription. Subscribers' questions are still answered, and notices still go to the addresses that the server has.
+- An `escalate` has just `to`, `bit` and `after`, each written as an integer. One that's null, has another field, or has a number such as 3.0 or "3" is a bad list of clients.
+- An alarm waits while its bit is pending and unmasked. Only clearing or masking it ends the wait, and each wait is escalated at most once, whatever the list says later.
+- Waits go on for a subscriber that has no supervisor, or is off the list. An alarm that was saved before waits were kept is overdue at once.
+- Each subscriber's escalation is a post of its own, even if several share a supervisor and a bit. Its log line has all the bits that are then overdue, including any that were escalated earlier.
+- If the clock is set back to before a wait's start, the wait counts from when the server sees that. If the server is down then, or stops before it can save the new start, that's when it next starts.
+- Being overdue follows the clock and the list, so an alarm can stop being overdue if the clock is set back or `after` is raised. It isn't escalated a second time.
+- A publisher's question is refused just as its subscription would be. So word 1 is used up as a counter, and the answer is `try_again` while nothing can be saved.
+- A question whose word 3 isn't 0 is malformed.
 - After the data is restored from a backup, or lost, the operator changes the secrets, since sequences and counters go back with it.
 - At most 100 lines about refusals are logged each second, and one more says how many were left out.
 - The exit code is 2 for a bad option or list of clients, 3 if the data is in use, 4 if it's damaged, and 1 for any other failure.
