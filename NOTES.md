@@ -37,7 +37,7 @@ None.
 - If the server listens on every interface, the system picks which of its addresses a notice to a fixed address comes from.
 - A full socket may hold up every subscriber, since all notices share its send buffer. A few hundred local hosts that are switched off and have alarms could fill it, and the operator can raise `net.core.wmem_default`.
 - While nothing can be saved, every new request gets `try_again`, even a subscription. Subscribers' questions are still answered, and notices still go to the addresses that the server has.
-- An `escalate` has just `to`, `bit` and `after`, each written as an integer. One that's null, has another field, or has a number such as 3.0 or "3" is a bad list of clients.
+- An `escalate` has just `to`, `bit` and `after`, each written as an integer. One that's null, has another field, or has a number such as 3.0 or "3" is a bad list of clients. A repeated name is refused as bad JSON, by its line and not its client.
 - An alarm waits while its bit is pending and unmasked. Only clearing or masking it ends the wait, and each wait is escalated at most once, whatever the list says later.
 - Waits go on for a subscriber that has no supervisor, or is off the list. An alarm that was saved before waits were kept is overdue at once.
 - Each subscriber's escalation is a post of its own, even if several share a supervisor and a bit. Its log line has all the bits that are then overdue, including any that were escalated earlier.

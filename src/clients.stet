@@ -4,17 +4,25 @@ import codec
 import json { Json }
 import settings
 import siphash
+import ./mailbox { Channel }
 
 pub type ClientId = u32
 pub type Role = subscriber | publisher
+
+pub type Patience = Duration where 1s <= it <= 24h
+
+// Once an alarm has waited for `after`, `bit` is posted to the supervisor, `to`.
+pub data Escalation { to: ClientId, bit: Channel, after: Patience }
 
 pub type Client {
   pub readonly id: ClientId,
   pub readonly role: Role,
   pub readonly fixed_address: addr.Endpoint?,
+  pub readonly escalation: Escalation?,
   secret: [u8; 16],
 }
   claim if @fixed_address is some(address) { @role is :subscriber and address.port != 0 }
+  claim if @escalation is some(escalation) { @role is :subscriber and escalation.to != @id }
 
 pub fn Client.tag(self, bytes: [u8]) -> u64 {
   claim result == siphash.siphash_spec(@secret, bytes, 2, 4)
@@ -55,8 +63,8 @@ pub fn Clients.with_fixed_addresses(self) -> List<ClientId> {
   @by_id.filter_map((id, client) => client.fixed_address.map(_ => id))
 }
 
-// `address` takes any JSON, so that a null or a number is refused with its client's id too.
-data Entry { id: ClientId, secret: Text, address: json.Tree? }
+// `address` and `escalate` take any JSON, so that every mistake is refused with its client's id.
+data Entry { id: ClientId, secret: Text, address: json.Tree?, escalate: json.Tree? }
 data ClientsFile is Json { subscribers: List<Entry>, publishers: List<Entry> }
 
 pub fn load(path: Path) -> Clients {
@@ -64,6 +72,12 @@ pub fn load(path: Path) -> Clients {
   var clients = Clients {}
   for entry in file.subscribers { clients.add(entry, :subscriber) }
   for entry in file.publishers { clients.add(entry, :publisher) }
+  for id, client in clients.by_id {
+    if client.escalation is some(escalation) and clients.subscriber(escalation.to) is none {
+      fail bad_supervisor(id)
+    }
+  }
+
   clients
 }
 
@@ -80,8 +94,9 @@ fn Clients.add(edit self, entry: Entry, role: Role) {
   }
 
   fixed_address = read_address(entry, role)
+  escalation = read_escalation(entry, role)
   @id_by_secret[secret] = id
-  @by_id[id] = Client { id, role, fixed_address, secret }
+  @by_id[id] = Client { id, role, fixed_address, escalation, secret }
 }
 
 // A message doesn't quote the address, which could be a secret that was put in the wrong place.
@@ -105,6 +120,37 @@ fn read_address(entry: Entry, role: Role) -> addr.Endpoint? {
     "--clients",
     "the address of client {entry.id} has to be a numeric IP address and a port from 1 to 65535",
   )
+}
+
+fn read_escalation(entry: Entry, role: Role) -> Escalation? {
+  // An `escalate` is never ignored, which would leave its subscriber's alarms unwatched.
+  claim if succeeds { (result is none) == (entry.escalate is none) }
+
+  written = try entry.escalate
+  if role is :publisher {
+    fail settings.invalid("--clients", "client {entry.id} is a publisher, so it can't escalate")
+  }
+
+  escalation = parse_escalation(written) else fail settings.invalid(
+    "--clients",
+    "`escalate` of client {entry.id} has to have just an id `to`, a `bit` from 0 to 63 and an `after` from 1 to 86400 whole seconds",
+  )
+  if escalation.to == entry.id { fail bad_supervisor(entry.id) }
+  escalation
+}
+
+fn parse_escalation(written: json.Tree) -> Escalation? {
+  :object(fields) = written else return none
+  if fields.names.size != 3 { return none }
+  Escalation {
+    to: try ClientId.of(try written.get("to")?.as_int()),
+    bit: try Channel.of(try written.get("bit")?.as_int()),
+    after: try Patience.of(Duration.from_seconds(try written.get("after")?.as_int())),
+  }
+}
+
+fn bad_supervisor(id: ClientId) -> settings.Invalid {
+  settings.invalid("--clients", "the supervisor of client {id} has to be another listed subscriber")
 }
 
 fn parse_secret(hex: Str) -> [u8; 16]? {

@@ -63,3 +63,22 @@ test "a subscriber's address is read as it's written, and others may have the sa
   )
   expect clients.by_id.values().map(client => client.fixed_address) == [address, address, none]
 }
+
+test "subscribers may share a supervisor and a bit, and may supervise each other" {
+  escalations = [
+    `{"to": 2, "bit": 0, "after": 1}`,
+    `{"after": 86400, "bit": 0, "to": 2}`,
+    `{"to": 0, "bit": 63, "after": 300}`,
+  ]
+  clients = load_list(
+    subscribers: List.filled_by(3, id => {
+      "\{\"id\": {id}, \"secret\": \"{"0{id}".repeat(16)}\", \"escalate\": {escalations[id]}}"
+    }),
+    publishers: [],
+  )
+  expect clients.by_id.values().map(client => client.escalation) == [
+    Escalation { to: 2, bit: 0, after: 1s },
+    Escalation { to: 2, bit: 0, after: 24h },
+    Escalation { to: 0, bit: 63, after: 5m },
+  ]
+}

@@ -2,8 +2,6 @@
 // claims that the harm didn't happen. They're here to be proved, and the server doesn't call them.
 part of mailbox
 
-type Channel = Int where 0 <= it < 64
-
 // A posted bit stays pending for as long as each acknowledgement quotes a sequence from before it.
 pub fn stale_acknowledgements_keep_a_post(
   start: Mailbox,

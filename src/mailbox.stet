@@ -4,6 +4,8 @@ part histories
 import masks
 import server/store
 
+pub type Channel = Int where 0 <= it < 64
+
 // A set of alarm channels, in which bit k stands for channel k.
 pub type Bits = u64
 pub type Sequence = u64

@@ -21,6 +21,11 @@ test "a mistake in the list of clients stops the server, and no secret is logged
     (`"0202`, `"zz02`, "the secret of client 2 has to be 32 hex digits"),
     (`"id": 2,`, `"id": 4294967296,`, "id must be 0 to 4294967295"),
     (`"id": 2,`, `"id": "02020202",`, "id must be a whole number"),
+    (
+      `"id": 1,`,
+      `"id": 1, "escalate": {"to": 2, "to": 2},`,
+      ":3: the name at column 37 appears twice",
+    ),
     (`"0202`, `0202`, "has a syntax error"),
     (`"secret": "0202`, `"secret": "", "0202`, "has a syntax error"),
   )
@@ -80,6 +85,41 @@ test "a bad address stops the server, and the message names its client but doesn
     "client 100 is a publisher, so it can't have an address"
   }
 
+  scenarios.run(main, autostart: false, files: [("clients.json", text)], () => {
+    since = checkpoint()
+    server = start_command("--listen 127.0.0.1:8090 --clients clients.json")
+    expect server.wait_for_exit(1s) == 2 and since.log_lines() == ["error: --clients: {message}"]
+  })
+}
+
+test "a bad `escalate` stops the server, and the message names its client" {
+  supervisor = "the supervisor of client 1 has to be another listed subscriber"
+  shape = "`escalate` of client 1 has to have just an id `to`, a `bit` from 0 to 63 and an "
+    + "`after` from 1 to 86400 whole seconds"
+  publisher = "client 100 is a publisher, so it can't escalate"
+  (id, escalate, message): (Int, Str, Str) = each(
+    (1, `{"to": 1, "bit": 4, "after": 3}`, supervisor),
+    (1, `{"to": 100, "bit": 4, "after": 3}`, supervisor),
+    (1, `{"to": 77, "bit": 4, "after": 3}`, supervisor),
+    (1, `{"to": 2, "bit": 64, "after": 3}`, shape),
+    (1, `{"to": 2, "after": 3}`, shape),
+    (1, `{"to": 2, "bit": 4, "after": 0}`, shape),
+    (1, `{"to": 2, "bit": 4, "after": 1.5}`, shape),
+    (1, `{"to": 2, "bit": 4, "after": 86401}`, shape),
+    (100, `{"to": 2, "bit": 4, "after": 3}`, publisher),
+    (100, `null`, publisher),
+    (1, `{"to": 4294967298, "bit": 4, "after": 3}`, shape),
+    (1, `{"to": "02020202020202020202020202020202", "bit": 4, "after": 3}`, shape),
+    (1, `{"to": 2, "bit": -1, "after": 3}`, shape),
+    (1, `{"to": 2, "bits": 4, "after": 3}`, shape),
+    (1, `{"to": 2, "bit": 4, "after": "3"}`, shape),
+    (1, `{"to": 2, "bit": 4, "after": 3.0}`, shape),
+    (1, `{"to": 2, "bit": 4, "after": 9223372036854775807}`, shape),
+    (1, `{"to": 2, "bit": 4, "after": 3, "every": 3}`, shape),
+    (1, `[2, 4, 3]`, shape),
+    (1, `null`, shape),
+  )
+  text = agents.clients_json.replace("\"id\": {id},", "\"id\": {id}, \"escalate\": {escalate},")
   scenarios.run(main, autostart: false, files: [("clients.json", text)], () => {
     since = checkpoint()
     server = start_command("--listen 127.0.0.1:8090 --clients clients.json")
