@@ -125,7 +125,7 @@ fn carry_out(clients: Clients, request: Request) -> Client fails Refusal {
   // Only a publisher may post, only to a listed subscriber, and it may do nothing else.
   spec is_allowed = (request.sender.role is :publisher) == (request.action is :post(_))
     and clients.get(request.subscriber)?.role == Role.subscriber
-  claim before State.apply(_, applied) { is_allowed and applied == request }
+  claim before State.apply(_, applied, _) { is_allowed and applied == request }
 
   // An allowed request always reaches the store, and succeeds only if that accepts and saves it.
   claim if is_allowed { saved_state.Database.change called }
@@ -150,7 +150,12 @@ fn carry_out(clients: Clients, request: Request) -> Client fails Refusal {
   if request.sender.role != needed_role { fail turn_down(request, :forbidden) }
   subscriber =
     clients.subscriber(request.subscriber) else fail turn_down(request, :unknown_subscriber)
-  refusal = database.change(rules.no_caller(), (state, _) => state.apply(request)) catch e {
+
+  // Waits go by the system's clock, and `tx.now` stands still when that's set back a little.
+  refusal = database.change(
+    rules.no_caller(),
+    (state, _) => state.apply(request, Clock.now()),
+  ) catch e {
     refusals.log_unsaved(e)
     fail :try_again
   }

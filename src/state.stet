@@ -2,8 +2,9 @@
 import server/saved_state
 import server/store
 import ./clients { ClientId }
-import ./mailbox { Mailbox }
+import ./mailbox { Action, Mailbox }
 import ./protocol { Refusal, Request }
+import ./waits { Waits }
 
 // Counters are kept for each subscriber, so that a publisher's posts to several can overtake each
 // other. They're kept for each secret, so that changing a stolen one also undoes a huge counter.
@@ -21,6 +22,9 @@ pub type State {
 
   // How many counters began with a call of `refuse`, for each sender and secret's fingerprint.
   counters_from_refusals: store.Table<(ClientId, u64), Int> = store.Table(),
+
+  // A subscriber's row is put whenever the bits that its mailbox shows change.
+  waits: store.Table<ClientId, Waits> = store.Table(),
 }
 
 pub State is store.Tables
@@ -66,6 +70,28 @@ pub fn State.mailbox(self, subscriber: ClientId) -> Mailbox {
   @mailboxes.get(subscriber) else Mailbox()
 }
 
+pub fn State.waits_of(self, subscriber: ClientId) -> Waits { @waits.get(subscriber) else Waits() }
+
+// Performs the action on the subscriber's mailbox, and starts or ends its waits to match.
+fn State.perform(edit self, subscriber: ClientId, action: Action, now: Moment) -> Bool {
+  before = @mailbox(subscriber)
+  var mailbox = copy before
+  was_accepted = mailbox.perform(action)
+
+  // Most requests only renew a subscription, so don't write a mailbox that hasn't changed.
+  if mailbox != before { @mailboxes.put(subscriber, mailbox) }
+
+  was_shown = before.notice().bits
+  shown = mailbox.notice().bits
+  if shown != was_shown {
+    var waits = @waits_of(subscriber)
+    waits.follow(was_shown, shown, mailbox.sequence, now)
+    @waits.put(subscriber, waits)
+  }
+
+  was_accepted
+}
+
 fn counter_key(request: Request) -> CounterKey {
   sender = request.sender
   CounterKey {
@@ -86,7 +112,7 @@ spec fn acknowledged_bits(request: Request) -> u64 {
 
 // Returns none if the request is accepted. So is a repeat of the sender's latest request, since its
 // first reply may have been lost, but that isn't carried out again.
-pub fn State.apply(edit self, request: Request) -> Refusal? {
+pub fn State.apply(edit self, request: Request, now: Moment) -> Refusal? {
   spec was = (old self).mailbox(request.subscriber)
   spec is_new = (old self).is_new(request)
 
@@ -153,14 +179,7 @@ pub fn State.apply(edit self, request: Request) -> Refusal? {
     return if is_repeat { none } else { :old_counter(latest.counter) }
   }
 
-  var mailbox = @mailbox(subscriber)
-  was_accepted = mailbox.perform(action)
-
-  // This makes the proof about acknowledged bits quicker.
-  prove was.pending & ~mailbox.pending & ~acknowledged_bits(request) == 0
-
-  // Most requests only renew a subscription, so don't write a mailbox that hasn't changed.
-  if mailbox != @mailbox(subscriber) { @mailboxes.put(subscriber, mailbox) }
+  was_accepted = @perform(subscriber, action, now)
 
   // A refused acknowledgement uses up its counter too. Otherwise a late copy of it would clear
   // alarms once the sequence had caught up.

@@ -16,6 +16,8 @@ fn disk_with_clients() -> FakeDisk {
 
 with Fs, Disk, FileInfo, FileControl = disk_with_clients()
 
+const noon = Moment.from_seconds(1_800_014_400)
+
 fn request(sender: u8, kind: u8, words: [u64; 3]) -> Request {
   agent = Agent { id: sender, address: "", secret: [sender; 16] }
   protocol.parse_request(clients.load("clients.json"), agent.datagram(kind, words))
@@ -23,7 +25,7 @@ fn request(sender: u8, kind: u8, words: [u64; 3]) -> Request {
 
 // Returns false if the request was refused, or may not have been saved.
 fn submit(request: Request) -> Bool {
-  refusal = database.change(rules.no_caller(), (state, _) => state.apply(request)) catch _ {
+  refusal = database.change(rules.no_caller(), (state, _) => state.apply(request, noon)) catch _ {
     return false
   }
 
@@ -74,7 +76,7 @@ test "at every step, acknowledgements of an old sequence leave the newer bits pe
 
 test "the store refuses a change that would let a sequence be used again" {
   var before = State {}
-  expect before.apply(request(100, 2, [1, 1, 0b1])) is none
+  expect before.apply(request(100, 2, [1, 1, 0b1]), noon) is none
 
   var after = copy before, tx = fake_tx("", Moment.epoch())
   if each(true, false) { after.mailboxes.remove(1) } else { after.mailboxes.put(1, Mailbox()) }
@@ -84,8 +86,8 @@ test "the store refuses a change that would let a sequence be used again" {
 
 test "the store refuses a change that would clear a masked bit" {
   var before = State {}
-  expect before.apply(request(100, 2, [1, 1, 0b1])) is none
-  expect before.apply(request(1, 4, [1, 0, 0b1])) is none
+  expect before.apply(request(100, 2, [1, 1, 0b1]), noon) is none
+  expect before.apply(request(1, 4, [1, 0, 0b1]), noon) is none
 
   // No one request both unmasks a bit and clears it.
   var after = copy before, tx = fake_tx("", Moment.epoch())
@@ -97,7 +99,7 @@ test "the store refuses a change that would clear a masked bit" {
 test "the store refuses a change that would let a request be replayed" {
   post = request(100, 2, [2, 1, 0b1])
   var before = State {}
-  expect before.apply(post) is none
+  expect before.apply(post, noon) is none
 
   var after = copy before, tx = fake_tx("", Moment.epoch())
   if each(true, false) {
@@ -116,7 +118,7 @@ test "the store refuses a change that would let a request be replayed" {
 
 test "refusals can start only so many counters for one sender, and that stops nothing else" {
   var state = State {}
-  expect state.apply(request(100, 2, [1, 1, 0b1])) is none
+  expect state.apply(request(100, 2, [1, 1, 0b1]), noon) is none
   for id in 0..max_counters_from_refusals {
     expect state.refuse(request(100, 2, [1, u64(1000 + id), 0b1]))
   }
@@ -127,6 +129,31 @@ test "refusals can start only so many counters for one sender, and that stops no
 
   // It can still be refused where it has a counter, and accepted where it has none.
   expect state.refuse(request(100, 2, [3, each(1, 1000), 0b1]))
-  expect state.apply(request(100, 2, [4, 2, 0b1])) is none
+  expect state.apply(request(100, 2, [4, 2, 0b1]), noon) is none
   expect state.refuse(request(101, 2, [1, 999, 0b1]))
+}
+
+fn State.overdue_at(self, subscriber: ClientId, now: Moment) -> u64 {
+  @waits_of(subscriber).overdue(@mailbox(subscriber).notice().bits, 3s, now)
+}
+
+test "a wait isn't restarted by another post, a stale acknowledgement or an idle unmask" {
+  var state = State {}
+  expect state.apply(request(100, 2, [1, 1, 0b1]), noon) is none
+  for later in [request(100, 2, [2, 1, 0b11]), request(1, 3, [1, 1, 1]), request(1, 5, [2, 0, 1])] {
+    expect state.apply(later, noon + 2s) is none
+  }
+
+  expect state.overdue_at(1, noon + 3s) == 0b01 and state.overdue_at(1, noon + 5s) == 0b11
+}
+
+test "a masked alarm starts to wait when it's unmasked" {
+  var state = State {}
+  post = request(100, 2, [1, 1, 0b1])
+  mask = request(1, 4, [1, 0, 0b1])
+  for first in each([post, mask], [mask, post]) { expect state.apply(first, noon) is none }
+  expect state.overdue_at(1, noon + 1h) == 0
+
+  expect state.apply(request(1, 5, [2, 0, 0b1]), noon + 1h) is none
+  expect state.overdue_at(1, noon + 1h + 2s) == 0 and state.overdue_at(1, noon + 1h + 3s) == 0b1
 }

@@ -1,0 +1,56 @@
+// How long each of one subscriber's alarms has waited. An alarm waits while its mailbox shows it,
+// so the functions here are told which bits are shown. Nothing here uses a port.
+import server/store
+import ./mailbox { Bits, Channel, Sequence }
+
+// This is before any time that a clock can show.
+const long_ago = Moment.from_seconds(-500_000_000_000)
+
+// The waits that one post or unmask began, at this sequence of the mailbox.
+data Start { bits: Bits, sequence: Sequence, at: Moment }
+
+// A shown bit that's in no start was saved before waits were kept, and has waited since long ago.
+pub type Waits { starts: List<Start> = [], pub readonly escalated: Bits = 0 }
+
+pub Waits is store.Row
+
+pub fn Waits.new() -> Waits { Waits {} }
+
+// True if the wait for this bit, if it's shown, has lasted for this long.
+pub spec fn Waits.has_lasted(self, k: Int, after: Duration, now: Moment) -> Bool {
+  every start in @starts {
+    if has_bit(start.bits, k) { now - start.at >= after }
+  }
+}
+
+// Starts a wait for each bit that's newly shown, and ends those of the bits that no longer are.
+pub fn Waits.follow(edit self, was_shown: Bits, shown: Bits, sequence: Sequence, now: Moment) {
+  kept = was_shown & shown
+  @escalated &= kept
+  for edit start in @starts { start.bits &= kept }
+  @starts.retain(start => start.bits != 0)
+  if shown != kept {
+    @starts.push(Start { bits: shown & ~kept, sequence, at: now })
+  }
+}
+
+pub fn Waits.overdue(self, shown: Bits, after: Duration, now: Moment) -> Bits {
+  var overdue = shown
+  for start in @starts {
+    if now - start.at < after { overdue &= ~start.bits }
+  }
+
+  overdue
+}
+
+// When the first of these shown bits is overdue, or none if there aren't any.
+pub fn Waits.deadline(self, bits: Bits, after: Duration) -> Moment? {
+  var first: Moment? = none, unstarted = bits
+  for start in @starts {
+    if start.bits & bits == 0 { continue }
+    first = min(first else start.at + after, start.at + after)
+    unstarted &= ~start.bits
+  }
+
+  if unstarted == 0 { first } else { long_ago }
+}
