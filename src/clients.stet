@@ -63,6 +63,10 @@ pub fn Clients.with_fixed_addresses(self) -> List<ClientId> {
   @by_id.filter_map((id, client) => client.fixed_address.map(_ => id))
 }
 
+pub fn Clients.escalations(self) -> List<(ClientId, Escalation)> {
+  @by_id.filter_map((id, client) => client.escalation.map(escalation => (id, escalation)))
+}
+
 // `address` and `escalate` take any JSON, so that every mistake is refused with its client's id.
 data Entry { id: ClientId, secret: Text, address: json.Tree?, escalate: json.Tree? }
 data ClientsFile is Json { subscribers: List<Entry>, publishers: List<Entry> }

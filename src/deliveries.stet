@@ -16,7 +16,7 @@ const max_resend_delay = 30s
 const check_interval = 250ms
 
 // If this many are waiting, the socket's buffer is full, and another would only wait too.
-const max_resends_at_once = 1024
+const max_sends_at_once = 1024
 
 pub shared port Routes = RouteTable {
   add_fixed,
@@ -240,14 +240,19 @@ pub fn send_if_due(socket: net.Socket, subscriber: Client) {
   }
 }
 
-// Runs until it's canceled. Its first check sends the fixed addresses what was pending at startup.
-// Each send has its own task, so that one which waits doesn't hold up the other subscribers.
-pub fn keep_resending(socket: net.Socket, clients: Clients) {
+// Sends any notice that's due to each subscriber that `find` passes on. Each send has its own task,
+// so that one which waits doesn't hold up the other subscribers.
+pub fn send_as_found(socket: net.Socket, clients: Clients, find: fn(fn(take ClientId) -> Bool)) {
   queue.Queue<ClientId>.new(1).feed_workers(
-    max_tasks: max_resends_at_once,
-    keep_finding_due,
-    id => send_if_due(socket, clients.subscriber(id) else panic("only a subscriber has a route")),
+    max_tasks: max_sends_at_once,
+    find,
+    id => send_if_due(socket, clients.subscriber(id) else panic("only subscribers get notices")),
   ) catch queue.Unfinished { .. } {}  // The server is stopping, and the alarms are still pending.
+}
+
+// Runs until it's canceled. Its first check sends the fixed addresses what was pending at startup.
+pub fn keep_resending(socket: net.Socket, clients: Clients) {
+  send_as_found(socket, clients, keep_finding_due)
 }
 
 fn keep_finding_due(start_sending: fn(take ClientId) -> Bool) {

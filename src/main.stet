@@ -10,12 +10,14 @@ import tasks
 import server/saved_state
 import ./clients { Clients }
 import ./deliveries { RouteTable, Routes }
+import ./escalations
 import ./refusals { Refusals, Tally }
 import ./requests
+import ./schedule { Schedule, Timetable }
 import ./state { database }
 
-// Only a request changes the saved alarms, and only a matching tag makes a request.
-claim never uses saved_state.Database.change except [requests.carry_out]
+// Only a request or an escalation changes what's saved, and only a matching tag makes a request.
+claim never uses saved_state.Database.change except [requests.carry_out, escalations.save_and_log]
 
 // The server sends nothing but replies and notices, and the function for each has its own claims.
 claim never uses Udp except [net.listen_udp, Udp.receive, requests.reply, deliveries.send_if_due]
@@ -39,12 +41,13 @@ fn serve_until_stopped(address: net.Address, clients: Clients) {
   socket = net.listen_udp(address.host, address.port)
   deliveries.add_fixed_routes(clients)
   Console.line("listening on {address}")
-  (was_told_to_stop, _, _, _) = tasks.race(
+  (was_told_to_stop, _, _, _, _) = tasks.race(
     () => {
       requests.serve(socket, clients)
       tasks.is_canceled()
     },
     () => deliveries.keep_resending(socket, clients),
+    () => escalations.keep_escalating(socket, clients),
     refusals.keep_reporting_skipped,
     () => Signal.wait_for_term(),
   )
@@ -58,7 +61,10 @@ fn main() {
   options = cli.read<Options>("notifier")
   known_clients = clients.load(options.clients.path())
   data: Path = options.data?.path() else "data"
-  with saved_state.Store = database.open_in(data), Routes = RouteTable(), Refusals = Tally() {
+  with saved_state.Store = database.open_in(data),
+      Routes = RouteTable(),
+      Refusals = Tally(),
+      Schedule = Timetable(known_clients) {
     database.upkeep().run(() => serve_until_stopped(options.listen, known_clients))
   }
 }

@@ -1,8 +1,8 @@
-// What's saved on disk, and how a request changes it.
+// What's saved on disk, and how a request or an escalation changes it.
 import server/saved_state
 import server/store
-import ./clients { ClientId }
-import ./mailbox { Action, Mailbox }
+import ./clients { Client, ClientId }
+import ./mailbox { Action, Bits, Mailbox }
 import ./protocol { Refusal, Request }
 import ./waits { Waits }
 
@@ -23,8 +23,9 @@ pub type State {
   // How many counters began with a call of `refuse`, for each sender and secret's fingerprint.
   counters_from_refusals: store.Table<(ClientId, u64), Int> = store.Table(),
 
-  // A subscriber's row is put whenever the bits that its mailbox shows change.
-  waits: store.Table<ClientId, Waits> = store.Table(),
+  // A subscriber's row is put whenever the bits that its mailbox shows change. The store
+  // remembers only this many edits if it knows that the keys are short.
+  waits: store.Table<ClientId, Waits> = store.Table(max_key_bytes: 16, max_history: 10_000),
 }
 
 pub State is store.Tables
@@ -72,6 +73,17 @@ pub fn State.mailbox(self, subscriber: ClientId) -> Mailbox {
 
 pub fn State.waits_of(self, subscriber: ClientId) -> Waits { @waits.get(subscriber) else Waits() }
 
+// Every subscriber that has a saved mailbox, whether or not it's listed.
+pub fn State.subscribers(self) -> List<ClientId> { @mailboxes.all().keys() }
+
+pub fn State.waits_position(self) -> Int { @waits.watch_position() }
+
+// The subscribers whose waits have changed since that position, or none if the store has forgotten.
+pub fn State.waits_edited_since(self, position: Int) -> List<ClientId>? {
+  var edited = List<ClientId>()
+  if @waits.edits_since(position, (id, _) => edited.push(id)) { edited } else { none }
+}
+
 // Performs the action on the subscriber's mailbox, and starts or ends its waits to match.
 fn State.perform(edit self, subscriber: ClientId, action: Action, now: Moment) -> Bool {
   before = @mailbox(subscriber)
@@ -90,6 +102,18 @@ fn State.perform(edit self, subscriber: ClientId, action: Action, now: Moment) -
   }
 
   was_accepted
+}
+
+pub data Escalated { subscriber: ClientId, supervisor: ClientId, overdue: Bits }
+
+// Posts to the subscriber's supervisor, if it has an overdue alarm that hasn't been escalated.
+pub fn State.escalate(edit self, subscriber: Client, now: Moment) -> Escalated? {
+  escalation = try subscriber.escalation
+  var waits = @waits_of(subscriber.id)
+  overdue = try waits.escalate(@mailbox(subscriber.id).notice().bits, escalation.after, now)
+  @waits.put(subscriber.id, waits)
+  _ = @perform(escalation.to, :post(1 << escalation.bit), now)
+  Escalated { subscriber: subscriber.id, supervisor: escalation.to, overdue }
 }
 
 fn counter_key(request: Request) -> CounterKey {

@@ -43,6 +43,14 @@ pub fn Waits.overdue(self, shown: Bits, after: Duration, now: Moment) -> Bits {
   overdue
 }
 
+// If any overdue wait hasn't been escalated, counts them all as escalated and returns their bits.
+pub fn Waits.escalate(edit self, shown: Bits, after: Duration, now: Moment) -> Bits? {
+  overdue = @overdue(shown, after, now)
+  if overdue & ~@escalated == 0 { return none }
+  @escalated |= overdue
+  overdue
+}
+
 // When the first of these shown bits is overdue, or none if there aren't any.
 pub fn Waits.deadline(self, bits: Bits, after: Duration) -> Moment? {
   var first: Moment? = none, unstarted = bits

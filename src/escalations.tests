@@ -1,0 +1,130 @@
+// When a supervisor is told of an overdue alarm.
+import server/scenarios { checkpoint, kill, power_loss, set_disk_fault, start, wait, write_file }
+import ./agents { accepted, with_server }
+import ./plant { Plant, list_escalations }
+
+with scenarios
+
+test "an alarm that's posted again and acknowledged too late is escalated once, on time" {
+  with_server(() => {
+    var plant = Plant()
+    expect plant.sensor.post(1, 1 << 3 | 1 << 5) == accepted and plant.sensor.post(3, 1) == accepted
+    plant.wait_until(2s)
+    expect plant.sensor.post(1, 1 << 3) == accepted
+    expect plant.at_a.send_and_listen(plant.at_a.request(3, 1, 1 << 3)).0 == accepted
+
+    expect plant.notice_at_s(from: 3s, by: 4s) == [1, 1 << 4, 0]
+    expect plant.at_s.acknowledge(1, 1 << 4) == accepted and plant.at_s.whole_notice() == [2, 0, 0]
+
+    plant.wait_until(12s)
+    expect plant.at_s.notice() is none
+    notices = plant.at_a.notices_waiting()
+    expect not notices.is_empty() and notices.all(notice => notice == [2, 1 << 3 | 1 << 5, 0])
+    expect plant.escalations_logged() == ["subscriber=1 supervisor=9 bits=0x0000000000000028"]
+  })
+}
+
+test "alarms that are overdue together share a post, and a later one gets its own" {
+  with_server(() => {
+    var plant = Plant()
+    expect plant.sensor.post(1, 0b001) == accepted and plant.sensor.post(1, 0b010) == accepted
+    expect plant.sensor.post(2, 0b001) == accepted
+    kill()
+    plant.wait_until(5s)
+    start([])
+    expect plant.at_s.notices_waiting().last() == [2, 1 << 4, 0]
+    expect plant.sensor.post(1, 0b100) == accepted
+
+    plant.wait_until(20s)
+    expect plant.at_s.notices_waiting().last() == [3, 1 << 4, 0]
+    expect plant.escalations_logged() == [
+      "subscriber=1 supervisor=9 bits=0x0000000000000003",
+      "subscriber=2 supervisor=9 bits=0x0000000000000001",
+      "subscriber=1 supervisor=9 bits=0x0000000000000007",
+    ]
+  })
+}
+
+test "an alarm that fell due while the server was down is escalated at startup, and only once" {
+  with_server(() => {
+    var plant = Plant()
+    expect plant.sensor.post(1, 1 << 3) == accepted
+    plant.wait_until(1s)
+    if each(true, false) { kill() } else { power_loss() }
+    plant.wait_until(5s)
+    start([])
+    expect plant.notice_at_s(from: 5s, by: 6s) == [1, 1 << 4, 0]
+    expect plant.at_s.acknowledge(1, 1 << 4) == accepted and plant.at_s.whole_notice() == [2, 0, 0]
+
+    kill()
+    start([])
+    expect plant.at_s.notice(5s) is none
+  })
+}
+
+test "subscribers that supervise each other stop once every wait has been escalated" {
+  with_server(() => {
+    var plant = Plant([(1, 9, 4, 3), (2, 9, 4, 3), (9, 1, 63, 2)])
+    expect plant.sensor.post(1, 1 << 3) == accepted
+    expect plant.notice_at_s(from: 3s, by: 4s) == [1, 1 << 4, 0]
+    expect plant.new_notice(plant.at_a, after: 1, from: 5s, by: 7s) == [2, 1 << 3 | 1 << 63, 0]
+    expect plant.new_notice(plant.at_s, after: 1, from: 8s, by: 11s) == [2, 1 << 4, 0]
+
+    plant.wait_until(30s)
+    expect plant.at_a.notices_waiting().all(notice => notice[0] == 2)
+    expect plant.at_s.notices_waiting().all(notice => notice[0] == 2)
+    expect plant.escalations_logged().size == 3
+  })
+}
+
+test "a new or changed `escalate` applies to a wait that's under way, unless it was escalated" {
+  with_server(() => {
+    var plant = Plant(each([], [(1, 3, 0, 86_400)]))
+    expect plant.sensor.post(1, 1 << 3) == accepted
+    plant.wait_until(4s)
+    list_escalations([(1, 9, 7, 6)])
+    start([])
+    expect plant.notice_at_s(from: 6s, by: 7s) == [1, 1 << 7, 0]
+
+    list_escalations([(1, 2, 0, 10)])
+    start([])
+    plant.wait_until(20s)
+    expect plant.escalations_logged() == ["subscriber=1 supervisor=9 bits=0x0000000000000008"]
+  })
+}
+
+test "an alarm that's raised again after it was cleared or masked is escalated again" {
+  with_server(() => {
+    var plant = Plant()
+    expect plant.sensor.post(1, 0b1) == accepted
+    expect plant.notice_at_s(from: 3s, by: 4s) == [1, 1 << 4, 0]
+
+    plant.wait_until(5s)
+    var panel = agents.Agent(1, "elsewhere")
+    if each(true, false) {
+      expect panel.acknowledge(1, 0b1) == accepted and plant.sensor.post(1, 0b1) == accepted
+    } else {
+      expect panel.mask(0b1) == accepted and panel.unmask(0b1) == accepted
+    }
+
+    expect plant.new_notice(plant.at_s, after: 1, from: 8s, by: 9s) == [2, 1 << 4, 0]
+  })
+}
+
+test "an escalation that couldn't be saved isn't made if the alarm is no longer overdue" {
+  with_server(() => {
+    var plant = Plant()
+    expect plant.sensor.post(1, 0b1) == accepted
+    set_disk_fault(:full)
+    plant.wait_until(5s)
+    failures = plant.began.log_lines().count(line => line.contains("can't save an escalation"))
+    expect failures == 1
+
+    kill()
+    set_disk_fault(:ok)
+    list_escalations([(1, 9, 4, 60)])
+    start([])
+    expect plant.at_a.send_and_listen(plant.at_a.request(3, 1, 0b1)).0 == accepted
+    expect plant.at_s.notice(2m) is none
+  })
+}
