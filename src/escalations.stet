@@ -5,7 +5,7 @@ import tasks
 import server/rules
 import ./clients { Client, ClientId, Clients }
 import ./deliveries
-import ./schedule { Schedule }
+import ./schedule { Due, Schedule }
 import ./state { Escalated, State, database }
 
 const check_interval = 100ms
@@ -27,7 +27,7 @@ pub fn keep_escalating(socket: net.Socket, clients: Clients) {
       // A shutdown waits for this, or an escalation could be saved and never logged.
       made = tasks.uncanceled(forever, () => save_and_log(clients, due)) catch e {
         if not is_failing {
-          logging.error("can't save an escalation", [("error", "{e}")])
+          logging.error("can't save escalations or waits", [("error", "{e}")])
         }
 
         is_failing = true
@@ -42,11 +42,12 @@ pub fn keep_escalating(socket: net.Socket, clients: Clients) {
 }
 
 // The schedule only proposes. What's overdue is decided in the change, which also marks it.
-fn save_and_log(clients: Clients, due: [ClientId]) -> List<Escalated> {
+fn save_and_log(clients: Clients, due: [Due]) -> List<Escalated> {
   made = database.change(rules.no_caller(), (state, _) => {
     var made = List<Escalated>()
-    for id in due {
-      subscriber = clients.get(id) else continue
+    for Due { id, rewound } in due {
+      if rewound is some(waits) { state.rewind_like(id, waits) }
+      subscriber = clients.get(id) else continue  // Waits are rewound for an unlisted id too.
       if state.escalate(subscriber, Clock.now()) is some(escalated) { made.push(escalated) }
     }
 

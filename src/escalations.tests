@@ -117,7 +117,7 @@ test "an escalation that couldn't be saved isn't made if the alarm is no longer 
     expect plant.sensor.post(1, 0b1) == accepted
     set_disk_fault(:full)
     plant.wait_until(5s)
-    failures = plant.began.log_lines().count(line => line.contains("can't save an escalation"))
+    failures = plant.began.log_lines().count(line => line.contains("can't save escalations"))
     expect failures == 1
 
     kill()

@@ -104,6 +104,10 @@ fn State.perform(edit self, subscriber: ClientId, action: Action, now: Moment) -
   was_accepted
 }
 
+pub fn State.rewind_like(edit self, subscriber: ClientId, rewound: Waits) {
+  _ = @waits.update(subscriber, waits => waits.rewind_like(rewound))
+}
+
 pub data Escalated { subscriber: ClientId, supervisor: ClientId, overdue: Bits }
 
 // Posts to the subscriber's supervisor, if it has an overdue alarm that hasn't been escalated.

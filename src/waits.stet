@@ -6,7 +6,7 @@ import ./mailbox { Bits, Channel, Sequence }
 // This is before any time that a clock can show.
 const long_ago = Moment.from_seconds(-500_000_000_000)
 
-// The waits that one post or unmask began, at this sequence of the mailbox.
+// The waits that one post or unmask began. No two starts have the same sequence of the mailbox.
 data Start { bits: Bits, sequence: Sequence, at: Moment }
 
 // A shown bit that's in no start was saved before waits were kept, and has waited since long ago.
@@ -31,6 +31,19 @@ pub fn Waits.follow(edit self, was_shown: Bits, shown: Bits, sequence: Sequence,
   @starts.retain(start => start.bits != 0)
   if shown != kept {
     @starts.push(Start { bits: shown & ~kept, sequence, at: now })
+  }
+}
+
+// If the clock has been set back to before a wait's start, that wait counts from now.
+pub fn Waits.rewind(edit self, now: Moment) {
+  for edit start in @starts { start.at = min(start.at, now) }
+}
+
+// Takes the starts of a rewound copy of these waits. Any wait that has begun since is left alone.
+pub fn Waits.rewind_like(edit self, rewound: Waits) {
+  for edit start in @starts {
+    same = rewound.starts.first_where(it => it.sequence == start.sequence) else continue
+    start.at = min(start.at, same.at)
   }
 }
 

@@ -29,6 +29,19 @@ test "an alarm that was saved without a wait is overdue at once, until it's no l
   expect waits.overdue(0b11, 3s, at(4)) == 0b10
 }
 
+test "a rewound copy moves only the waits that it had, even if a later one has the same time" {
+  var waits = Waits()
+  waits.follow(0b000, 0b001, 1, at(0))
+  waits.follow(0b001, 0b111, 2, at(60))
+  var rewound = copy waits
+  rewound.rewind(at(10))
+
+  waits.follow(0b111, 0b011, 3, at(59))
+  waits.follow(0b011, 0b111, 4, at(60))
+  waits.rewind_like(rewound)
+  expect [u64(0b001), 0b010, 0b100].map(bit => waits.deadline(bit, 3s)) == [at(3), at(13), at(63)]
+}
+
 type Second = Int where 0 <= it <= 20
 
 test "the deadline has come just when something is overdue, whatever the clock did" (
