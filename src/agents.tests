@@ -118,6 +118,15 @@ pub fn Agent.mask(edit self, bits: u64) -> u64? { @send(@request(4, 0, bits)) }
 
 pub fn Agent.unmask(edit self, bits: u64) -> u64? { @send(@request(5, 0, bits)) }
 
+// Returns the subscriber and the bits in the question's report, or none if there's no answer.
+pub fn Agent.report_for(self, question: [u8]) -> (u64, u64)? {
+  (kind, words) = try @exchange(question, 5s)
+  expect kind == 131 and words[0] == word(question, 3)
+  (words[1], words[2])
+}
+
+pub fn Agent.overdue(self, from: u64) -> (u64, u64)? { @report_for(@datagram(6, [0, from, 0])) }
+
 // Returns the next notice's sequence, bits and masked bits, or none if it doesn't come in time.
 pub fn Agent.whole_notice(self, limit: Duration = 50ms) -> [u64; 3]? {
   (kind, words) = try @exchange([], limit)

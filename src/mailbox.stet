@@ -10,7 +10,13 @@ pub type Channel = Int where 0 <= it < 64
 pub type Bits = u64
 pub type Sequence = u64
 
-pub type Action = subscribe | post(Bits) | acknowledge(Sequence, Bits) | mask(Bits) | unmask(Bits)
+pub type Action =
+  | subscribe
+  | post(Bits)
+  | acknowledge(Sequence, Bits)
+  | mask(Bits)
+  | unmask(Bits)
+  | ask(lowest: u64)
 
 pub type Mailbox {
   pub readonly sequence: Sequence = 0,
@@ -41,13 +47,13 @@ pub fn Mailbox.notice(self) -> Notice {
 // come.
 pub fn Mailbox.perform(edit self, action: Action) -> Bool {
   claim result == not (action is :acknowledge(quoted, _) and quoted > old @sequence)
-  claim if action is :subscribe or not result { self == old self }
+  claim if action is :subscribe | :ask(_) or not result { self == old self }
 
   // Only a mask or an unmask changes what's masked, and it changes just the bits that it names.
   claim @masked == match action {
     :mask(bits) => old @masked | bits
     :unmask(bits) => old @masked & ~bits
-    :subscribe | :post(_) | :acknowledge(_, _) => old @masked
+    :subscribe | :ask(_) | :post(_) | :acknowledge(_, _) => old @masked
   }
 
   // Only a post raises a bit, and only an acknowledgement clears one, which is never a masked one.
@@ -56,7 +62,7 @@ pub fn Mailbox.perform(edit self, action: Action) -> Bool {
     :post(bits) => @pending == old @pending | bits
     :acknowledge(_, bits) =>
       @pending & ~(old @pending) == 0 and old @pending & ~@pending & ~bits == 0
-    :subscribe | :mask(_) | :unmask(_) => @pending == old @pending
+    :subscribe | :ask(_) | :mask(_) | :unmask(_) => @pending == old @pending
   }
 
   claim if action is :acknowledge(quoted, bits) and quoted == old @sequence {
@@ -78,7 +84,7 @@ pub fn Mailbox.perform(edit self, action: Action) -> Bool {
   }
 
   match action {
-    :subscribe => {}
+    :subscribe | :ask(_) => {}
     :post(bits) => @post(bits)
     :mask(bits) => @mask(bits)
     :unmask(bits) => @unmask(bits)

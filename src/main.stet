@@ -11,6 +11,7 @@ import server/saved_state
 import ./clients { Clients }
 import ./deliveries { RouteTable, Routes }
 import ./escalations
+import ./questions
 import ./refusals { Refusals, Tally }
 import ./requests
 import ./schedule { Schedule, Timetable }
@@ -19,11 +20,18 @@ import ./state { database }
 // Only a request or an escalation changes what's saved, and only a matching tag makes a request.
 claim never uses saved_state.Database.change except [requests.carry_out, escalations.save_and_log]
 
-// The server sends nothing but replies and notices, and the function for each has its own claims.
-claim never uses Udp except [net.listen_udp, Udp.receive, requests.reply, deliveries.send_if_due]
+// The server sends only replies, reports and notices, and the function for each has its own claims.
+claim never uses Udp except [
+  net.listen_udp,
+  Udp.receive,
+  requests.reply,
+  questions.answer,
+  deliveries.send_if_due,
+]
 
 // Only the function that handles a request replies to it, or gives its subscriber an address.
 claim never uses requests.reply except [requests.handle]
+claim never uses questions.answer except [requests.handle]
 claim never uses Routes.note_request except [requests.handle]
 
 // A notice counts as sent only when it's being sent, or if it's empty at startup.

@@ -3,7 +3,7 @@
 part secrecy
 
 import ./clients { Client, ClientId, Clients }
-import ./mailbox { Action, Notice }
+import ./mailbox { Action, Bits, Notice }
 
 const version: u8 = 1
 const body_size = 30  // The tag follows the body, and covers all of it.
@@ -16,14 +16,16 @@ table Kind    | code: u8 {
   acknowledge | 3
   mask        | 4
   unmask      | 5
+  question    | 6
   reply       | 129
   notice      | 130
+  report      | 131
 }
 
 // A request whose tag matched. Only this module can make one.
 pub type Request {
   pub readonly sender: Client,
-  pub readonly counter: u64,
+  pub readonly counter: u64,          // any number, in a question
   pub readonly subscriber: ClientId,  // whose mailbox the action is for
   pub readonly action: Action,
   pub readonly tag: u64,
@@ -65,6 +67,7 @@ spec fn action_in(bytes: [u8]) -> Action? {
     3 => :acknowledge(second, third)
     4 if second == 0 => :mask(third)
     5 if second == 0 => :unmask(third)
+    6 if third == 0 => :ask(second)
     else => none
   }
 }
@@ -108,7 +111,8 @@ pub fn parse_request(clients: Clients, bytes: [u8]) -> Request fails Dropped {
     :acknowledge => :acknowledge(subject, bits)
     :mask if subject == 0 => :mask(bits)
     :unmask if subject == 0 => :unmask(bits)
-    :subscribe | :mask | :unmask | :reply | :notice => fail :malformed
+    :question if bits == 0 => :ask(subject)
+    :subscribe | :mask | :unmask | :question | :reply | :notice | :report => fail :malformed
   }
 
   // A post names its subscriber. Every other request is about the sender's own mailbox.
@@ -163,4 +167,16 @@ pub fn encode_notice(subscriber: Client, notice: Notice) -> List<u8> {
   claim is_datagram(result, 130, subscriber, [notice.sequence, notice.bits, notice.masked])
 
   encode(:notice, subscriber, [notice.sequence, notice.bits, notice.masked])
+}
+
+pub data Overdue { subscriber: ClientId, bits: Bits }
+
+pub fn encode_report(question: Request, overdue: Overdue?) -> List<u8> {
+  spec said = overdue else Overdue { subscriber: 0, bits: 0 }
+  claim is_datagram(result, 131, question.sender, [question.tag, u64(said.subscriber), said.bits])
+
+  encode(:report, question.sender, match overdue {
+    some(Overdue { subscriber, bits }) => [question.tag, u64(subscriber), bits]
+    none => [question.tag, 0, 0]
+  })
 }

@@ -6,6 +6,7 @@ import server/saved_state
 import ./clients { Client, Clients, Role }
 import ./deliveries { Routes }
 import ./protocol { Refusal, Request }
+import ./questions
 import ./refusals
 import ./state { State, database }
 
@@ -96,14 +97,33 @@ fn handle(socket: net.Socket, clients: Clients, received: Received) {
     }
   }
 
-  // Unless the server is stopping, each request gets a reply, and each accepted one any notice due.
-  claim deliveries.wait_for_sends returned false or reply called
+  // A subscriber's question is answered where it came from, and nothing else is done about it.
+  spec is_question =
+    received.request.action is :ask(_) and received.request.sender.role is :subscriber
+  claim (questions.answer called) == is_question
+  claim before questions.answer(_, peer, listed, question, lowest) {
+    peer == received.peer
+      and identical(listed, clients)
+      and question == received.request
+      and question.action == :ask(lowest)
+  }
+
+  claim if is_question {
+    carry_out never called and reply never called and deliveries.send_if_due never called
+  }
+
+  // Unless the server is stopping, any other gets a reply, and each accepted one any notice due.
+  claim is_question or deliveries.wait_for_sends returned false or reply called
   claim after carry_out returned subscriber {
     deliveries.wait_for_sends returned false
       or deliveries.send_if_due(subscriber: subscriber) called
   }
 
   Received { request, peer } = received
+  if request.action is :ask(lowest) and request.sender.role is :subscriber {
+    return questions.answer(socket, peer, clients, request, lowest)
+  }
+
   subscriber = carry_out(clients, request) catch refusal {
     refusals.log_refused(peer, request, refusal)
     return reply(socket, received, refusal)

@@ -50,6 +50,8 @@ test "a datagram that isn't a client's request gets no reply, and is logged" {
       (sensor.request(2, (1 << 32) + 1, 0b1), `reason="malformed"`),
       (sensor.request(129, 0, 0), `reason="malformed"`),
       (sensor.request(130, 0, 0), `reason="malformed"`),
+      (sensor.request(131, 0, 0), `reason="malformed"`),
+      (sensor.request(6, 0, 0b1), `reason="malformed"`),
       (sensor.request(1, 0, 0b1), `reason="malformed"`),
       (sensor.request(4, 1, 0b1), `reason="malformed"`),
       (sensor.request(5, 1, 0b1), `reason="malformed"`),

@@ -5,14 +5,17 @@ import ./deadlines { Deadlines }
 import ./state { State }
 import ./waits { Waits }
 
-pub shared port Schedule = Timetable { due }
+pub shared port Schedule = Timetable { due, next_overdue, waits_of }
 
 data Supervised { id: ClientId, escalation: Escalation }
 
 pub type Timetable {
-  // A subscriber's place in this list is its place among the deadlines.
+  // This is sorted by supervisor and then by id, and gives each its place among the deadlines.
   supervised: List<Supervised>,
   places: Map<ClientId, Size>,
+
+  // When each subscriber's first alarm is overdue, and when the first that isn't escalated is.
+  overdue: Deadlines,
   unescalated: Deadlines,
 
   // How far it has read in the store's edits to waits.
@@ -30,10 +33,12 @@ pub type Timetable {
 pub data Due { id: ClientId, rewound: Waits? }
 
 pub fn Timetable.new(clients: Clients) -> Timetable {
-  supervised = clients.escalations().map(((id, escalation)) => Supervised { id, escalation })
+  var supervised = clients.escalations().map(((id, escalation)) => Supervised { id, escalation })
+  supervised.sort_by(it => (it.escalation.to, it.id))
   var places = Map<ClientId, Size>()
   for place, subscriber in supervised { places[subscriber.id] = place }
-  Timetable { unescalated: Deadlines(supervised.size), supervised, places }
+  unset = Deadlines(supervised.size)
+  Timetable { supervised, places, overdue: unset, unescalated: unset }
 }
 
 // Returns at most `limit` subscribers, of which those to escalate come first.
@@ -54,6 +59,26 @@ pub fn Timetable.due(edit self, saved: State, now: Moment, limit: Size) -> List<
   due
 }
 
+// The first subscriber that has an overdue alarm, going on from this supervisor and id.
+pub fn Timetable.next_overdue(
+  edit self,
+  saved: State,
+  now: Moment,
+  supervisor: ClientId,
+  lowest: ClientId,
+) -> ClientId? {
+  @catch_up(saved, now)
+  first = @supervised.partition_point(it => (it.escalation.to, it.id) < (supervisor, lowest))
+  @supervised[try @overdue.next_passed(first, now)].id
+}
+
+// The subscriber's saved waits, with any new starts that haven't been saved yet.
+pub fn Timetable.waits_of(self, saved: State, id: ClientId) -> Waits {
+  var waits = saved.waits_of(id)
+  if @rewound.get(id) is some(rewound) { waits.rewind_like(rewound) }
+  waits
+}
+
 fn Timetable.catch_up(edit self, saved: State, now: Moment) {
   edited = if @position is some(position) and now >= @latest_start {
     saved.waits_edited_since(position)
@@ -66,15 +91,14 @@ fn Timetable.catch_up(edit self, saved: State, now: Moment) {
 }
 
 fn Timetable.update(edit self, saved: State, id: ClientId, now: Moment) {
-  saved_waits = saved.waits_of(id)
-  var waits = copy saved_waits
-  if @rewound.get(id) is some(rewound) { waits.rewind_like(rewound) }
+  var waits = @waits_of(saved, id)
   waits.rewind(now)
   @latest_start = now
-  if waits == saved_waits { _ = @rewound.swap_remove(id) } else { @rewound[id] = waits }
+  if waits == saved.waits_of(id) { _ = @rewound.swap_remove(id) } else { @rewound[id] = waits }
 
   place = @places.get(id) else return
   after = @supervised[place].escalation.after
   shown = saved.mailbox(id).notice().bits
+  @overdue.set(place, waits.deadline(shown, after))
   @unescalated.set(place, waits.deadline(shown & ~waits.escalated, after))
 }
