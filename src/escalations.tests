@@ -1,6 +1,8 @@
 // When a supervisor is told of an overdue alarm.
-import server/scenarios { checkpoint, kill, power_loss, set_disk_fault, start, wait, write_file }
-import ./agents { accepted, with_server }
+import sim
+import tasks
+import server/scenarios { kill, power_loss, set_disk_fault, start, stored_rows, wait }
+import ./agents { Agent, accepted, with_server }
 import ./plant { Plant, list_escalations }
 
 with scenarios
@@ -100,7 +102,7 @@ test "an alarm that's raised again after it was cleared or masked is escalated a
     expect plant.notice_at_s(from: 3s, by: 4s) == [1, 1 << 4, 0]
 
     plant.wait_until(5s)
-    var panel = agents.Agent(1, "elsewhere")
+    var panel = Agent(1, "elsewhere")
     if each(true, false) {
       expect panel.acknowledge(1, 0b1) == accepted and plant.sensor.post(1, 0b1) == accepted
     } else {
@@ -126,5 +128,86 @@ test "an escalation that couldn't be saved isn't made if the alarm is no longer 
     start([])
     expect plant.at_a.send_and_listen(plant.at_a.request(3, 1, 0b1)).0 == accepted
     expect plant.at_s.notice(2m) is none
+  })
+}
+
+// The supervisor's sequence, which counts the posts to it, once everything has settled.
+fn posts_to_supervisor() -> u64 {
+  wait(5s)
+  power_loss()
+  start([])
+  wait(2s)
+  var desk = Agent(3, "desk")
+  (_, notices) = desk.send_and_listen(desk.request(1, 0, 0))
+  (notices.last() else panic("a subscription brings a notice"))[0]
+}
+
+test "whatever fails as two alarms fall due, each is escalated exactly once" {
+  with_server(() => {
+    var plant = Plant([(1, 3, 4, 3), (2, 3, 4, 3)])
+    expect plant.sensor.post(1, 0b1) == accepted and plant.sensor.post(2, 0b1) == accepted
+    plant.wait_until(2900ms)
+    simulate(() => wait(500ms))
+
+    // This doesn't wait for a restart, which would hide a schedule that had lost track.
+    expect scenarios.becomes_true(10s, () => stored_rows("mailboxes").size == 3)
+    expect posts_to_supervisor() == 2
+  })
+}
+
+test "a post that may not have been saved is escalated once if it was, and else not at all" {
+  with_server(() => {
+    var plant = Plant([(2, 3, 4, 1)])
+    _ = simulate(() => plant.sensor.post(2, 0b1))
+    wait(5s)
+    posts = posts_to_supervisor()
+    expect posts <= 1 and Agent(3, "asker").overdue(from: 0) == (2 * posts, posts)
+  })
+}
+
+test "an acknowledgement, a post and a question that race an escalation agree with it" {
+  with_server(() => {
+    var plant = Plant([(2, 3, 4, 3)])
+    pager = Agent(2, "pager")
+    asker = Agent(3, "asker")
+    expect plant.sensor.post(2, 0b1) == accepted
+    plant.wait_until(2940ms)
+
+    post = plant.sensor.request(2, 2, 0b10)
+    (cleared_by, _, report) = simulate(
+      only: [],
+      () => tasks.all(
+        () => {
+          wait(20ms * Sim.below(12))
+          expect pager.send(pager.datagram(3, [1, 1, 0b1])) == accepted
+          plant.elapsed()
+        },
+        () => {
+          wait(20ms * Sim.below(12))
+          expect plant.sensor.send(post) == accepted
+        },
+        () => {
+          wait(20ms * Sim.below(12))
+          asker.overdue(from: 0)
+        },
+      ),
+    )
+    expect report == (0, 0) or report == (2, 0b1)
+
+    // The first alarm is escalated only if it was still there at 3 s, and the second always is.
+    wait(5s)
+    logged = plant.escalations_logged().map(line => line.last_bytes(2))
+    expect logged == ["02"] or (logged == ["01", "02"] and cleared_by >= 3s)
+    expect posts_to_supervisor() == u64(logged.size)
+  })
+}
+
+test "a notice to one supervisor that's held up doesn't hold up the next escalation" {
+  with_server(() => {
+    var plant = Plant([(2, 1, 4, 3), (3, 9, 4, 4)])
+    expect plant.sensor.post(2, 0b1) == accepted and plant.sensor.post(3, 0b1) == accepted
+    simulate(replay: "slow(Udp.send, 1, 8s)", () => {
+      expect plant.notice_at_s(from: 4s, by: 5s) == [1, 1 << 4, 0]
+    })
   })
 }
