@@ -2,7 +2,7 @@
 """A small client, for trying the server by hand. It takes its secret from clients.json beside it.
 
 client.py HOST:PORT ID post SUBSCRIBER BIT...
-client.py HOST:PORT ID subscribe | ack SEQUENCE BIT... | mask BIT... | unmask BIT...
+client.py HOST:PORT ID subscribe | ack SEQUENCE BIT... | mask BIT... | unmask BIT... | overdue
 """
 import json
 import pathlib
@@ -12,8 +12,8 @@ import sys
 import time
 
 BODY = struct.Struct(">BBIQQQ")
-KINDS = {"subscribe": 1, "post": 2, "ack": 3, "mask": 4, "unmask": 5}
-REPLY, NOTICE = 129, 130
+KINDS = {"subscribe": 1, "post": 2, "ack": 3, "mask": 4, "unmask": 5, "overdue": 6}
+REPLY, NOTICE, REPORT = 129, 130, 131
 OUTCOMES = ["accepted", "try_again", "forbidden", "unknown_subscriber", "old_counter", "future_sequence"]
 WORD = 2**64 - 1
 
@@ -50,26 +50,32 @@ def tagged(secret, body):
     return body + siphash(secret, body).to_bytes(8, "big")
 
 
-def receive(server, secret, wanted_kind):
-    """Returns the words of the next datagram of this kind whose tag matches."""
+def receive(server, secret, wanted_kinds):
+    """Returns the kind and the words of the next datagram of these kinds whose tag matches."""
     while True:
         datagram = server.recv(1024)
         body = datagram[: BODY.size]
         if len(body) == BODY.size and datagram == tagged(secret, body):
             _, kind, _, *words = BODY.unpack(body)
-            if kind == wanted_kind:
-                return words
+            if kind in wanted_kinds:
+                return kind, words
 
 
 def ask(server, secret, request):
-    """Sends the same bytes until they're answered, and returns the outcome."""
+    """Sends the same bytes until they're answered, and returns the answer's last two words.
+
+    If the request is refused, this exits with the reason.
+    """
     for _ in range(5):
         try:
             server.send(request)
             while True:
-                tag, outcome, _ = receive(server, secret, REPLY)
-                if tag.to_bytes(8, "big") == request[BODY.size :]:
-                    return OUTCOMES[outcome]
+                kind, (tag, *words) = receive(server, secret, (REPLY, REPORT))
+                if tag.to_bytes(8, "big") != request[BODY.size :]:
+                    continue
+                if kind == REPLY and words[0] != 0:
+                    sys.exit(OUTCOMES[words[0]])
+                return words
         except socket.timeout:
             pass
         except ConnectionRefusedError:
@@ -79,6 +85,18 @@ def ask(server, secret, request):
 
 def numbers_in(bits):
     return [bit for bit in range(64) if bits >> bit & 1]
+
+
+def list_overdue(send):
+    lowest = 0
+    while True:
+        subscriber, bits = send(lowest, 0)
+        if bits == 0:
+            break
+        print(f"subscriber {subscriber}, overdue {numbers_in(bits)}")
+        lowest = subscriber + 1
+    if lowest == 0:
+        print("nothing is overdue")
 
 
 def main():
@@ -98,15 +116,18 @@ def main():
     server.settimeout(2)
     server.connect((host, int(port)))
 
-    # The time makes a counter that keeps rising from one run to the next.
-    body = BODY.pack(1, KINDS[command], int(client), time.time_ns(), subject, bits)
-    outcome = ask(server, secret, tagged(secret, body))
-    if outcome != "accepted":
-        sys.exit(outcome)
+    def send(second_word, third_word):
+        # The time makes a counter that keeps rising from one run to the next.
+        body = BODY.pack(1, KINDS[command], int(client), time.time_ns(), second_word, third_word)
+        return ask(server, secret, tagged(secret, body))
+
+    if command == "overdue":
+        return list_overdue(send)
+    send(subject, bits)
     if command == "post":
-        print(outcome)
+        print("accepted")
     else:
-        sequence, shown, masked = receive(server, secret, NOTICE)
+        _, (sequence, shown, masked) = receive(server, secret, (NOTICE,))
         print(f"sequence {sequence}, pending {numbers_in(shown)}, masked {numbers_in(masked)}")
 
 

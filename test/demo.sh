@@ -24,6 +24,7 @@ expect() {
 }
 
 start_server
+expect '9 overdue' 'nothing is overdue'
 expect '1 mask 7' 'sequence 1, pending [], masked [7]'
 expect '100 post 1 3 5 7' 'accepted'
 expect '1 subscribe' 'sequence 2, pending [3, 5], masked [7]'
@@ -34,6 +35,12 @@ wait "$pid" 2> /dev/null || true
 start_server
 expect '1 ack 2 3 5' 'sequence 4, pending [5], masked [7]'
 expect '1 unmask 7' 'sequence 5, pending [5, 7], masked []'
+
+expect '100 post 2 0' 'accepted'
+sleep 4
+expect '9 overdue' $'subscriber 1, overdue [5, 7]\nsubscriber 2, overdue [0]'
+expect '1 overdue' 'nothing is overdue'
+[ "$(python3 "$demo/client.py" "127.0.0.1:$PORT" 100 overdue 2>&1)" = forbidden ]
 
 kill "$pid"
 wait "$pid"
