@@ -1,6 +1,7 @@
 // Runs the built server with 10,000 subscribers, each of which has all 64 of its bits posted, and
 // checks that a kill and a flood of junk lose none of them. It also fills one client's room for
-// refusals, and then gives every subscriber a fixed address.
+// refusals, and then gives every subscriber a fixed address. Last, it puts 100,000 subscribers
+// under one supervisor, and times posts while they're all asked about and escalated.
 import codec
 import exec
 import io
@@ -12,12 +13,17 @@ import sockets { Datagrams }
 import tasks
 
 const subscribers = 10_000
+const supervised = 100_000
+const supervisor: u32 = supervised + 1
 const publisher: u32 = 0
 const all_bits = u64.max_value()
 
 const accepted: u64 = 0
 const try_again: u64 = 1
 const unknown_subscriber: u64 = 3
+
+data Escalate { to: u32, bit: Int, after: Int }
+Escalate is json.Json
 
 fn secret_of(client: u32) -> [u8; 16] {
   var secret = [u8(7); 16]
@@ -33,15 +39,27 @@ fn write_clients(addresses: [Text]) {
     fields.put("address", addresses[(id - 1) % addresses.size]).finish()
   })
 
+  save_clients(entry)
+}
+
+// The first entry is the publisher's.
+fn save_clients(entry: [Text]) {
   io.save(
     "clients.json",
     "\{\"publishers\": [{entry[0]}], \"subscribers\": [{entry[1..].join(",")}]}",
   )
 }
 
-fn start_server(port: net.Port) -> exec.Child {
+fn start_server(port: net.Port, data: Str = "data") -> exec.Child {
   program = Env.get("PROGRAM") else panic("PROGRAM isn't set")
-  command = exec.any_program(program, ["--listen", "127.0.0.1:{port}", "--clients", "clients.json"])
+  command = exec.any_program(program, [
+    "--listen",
+    "127.0.0.1:{port}",
+    "--clients",
+    "clients.json",
+    "--data",
+    data,
+  ])
   :started(server) = exec.start(command, exec.Start { output: :pipe }) else panic("no server")
   if Exec.stream(server, :output)?.next() is none { panic("the server didn't start") }
   server
@@ -84,11 +102,16 @@ fn is_notice(bytes: [u8], subscriber: u32, sequence: u64, bits: u64) -> Bool {
 }
 
 // Calls `visit` for every subscriber, from 100 sockets at once.
-fn for_each_subscriber(title: Str, port: net.Port, visit: concurrent fn(net.Socket, u32)) {
+fn for_each_subscriber(
+  title: Str,
+  port: net.Port,
+  visit: concurrent fn(net.Socket, u32),
+  last: Int = subscribers,
+) {
   began = Clock.monotonic()
   tasks.each_index(100, lane => {
     :ok(socket) = Udp.connect("127.0.0.1", port) else panic("no socket")
-    for id in lane + 1..=subscribers by 100 { visit(socket, u32(id)) }
+    for id in lane + 1..=last by 100 { visit(socket, u32(id)) }
   })
 
   Console.line("{title}: {Clock.monotonic() - began}")
@@ -119,6 +142,99 @@ fn check_fixed_addresses(port: net.Port) {
   server = start_server(port)
   tasks.limit_waits(60s, () => tasks.each_index(100, lane => expect_notices(gateways[lane], lane)))
   Console.line("notices at startup: {Clock.monotonic() - began}")
+  stop_cleanly(server)
+}
+
+fn write_supervised(after: Int) {
+  entry = List.filled_by(supervised + 2, id => {
+    fields = json.object().put("id", id).put("secret", codec.hex(secret_of(u32(id))))
+    if id == publisher or id == supervisor { return fields.finish() }
+    fields.put("escalate", Escalate { to: supervisor, bit: 4, after }).finish()
+  })
+
+  save_clients(entry)
+}
+
+fn expect_report(socket: net.Socket, lowest: u32, subscriber: u32, bits: u64) {
+  question = request(6, supervisor, [0, u64(lowest), 0])
+  tag = question.be64(30) else panic("a question has a tag")
+  send_until(
+    socket,
+    question,
+    bytes => bytes == request(131, supervisor, [tag, u64(subscriber), bits]),
+  )
+}
+
+// Runs `work` while 20 clients keep asking this question, and a publisher keeps posting.
+fn amid_questions(port: net.Port, answer: (u32, u64), first_counter: u64, work: concurrent fn()) {
+  :ok(sensor) = Udp.connect("127.0.0.1", port) else panic("no socket")
+  var delays = List<Duration>()
+  _ = tasks.race(
+    () => while tasks.sleep(5ms) is :woke {
+      began = Clock.monotonic()
+      post = request(2, publisher, [first_counter + u64(delays.size), 1, 0b1])
+      tasks.uncanceled(forever, () => expect_outcome(sensor, post, accepted))
+      delays.push(Clock.monotonic() - began)
+    },
+    () => tasks.each_index(20, _ => {
+      :ok(socket) = Udp.connect("127.0.0.1", port) else panic("no socket")
+      while tasks.yield_now() {
+        tasks.uncanceled(forever, () => expect_report(socket, 0, answer.0, answer.1))
+      }
+    }),
+    work,
+  )
+
+  delays.sort()
+  usual = delays[delays.size / 2]
+  Console.line(
+    "  {delays.size} posts meanwhile: usually {usual}, at worst {delays[delays.size - 1]}"
+  )
+  if usual > 200ms { panic("posts weren't prompt") }
+}
+
+// Subscribes until the supervisor's notice shows that it has had one post for each subscriber.
+fn await_escalations(port: net.Port) {
+  :ok(socket) = Udp.connect("127.0.0.1", port) else panic("no socket")
+  began = Clock.monotonic()
+  counter = u64(Clock.now().micros())
+  send_until(socket, request(1, supervisor, [counter, 0, 0]), bytes => {
+    is_notice(bytes, supervisor, supervised, 1 << 4)
+  })
+
+  Console.line("escalations: {Clock.monotonic() - began}")
+}
+
+fn check_one_supervisor(port: net.Port) {
+  write_supervised(after: 86_400)
+  patient = start_server(port, data: "supervised")
+  amid_questions(
+    port,
+    (0, 0),
+    2,
+    () => for_each_subscriber("posts to the supervised", port, (socket, id) => {
+      // Subscriber 1's counters are left to the posts that are timed.
+      if id != 1 {
+        expect_outcome(socket, request(2, publisher, [1, u64(id), all_bits]), accepted)
+      }
+    }, last: supervised),
+  )
+  _ = exec.stop(patient, :kill, 10s)
+
+  // Every alarm is overdue as the server starts.
+  _ = tasks.sleep(1s)
+  write_supervised(after: 1)
+  server = start_server(port, data: "supervised")
+  amid_questions(port, (1, 0b1), 1 << 32, () => await_escalations(port))
+  for_each_subscriber(
+    "questions",
+    port,
+    (socket, id) => expect_report(socket, id, id, if id == 1 { 0b1 } else { all_bits }),
+    last: supervised,
+  )
+
+  // None has been escalated twice.
+  await_escalations(port)
   stop_cleanly(server)
 }
 
@@ -159,4 +275,5 @@ fn main() {
 
   stop_cleanly(server)
   check_fixed_addresses(port)
+  check_one_supervisor(port)
 }
