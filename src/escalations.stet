@@ -1,4 +1,5 @@
 // Posts to a subscriber's supervisor when one of its alarms is overdue.
+import error
 import logging
 import net
 import tasks
@@ -10,57 +11,58 @@ import ./state { Escalated, State, database }
 
 const check_interval = 100ms
 
-// Requests wait for a change, so when thousands fall due together they're saved a few at a time.
-const max_subscribers_per_change = 256
+// Those that are saved together share one sync, and requests get their turns between them.
+const max_saves_at_once = 256
+
+type Outcome = escalated(Escalated) | nothing_to_escalate | unsaved(error.Error)
 
 // Runs until it's canceled.
 pub fn keep_escalating(socket: net.Socket, clients: Clients) {
   deliveries.send_as_found(socket, clients, start_sending => {
-    var is_failing = false
+    var was_failing = false
     while tasks.yield_now() {
-      due = Schedule.due(database.state(), Clock.now(), max_subscribers_per_change)
-      if due.is_empty() {
-        _ = tasks.sleep(check_interval)
-        continue
-      }
+      due = Schedule.due(database.state(), Clock.now(), max_saves_at_once)
 
       // A shutdown waits for this, or an escalation could be saved and never logged.
-      made = tasks.uncanceled(forever, () => save_and_log(clients, due)) catch e {
-        if not is_failing {
-          logging.error("can't save escalations or waits", [("error", "{e}")])
+      outcomes = tasks.uncanceled(forever, () => tasks.map(due, it => save_and_log(clients, it)))
+      var supervisors = Set<ClientId>(), failure: error.Error? = none
+      for outcome in outcomes {
+        match outcome {
+          :escalated(made) => supervisors.add(made.supervisor)
+          :unsaved(e) => failure = e
+          :nothing_to_escalate => {}
         }
-
-        is_failing = true
-        _ = tasks.sleep(check_interval)
-        continue
       }
 
-      is_failing = false
-      for supervisor in Set.of(made.map(it => it.supervisor)) { _ = start_sending(supervisor) }
+      for supervisor in supervisors { _ = start_sending(supervisor) }
+      if failure is some(e) and not was_failing {
+        logging.error("can't save escalations or waits", [("error", "{e}")])
+      }
+
+      was_failing = failure is not none
+      if due.is_empty() or was_failing { _ = tasks.sleep(check_interval) }
     }
   })
 }
 
 // The schedule only proposes. What's overdue is decided in the change, which also marks it.
-fn save_and_log(clients: Clients, due: [Due]) -> List<Escalated> {
-  made = database.change(rules.no_caller(), (state, _) => {
-    var made = List<Escalated>()
-    for Due { id, rewound } in due {
-      if rewound is some(waits) { state.rewind_like(id, waits) }
-      subscriber = clients.get(id) else continue  // Waits are rewound for an unlisted id too.
-      if state.escalate(subscriber, Clock.now()) is some(escalated) { made.push(escalated) }
-    }
+fn save_and_log(clients: Clients, due: Due) -> Outcome {
+  claim before State.escalate(_, subscriber, _) { clients.get(due.id) == subscriber }
 
-    made
-  })
+  escalated = database.change(rules.no_caller(), (state, _) => {
+    if due.rewound is some(waits) { state.rewind_like(due.id, waits) }
 
-  for escalated in made {
-    logging.warn("escalated overdue alarms", [
-      ("subscriber", "{escalated.subscriber}"),
-      ("supervisor", "{escalated.supervisor}"),
-      ("bits", "0x{escalated.overdue.hex(16)}"),
-    ])
+    // Waits are rewound for an id that isn't listed too.
+    state.escalate(try clients.get(due.id), Clock.now())
+  }) catch e {
+    return :unsaved(e)
   }
 
-  made
+  made = escalated else return :nothing_to_escalate
+  logging.warn("escalated overdue alarms", [
+    ("subscriber", "{made.subscriber}"),
+    ("supervisor", "{made.supervisor}"),
+    ("bits", "0x{made.overdue.hex(16)}"),
+  ])
+  :escalated(made)
 }

@@ -15,7 +15,7 @@ import ./questions
 import ./refusals { Refusals, Tally }
 import ./requests
 import ./schedule { Schedule, Timetable }
-import ./state { database }
+import ./state { State, database }
 
 // Only a request or an escalation changes what's saved, and only a matching tag makes a request.
 claim never uses saved_state.Database.change except [requests.carry_out, escalations.save_and_log]
@@ -33,6 +33,9 @@ claim never uses Udp except [
 claim never uses requests.reply except [requests.handle]
 claim never uses questions.answer except [requests.handle]
 claim never uses Routes.note_request except [requests.handle]
+
+// Only the function that saves escalations makes one, and its claim says for whom.
+claim never uses State.escalate except [escalations.save_and_log]
 
 // A notice counts as sent only when it's being sent, or if it's empty at startup.
 claim never uses Routes.add_fixed except [deliveries.add_fixed_routes]

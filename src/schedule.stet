@@ -98,7 +98,7 @@ fn Timetable.update(edit self, saved: State, id: ClientId, now: Moment) {
 
   place = @places.get(id) else return
   after = @supervised[place].escalation.after
-  shown = saved.mailbox(id).notice().bits
+  shown = saved.shown(id)
   @overdue.set(place, waits.deadline(shown, after))
   @unescalated.set(place, waits.deadline(shown & ~waits.escalated, after))
 }

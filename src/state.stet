@@ -56,6 +56,15 @@ pub State is saved_state.Stored {
     )
     kept_counters_rise = tx.keeps_rule("no counter is removed or goes back", counters_rise)
     proved require kept_counters_rise
+
+    // If this were forgotten while its alarm still waited, the alarm would be escalated again.
+    marks_stay = after.waits.all_changes(before.waits, (id, earlier, later) => {
+      forgotten = (earlier?.escalated else 0) & ~(later?.escalated else 0)
+      forgotten == 0 or forgotten & before.shown(id) & after.shown(id) == 0
+    })
+
+    kept_marks_stay = tx.keeps_rule("a wait stays escalated until it ends", marks_stay)
+    proved require kept_marks_stay
   }
 }
 
@@ -71,6 +80,8 @@ pub fn State.mailbox(self, subscriber: ClientId) -> Mailbox {
   @mailboxes.get(subscriber) else Mailbox()
 }
 
+pub fn State.shown(self, subscriber: ClientId) -> Bits { @mailbox(subscriber).notice().bits }
+
 pub fn State.waits_of(self, subscriber: ClientId) -> Waits { @waits.get(subscriber) else Waits() }
 
 // Every subscriber that has a saved mailbox, whether or not it's listed.
@@ -82,6 +93,11 @@ pub fn State.waits_position(self) -> Int { @waits.watch_position() }
 pub fn State.waits_edited_since(self, position: Int) -> List<ClientId>? {
   var edited = List<ClientId>()
   if @waits.edits_since(position, (id, _) => edited.push(id)) { edited } else { none }
+}
+
+// True if this subscriber's waits have followed the bits that its mailbox shows.
+spec fn State.waits_follow(self, earlier: State, id: ClientId, now: Moment) -> Bool {
+  @waits_of(id).follows(earlier.waits_of(id), earlier.shown(id), @shown(id), now)
 }
 
 // Performs the action on the subscriber's mailbox, and starts or ends its waits to match.
@@ -105,18 +121,81 @@ fn State.perform(edit self, subscriber: ClientId, action: Action, now: Moment) -
 }
 
 pub fn State.rewind_like(edit self, subscriber: ClientId, rewound: Waits) {
+  claim identical(@mailboxes, old @mailboxes)
+  claim every id: ClientId { @waits_of(id).escalated == (old self).waits_of(id).escalated }
+
   _ = @waits.update(subscriber, waits => waits.rewind_like(rewound))
 }
 
 pub data Escalated { subscriber: ClientId, supervisor: ClientId, overdue: Bits }
 
+spec fn State.keeps_marks(self, earlier: State, id: ClientId) -> Bool {
+  forgotten = earlier.waits_of(id).escalated & ~@waits_of(id).escalated
+  forgotten & earlier.shown(id) & @shown(id) == 0
+}
+
+proof fn marks_are_kept(earlier: Bits, later: Bits, was_shown: Bits, shown: Bits, added: Bits) {
+  require later == earlier
+    or later == earlier | added
+    or later & shown == earlier & was_shown & shown
+  claim earlier & ~later & was_shown & shown == 0
+}
+
+spec fn State.overdue_bits(self, subscriber: Client, now: Moment) -> Bits {
+  listed = subscriber.escalation else return 0
+  @waits_of(subscriber.id).overdue(@shown(subscriber.id), listed.after, now)
+}
+
 // Posts to the subscriber's supervisor, if it has an overdue alarm that hasn't been escalated.
 pub fn State.escalate(edit self, subscriber: Client, now: Moment) -> Escalated? {
+  spec id = subscriber.id
+  spec overdue_bits = (old self).overdue_bits(subscriber, now)
+
+  // It posts just when an overdue wait hasn't been escalated, and otherwise changes nothing.
+  claim (result is none) == (overdue_bits & ~(old self).waits_of(id).escalated == 0)
+  claim if result is none { identical(self, old self) }
+
+  // That's one post of the listed bit to the supervisor, which starts a wait as any post does.
+  claim if result is some(made) {
+    subscriber.escalation is some(listed)
+      and made == Escalated { subscriber: id, supervisor: listed.to, overdue: overdue_bits }
+      and @mailbox(listed.to) == (old self).mailbox(listed.to).after(:post(1 << listed.bit))
+      and @waits_follow(old self, listed.to, now)
+  }
+
+  // The post covers every wait that's overdue, and no other.
+  claim @waits_of(id).escalated == (old self).waits_of(id).escalated | overdue_bits
+
+  // No other mailbox changes, and least of all the subscriber's own.
+  claim @mailbox(id) == (old self).mailbox(id)
+  claim every other: ClientId {
+    other == subscriber.escalation?.to or @mailbox(other) == (old self).mailbox(other)
+  }
+
+  claim every other: ClientId {
+    other == id
+      or other == subscriber.escalation?.to
+      or @waits_of(other) == (old self).waits_of(other)
+  }
+
+  // No wait that goes on stops counting as escalated.
+  claim every other: ClientId { @keeps_marks(old self, other) }
+
   escalation = try subscriber.escalation
   var waits = @waits_of(subscriber.id)
-  overdue = try waits.escalate(@mailbox(subscriber.id).notice().bits, escalation.after, now)
+  overdue = try waits.escalate(@shown(subscriber.id), escalation.after, now)
   @waits.put(subscriber.id, waits)
   _ = @perform(escalation.to, :post(1 << escalation.bit), now)
+  prove every other: ClientId { @keeps_marks(old self, other) } by {
+    marks_are_kept(
+      (old self).waits_of(other).escalated,
+      @waits_of(other).escalated,
+      (old self).shown(other),
+      @shown(other),
+      overdue,
+    )
+  }
+
   Escalated { subscriber: subscriber.id, supervisor: escalation.to, overdue }
 }
 
@@ -200,6 +279,12 @@ pub fn State.apply(edit self, request: Request, now: Moment) -> Refusal? {
   // It never takes away one that's masked.
   claim was.pending & was.masked & ~@mailbox(request.subscriber).pending == 0
 
+  // A wait starts when its bit is newly shown, and nothing restarts it while that's so.
+  claim @waits_follow(old self, request.subscriber, now)
+  claim every id: ClientId {
+    id == request.subscriber or @waits_of(id) == (old self).waits_of(id)
+  }
+
   Request { counter, tag, subscriber, action, .. } = request
   key = counter_key(request)
   if @latest_requests.get(key) is some(latest) and counter <= latest.counter {
@@ -219,6 +304,7 @@ pub fn State.apply(edit self, request: Request, now: Moment) -> Refusal? {
 // would be carried out once the list had changed. Returns false if its sender is out of room.
 pub fn State.refuse(edit self, request: Request) -> Bool {
   claim every id: ClientId { @mailbox(id) == (old self).mailbox(id) }
+  claim identical(@waits, old @waits)
   claim if result { not @is_new(request) }
 
   // No request becomes new again, and the counters for other senders and subscribers are untouched.

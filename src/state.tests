@@ -134,7 +134,7 @@ test "refusals can start only so many counters for one sender, and that stops no
 }
 
 fn State.overdue_at(self, subscriber: ClientId, now: Moment) -> u64 {
-  @waits_of(subscriber).overdue(@mailbox(subscriber).notice().bits, 3s, now)
+  @waits_of(subscriber).overdue(@shown(subscriber), 3s, now)
 }
 
 test "a wait isn't restarted by another post, a stale acknowledgement or an idle unmask" {
@@ -156,4 +156,19 @@ test "a masked alarm starts to wait when it's unmasked" {
 
   expect state.apply(request(1, 5, [2, 0, 0b1]), noon + 1h) is none
   expect state.overdue_at(1, noon + 1h + 2s) == 0 and state.overdue_at(1, noon + 1h + 3s) == 0b1
+}
+
+test "the store refuses a change that would let a wait be escalated again" {
+  escalate = `"id": 1, "escalate": {"to": 2, "bit": 4, "after": 3},`
+  Fs.files["clients.json"] = copy agents.clients_json.replace(`"id": 1,`, escalate).bytes
+  subscriber = clients.load("clients.json").get(1) else panic("it's listed")
+  var before = State {}
+  expect before.apply(request(100, 2, [1, 1, 0b1]), noon) is none
+  expect before.escalate(subscriber, noon + 2s) is none
+  expect before.escalate(subscriber, noon + 3s) is not none
+
+  var after = copy before, tx = fake_tx("", Moment.epoch())
+  if each(true, false) { after.waits.remove(1) } else { after.waits.put(1, Waits()) }
+  run_rules(before, after, edit tx)
+  expect tx.broken_rule is not none
 }
