@@ -11,6 +11,9 @@ import ./state { Escalated, State, database }
 
 const check_interval = 100ms
 
+// The store logs each write that fails, so a full disk isn't tried at every check.
+const retry_delay = 500ms
+
 // Those that are saved together share one sync, and requests get their turns between them.
 const max_saves_at_once = 256
 
@@ -40,7 +43,8 @@ pub fn keep_escalating(socket: net.Socket, clients: Clients) {
       }
 
       was_failing = failure is not none
-      if due.is_empty() or was_failing { _ = tasks.sleep(check_interval) }
+      if was_failing { _ = tasks.sleep(retry_delay) }
+      if due.is_empty() { _ = tasks.sleep(check_interval) }
     }
   })
 }
