@@ -40,11 +40,12 @@ None.
 - An `escalate` has just `to`, `bit` and `after`, each written as an integer. One that's null, has another field, or has a number such as 3.0 or "3" is a bad list of clients. A repeated name is refused as bad JSON, by its line and not its client.
 - An alarm waits while its bit is pending and unmasked. Only clearing or masking it ends the wait, and each wait is escalated at most once, whatever the list says later.
 - Waits go on for a subscriber that has no supervisor, or is off the list. An alarm that was saved before waits were kept is overdue at once.
-- Each subscriber's escalation is a post of its own, even if several share a supervisor and a bit. Its log line has all the bits that are then overdue, including any that were escalated earlier.
+- Each subscriber's escalation is a post of its own, even if several share a supervisor and a bit. Its log line has all the bits that are then overdue, including any that were escalated earlier. It's written once the post is saved, so a crash or a disk failure just then can leave it out.
 - If the clock is set back to before a wait's start, the wait counts from when the server sees that. If the server is down then, or stops before it can save the new start, that's when it next starts.
 - Being overdue follows the clock and the list, so an alarm can stop being overdue if the clock is set back or `after` is raised. It isn't escalated a second time.
 - A publisher's question is refused just as its subscription would be. So word 1 is used up as a counter, and the answer is `try_again` while nothing can be saved.
 - A question whose word 3 isn't 0 is malformed.
+- The first start on data from a version without waits has to write to the disk, and fails if that's full.
 - After the data is restored from a backup, or lost, the operator changes the secrets, since sequences and counters go back with it.
 - At most 100 lines about refusals are logged each second, and one more says how many were left out.
 - The exit code is 2 for a bad option or list of clients, 3 if the data is in use, 4 if it's damaged, and 1 for any other failure.

@@ -1,11 +1,11 @@
 # Notification bits over UDP
-A UDP server that keeps 64 alarm bits for each subscriber. Publishers post bits, and the server sends them to the subscriber until it acknowledges them. A subscriber can mask bits, which then wait until it unmasks them. Every datagram is tagged with its client's secret, and every change is on disk before it's confirmed.
+A UDP server that keeps 64 alarm bits for each subscriber. Publishers post bits, and the server sends them to the subscriber until it acknowledges them. A subscriber can mask bits, which then wait until it unmasks them. If an alarm goes unacknowledged, the server can tell a supervisor. Every datagram is tagged with its client's secret, and every change is on disk before it's confirmed.
 
 ## Try it
     stet build
     tmp/main --listen 127.0.0.1:9000 --clients demo/clients.json
 
-The alarms are saved in ./data, or in the folder that `--data` names. Refused datagrams and deliveries are logged to standard error. In another terminal, play subscriber 1 and publisher 100, with a client that needs only Python 3:
+The alarms are saved in ./data, or in the folder that `--data` names. Refused datagrams, deliveries and escalations are logged to standard error. In another terminal, play subscriber 1 and publisher 100, with a client that needs only Python 3:
 
     demo/client.py 127.0.0.1:9000 1 mask 7          # sequence 1, pending [], masked [7]
     demo/client.py 127.0.0.1:9000 100 post 1 3 5 7  # accepted
@@ -14,7 +14,9 @@ The alarms are saved in ./data, or in the folder that `--data` names. Refused da
     demo/client.py 127.0.0.1:9000 1 ack 2 3 5       # sequence 4, pending [5], masked [7]
     demo/client.py 127.0.0.1:9000 1 unmask 7        # sequence 5, pending [5, 7], masked []
 
-Bit 5 stays pending, since it was posted again after sequence 2.
+Bit 5 stays pending, since it was posted again after sequence 2. Subscriber 1's supervisor is subscriber 9, and three seconds later its alarms are overdue:
+
+    demo/client.py 127.0.0.1:9000 9 overdue         # subscriber 1, overdue [5, 7]
 
 For real use, write your own file in the shape of demo/clients.json, and keep it private. Give each client a different 32-bit id, and a different secret of 32 random hex digits. The file is read at startup, and the server won't start if two clients have the same id or secret.
 
@@ -35,6 +37,23 @@ Give each subscriber that never moves an `address` in the list, which is a numer
 
 **A subscriber without a fixed address can be diverted.** Its notices go to wherever its latest request came from, so an eavesdropper whose copy of that request arrives first gets them, while the subscriber is told `accepted`. And after the server restarts, such a subscriber hears nothing until a request of its own can be saved, which it can't be while the disk is full.
 
+## Supervisors
+A subscriber's entry may name a supervisor, which is another listed subscriber:
+
+    {"id": 1, "secret": "…", "escalate": {"to": 9, "bit": 4, "after": 300}}
+
+`bit` is from 0 to 63, and `after` is from 1 to 86400 whole seconds. Subscribers may share a supervisor and a bit, and may supervise each other.
+
+- An alarm starts to wait when its bit becomes pending and unmasked, and stops when it's cleared or masked. Posting it again doesn't restart the wait.
+- It's overdue once it has waited for `after` seconds by the system's clock, counting time when the server was down. If the clock is set back to before a wait's start, that wait counts from then.
+- The server then posts `bit` to the supervisor, within a second unless thousands fall due together, and logs both ids and the overdue bits. One post covers all of that subscriber's overdue alarms, and each wait is escalated only once.
+- That's a post like any other, so it waits if it's masked, stays until it's acknowledged, and can become overdue in its turn. If it can't be saved, it's made once it can be, provided that the alarm is still overdue.
+- A new or changed `escalate` takes effect at the next start, and applies to the waits that are under way.
+
+To learn which alarms are overdue, a supervisor sends a question. The report is about the lowest id, at or above the one asked for, that it directly supervises and that has overdue alarms, escalated or not. To list them all, ask from 0, and then from one above each id reported, until a report has no bits. A subscriber's question uses no counter, moves no address and brings no notice, and it's answered while the disk is full. A copy is answered afresh, so give each question its own word 1. A publisher's question gets `forbidden`.
+
+**Upgrading from a version without supervisors:** its pending, unmasked alarms are overdue at once. The first start needs room on the disk, and going back afterwards takes a backup.
+
 ## The protocol
 Every datagram is 38 bytes, and its numbers are big-endian.
 
@@ -53,8 +72,10 @@ Every datagram is 38 bytes, and its numbers are big-endian.
 | 3 acknowledge | subscriber | counter | sequence seen | bits handled |
 | 4 mask | subscriber | counter | 0 | bits |
 | 5 unmask | subscriber | counter | 0 | bits |
+| 6 question | subscriber | any number | lowest id wanted | 0 |
 | 129 reply | server | request's tag | outcome | detail, or 0 |
 | 130 notice | server | sequence | pending bits that aren't masked | masked bits |
+| 131 report | server | question's tag | subscriber's id, or 0 if there's none | its overdue bits, or 0 |
 
 | Outcome | Meaning |
 |-|-|
@@ -67,7 +88,7 @@ Every datagram is 38 bytes, and its numbers are big-endian.
 
 A datagram that's malformed, is from an unknown client or has the wrong tag gets no reply. Datagrams aren't encrypted.
 
-A client has to do these things:
+A report goes back to where its question came from, in place of a reply. For its other requests, a client has to do these things:
 - **Use a higher counter for each new request,** even after it restarts. The time will do.
 - **Send the same bytes until a reply comes.** They're carried out at most once. Wait for that reply before making another request about the same subscriber.
 - **As a subscriber without a fixed address, subscribe again every half a minute or so.** Notices go to the address of its latest accepted request, which the server forgets when it restarts.
@@ -82,16 +103,26 @@ A notice is sent after each new request that's accepted from the subscriber, and
 - No notice that's built between a mask and its unmask shows the bit. A masked bit that's pending is in the notice once it's unmasked, whatever was done in between.
 - Only a post raises a bit, only an acknowledgement clears one, and only a mask or an unmask changes what's masked. A notice never changes unless its sequence does.
 
+**Waits and escalations,** for the time that the code is given:
+- A request starts a wait, at that time, for just the bits that it makes pending and unmasked. It leaves every wait that goes on as it was. An escalation's post does the same to the supervisor's waits.
+- A bit is overdue if and only if it's pending and unmasked, and its wait has lasted for `after`.
+- When the server goes to escalate a subscriber, it posts if and only if a saved wait is overdue and hasn't been escalated. It then makes one post of the listed bit to the listed supervisor, and marks just the overdue waits as escalated, in the same change. No other mailbox changes, including the subscriber's own.
+- No change takes that mark off a wait that goes on, so none is escalated twice. That's also checked as each change is saved.
+
+**Questions:**
+- A subscriber's question makes no change in the store, moves no address and brings no notice. It gets one report, which is sent to where it came from.
+- A report that names a subscriber names one that the asker directly supervises, and has only bits that are pending and unmasked in that subscriber's saved mailbox.
+
 **Requests:**
 - A datagram becomes a request if and only if it's well formed and has the SipHash-2-4 tag of the listed client that it names. Its action, counter and subscriber are what its bytes say.
-- Only a publisher may post, only to a listed subscriber, and it may do nothing else. A subscriber acts only on its own mailbox. Every request that's allowed is given to the store.
-- A request whose counter is new performs exactly its action on its subscriber's saved mailbox, so the rules above hold for what's saved. It's refused there only if it quotes a future sequence.
+- Only a publisher may post, only to a listed subscriber, and it may do nothing else. A subscriber acts only on its own mailbox. Every request that's allowed, other than a question, is given to the store.
+- Any such request whose counter is new performs exactly its action on its subscriber's saved mailbox, so the rules above hold for what's saved. It's refused there only if it quotes a future sequence.
 - A request that's refused, or whose counter isn't new, changes no mailbox. The exception is `try_again`, after which the change may have been saved. No request is new twice, or changes more than one mailbox.
 - A reply says `accepted` only after the store has accepted the request and reported it saved. A refusal other than `try_again` also waits for the store, and after either answer the request's counter isn't new, whatever the list of clients says later.
-- Only the function that carries out a request makes a change in the store. No change removes a mailbox or a counter, takes back a sequence or a counter, or clears a masked bit. Those rules are also checked as each change is saved.
+- Only the functions that carry out a request or save an escalation make a change in the store. No change removes a mailbox or a counter, takes back a sequence or a counter, or clears a masked bit. Those rules are also checked as each change is saved.
 
 **Notices and addresses:**
-- The server sends only replies and notices. A notice's bytes have the sequence, the mask and exactly the unmasked pending bits of the saved mailbox that was just read, with its subscriber's id and tag.
+- The server sends only replies, reports and notices. A notice's bytes have the sequence, the mask and exactly the unmasked pending bits of the saved mailbox that was just read, with its subscriber's id and tag.
 - A notice for a subscriber with a fixed address is sent to that address and port, and to no other.
 - Any other notice goes to the address that its subscriber was given. An accepted request with that subscriber's tag gives it an address, and nothing else does. Only one with a higher counter moves it.
 - When the server goes to send a notice to a subscriber that has an address, it does, unless that notice was the last one sent and either shows nothing or went less than 30 seconds ago. An empty notice at startup counts as sent.
@@ -107,8 +138,11 @@ They're about one request or one notice at a time, and cover the calls that retu
 - That no notice shows a bit after its mask is confirmed, when the mask races a post, a resend or a send that's held up. It's proved that the reply waits for such sends, but keeping track of them is only tested.
 - That a late acknowledgement still clears the older bits.
 - That the server keeps receiving and finding the notices that are due, what it sends at startup, the delays between resends, and that one subscriber's failed or slow send doesn't hold up another's.
+- Finding the overdue alarms. That covers escalating each of them, and on time, and that a report has the lowest id and exactly its overdue bits.
+- That waits go by the system's clock, where they count from once it's set back, and that alarms from an older version's data are overdue.
+- That waits and escalations survive crashes, power failures and a bad disk, and that questions are answered while it's full.
 - That confirmed changes survive crashes, power failures and a bad disk, and that a subscriber's alarms survive its being taken off the list.
-- The code of each refusal, the limit on counters for refusals, the exit codes, reading the list of clients and its addresses, and the log.
+- The code of each refusal, the limit on counters for refusals, the exit codes, reading the list of clients with its addresses and supervisors, and the log.
 - That no secret is written to the log or the disk.
 
-The tests include a comparison with a plain model, and a run of the built server with 10,000 subscribers, with and without fixed addresses.
+The tests include comparisons with plain models of alarms and of waits. They run the built server with 10,000 subscribers, with and without fixed addresses, and with 100,000 under one supervisor.
