@@ -1,7 +1,7 @@
 # Notes
 
 ## Open questions about the spec
-None.
+- **What should a mask do to a bit that's already masked?** The ticket on time limits doesn't say. For now the latest mask of a bit replaces the earlier one, so it can lengthen or shorten the limit, give one to a mask that had none, or take it away. So an agent that sends its masks again with 0 in word 2 makes them last until it unmasks them. Keeping the earlier end instead would send alarms that the latest request asked to have masked.
 
 ## Rules that must always hold
 1. A late acknowledgement never clears an alarm that was posted after the sequence that it quotes.
@@ -16,11 +16,18 @@ None.
 10. If I have a fixed address, my notices go there and nowhere else, whatever datagrams arrive.
 11. An alarm of mine that stays overdue is escalated exactly once, even if the server loses power, and one that isn't overdue never is.
 12. A subscriber's question changes nothing, and tells it only of those that it supervises.
+13. A mask that I gave a time limit ends by itself once its time is up, even if the server loses power.
 
 ## Other rules
 - Each publisher has a secret of its own, and may post to any subscriber.
 - An alarm channel is one of a subscriber's 64 bits. A subscriber hears all of them, and masks those that it doesn't want.
-- A mask lasts until the subscriber lifts it.
+- A mask lasts until the subscriber unmasks its bits, masks them again, or its time limit is up. Without a limit it never ends by itself, and masks that were saved before there were limits have none.
+- A mask's time counts from when the server carries it out, just before it's saved. A copy of the request doesn't restart it, or bring back a mask that has ended.
+- A mask that changes only a time limit doesn't advance the sequence, since the notice is the same.
+- A bit whose time is up stays masked until its lift is saved. Until then a new mask replaces the limit, and an unmask or setting the clock back to before the end forestalls the lift.
+- Setting the clock forward ends a mask sooner, and setting it back afterwards doesn't restore it.
+- Masks run out for a subscriber that has no address, or is off the list. A lift uses no counter and moves no address.
+- A lift's log line is written once the lift is saved, so a crash or a disk failure just then can leave it out.
 - A masked bit can't be acknowledged, even if it was delivered before it was masked. It's delivered again once it's unmasked.
 - A masked bit is "never delivered" from when the server confirms the mask. The network can still bring an earlier notice late.
 - A post of a bit that's already pending is a new event, and advances the sequence. Several posts of one bit are cleared by one acknowledgement of the last.
@@ -45,7 +52,7 @@ None.
 - Being overdue follows the clock and the list, so an alarm can stop being overdue if the clock is set back or `after` is raised. It isn't escalated a second time.
 - A publisher's question is refused just as its subscription would be. So word 1 is used up as a counter, and the answer is `try_again` while nothing can be saved.
 - A question whose word 3 isn't 0 is malformed.
-- The first start on data from a version without waits has to write to the disk, and fails if that's full.
+- The first start on data from a version without waits or time limits has to write to the disk, and fails if that's full.
 - After the data is restored from a backup, or lost, the operator changes the secrets, since sequences and counters go back with it.
 - At most 100 lines about refusals are logged each second, and one more says how many were left out.
 - The exit code is 2 for a bad option or list of clients, 3 if the data is in use, 4 if it's damaged, and 1 for any other failure.
