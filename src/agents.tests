@@ -114,7 +114,9 @@ pub fn Agent.acknowledge(edit self, sequence: u64, bits: u64) -> u64? {
   @send(@request(3, sequence, bits))
 }
 
-pub fn Agent.mask(edit self, bits: u64) -> u64? { @send(@request(4, 0, bits)) }
+pub fn Agent.mask(edit self, bits: u64, seconds: u64 = 0) -> u64? {
+  @send(@request(4, seconds, bits))
+}
 
 pub fn Agent.unmask(edit self, bits: u64) -> u64? { @send(@request(5, 0, bits)) }
 

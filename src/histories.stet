@@ -76,7 +76,13 @@ pub fn a_masked_bit_waits(start: Mailbox, between: [Action], bits: Bits, k: Chan
 }
 
 // No notice shows a bit from when it's masked until it's unmasked, whatever is posted.
-pub fn a_mask_holds(start: Mailbox, bits: Bits, later: [Action], k: Channel) -> Notice {
+pub fn a_mask_holds(
+  start: Mailbox,
+  bits: Bits,
+  limit: TimeLimit?,
+  later: [Action],
+  k: Channel,
+) -> Notice {
   proved require has_bit(bits, k)
   proved require every action in later {
     if action is :unmask(lifted) { not has_bit(lifted, k) }
@@ -85,7 +91,7 @@ pub fn a_mask_holds(start: Mailbox, bits: Bits, later: [Action], k: Channel) -> 
   claim not has_bit(result.bits, k)
 
   var mailbox = copy start
-  _ = mailbox.perform(:mask(bits))
+  _ = mailbox.perform(:mask(bits, limit))
   for action in later {
     invariant has_bit(mailbox.masked, k)
 

@@ -10,11 +10,14 @@ pub type Channel = Int where 0 <= it < 64
 pub type Bits = u64
 pub type Sequence = u64
 
+// How long a mask is for. A mailbox has no clock, so it takes an unmask to end one.
+pub type TimeLimit = Duration where 1s <= it <= 24h
+
 pub type Action =
   | subscribe
   | post(Bits)
   | acknowledge(Sequence, Bits)
-  | mask(Bits)
+  | mask(Bits, TimeLimit?)
   | unmask(Bits)
   | ask(lowest: u64)
 
@@ -51,7 +54,7 @@ pub fn Mailbox.perform(edit self, action: Action) -> Bool {
 
   // Only a mask or an unmask changes what's masked, and it changes just the bits that it names.
   claim @masked == match action {
-    :mask(bits) => old @masked | bits
+    :mask(bits, _) => old @masked | bits
     :unmask(bits) => old @masked & ~bits
     :subscribe | :ask(_) | :post(_) | :acknowledge(_, _) => old @masked
   }
@@ -62,7 +65,7 @@ pub fn Mailbox.perform(edit self, action: Action) -> Bool {
     :post(bits) => @pending == old @pending | bits
     :acknowledge(_, bits) =>
       @pending & ~(old @pending) == 0 and old @pending & ~@pending & ~bits == 0
-    :subscribe | :ask(_) | :mask(_) | :unmask(_) => @pending == old @pending
+    :subscribe | :ask(_) | :mask(_, _) | :unmask(_) => @pending == old @pending
   }
 
   claim if action is :acknowledge(quoted, bits) and quoted == old @sequence {
@@ -86,7 +89,7 @@ pub fn Mailbox.perform(edit self, action: Action) -> Bool {
   match action {
     :subscribe | :ask(_) => {}
     :post(bits) => @post(bits)
-    :mask(bits) => @mask(bits)
+    :mask(bits, _) => @mask(bits)
     :unmask(bits) => @unmask(bits)
     :acknowledge(quoted, bits) => return @acknowledge(quoted, bits)
   }

@@ -3,7 +3,7 @@
 part secrecy
 
 import ./clients { Client, ClientId, Clients }
-import ./mailbox { Action, Bits, Notice }
+import ./mailbox { Action, Bits, Notice, TimeLimit }
 
 const version: u8 = 1
 const body_size = 30  // The tag follows the body, and covers all of it.
@@ -56,6 +56,10 @@ fn read_frame(bytes: [u8]) -> Frame? {
   }
 }
 
+fn time_limit(seconds: u64) -> TimeLimit? {
+  TimeLimit.of(Duration.from_seconds(try Int.of(seconds)))
+}
+
 // The README's table of requests. It says what these bytes ask for, if they're well formed.
 spec fn action_in(bytes: [u8]) -> Action? {
   if bytes.size != 38 or bytes[0] != 1 { return none }
@@ -65,7 +69,8 @@ spec fn action_in(bytes: [u8]) -> Action? {
     1 if second == 0 and third == 0 => :subscribe
     2 if second < 1 << 32 => :post(third)
     3 => :acknowledge(second, third)
-    4 if second == 0 => :mask(third)
+    4 if second == 0 => :mask(third, none)
+    4 if second <= 86_400 => :mask(third, Duration.from_seconds(Int(second)))
     5 if second == 0 => :unmask(third)
     6 if third == 0 => :ask(second)
     else => none
@@ -109,10 +114,11 @@ pub fn parse_request(clients: Clients, bytes: [u8]) -> Request fails Dropped {
     :subscribe if subject == 0 and bits == 0 => :subscribe
     :post => :post(bits)
     :acknowledge => :acknowledge(subject, bits)
-    :mask if subject == 0 => :mask(bits)
+    :mask if subject == 0 => :mask(bits, none)
+    :mask => :mask(bits, time_limit(subject) else fail :malformed)
     :unmask if subject == 0 => :unmask(bits)
     :question if bits == 0 => :ask(subject)
-    :subscribe | :mask | :unmask | :question | :reply | :notice | :report => fail :malformed
+    :subscribe | :unmask | :question | :reply | :notice | :report => fail :malformed
   }
 
   // A post names its subscriber. Every other request is about the sender's own mailbox.

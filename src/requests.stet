@@ -92,7 +92,7 @@ fn handle(socket: net.Socket, clients: Clients, received: Received) {
 
   // A mask is confirmed only when no notice that shows its bits is still being sent.
   claim before reply(_, _, refusal) {
-    if refusal is none and received.request.action is :mask(bits) {
+    if refusal is none and received.request.action is :mask(bits, _) {
       deliveries.wait_for_sends(received.request.subscriber, bits) returned true
     }
   }
@@ -134,7 +134,9 @@ fn handle(socket: net.Socket, clients: Clients, received: Received) {
   }
 
   // A notice from before the mask may still be waiting for the socket, and has to leave first.
-  if request.action is :mask(bits) and not deliveries.wait_for_sends(subscriber.id, bits) { return }
+  if request.action is :mask(bits, _) and not deliveries.wait_for_sends(subscriber.id, bits) {
+    return
+  }
 
   reply(socket, received, none)
   deliveries.send_if_due(socket, subscriber)
@@ -171,7 +173,8 @@ fn carry_out(clients: Clients, request: Request) -> Client fails Refusal {
   subscriber =
     clients.subscriber(request.subscriber) else fail turn_down(request, :unknown_subscriber)
 
-  // Waits go by the system's clock, and `tx.now` stands still when that's set back a little.
+  // Waits and masks go by the system's clock, and `tx.now` stands still when that's set back a
+  // little.
   refusal = database.change(
     rules.no_caller(),
     (state, _) => state.apply(request, Clock.now()),

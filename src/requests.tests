@@ -53,7 +53,7 @@ test "a datagram that isn't a client's request gets no reply, and is logged" {
       (sensor.request(131, 0, 0), `reason="malformed"`),
       (sensor.request(6, 0, 0b1), `reason="malformed"`),
       (sensor.request(1, 0, 0b1), `reason="malformed"`),
-      (sensor.request(4, 1, 0b1), `reason="malformed"`),
+      (sensor.request(4, 86_401, 0b1), `reason="malformed"`),
       (sensor.request(5, 1, 0b1), `reason="malformed"`),
       (stranger.request(2, 1, 0b1), `reason="unknown_client" client=9`),
       (forger.request(2, 1, 0b1), `reason="wrong_tag" client=100`),
@@ -63,6 +63,21 @@ test "a datagram that isn't a client's request gets no reply, and is logged" {
     expect sensor.send(bytes) is none
     expect since.was_logged("refused a datagram {logged}")
     expect stored_rows("mailboxes").is_empty()
+  })
+}
+
+test "only a subscriber's mask may have a time limit, of at most a day" {
+  with_server(() => {
+    var sensor = Agent(100, "sensor"), panel = Agent(1, "panel")
+    for seconds in [u64(86_401), (1 << 32) + 3, 1 << 62, (1 << 63) + 3, u64.max_value()] {
+      expect panel.mask(1 << 5, seconds) is none
+    }
+
+    expect panel.send(panel.request(5, 3, 1 << 5)) is none
+    expect sensor.mask(1 << 5, seconds: 3) == forbidden
+    expect stored_rows("time_limits").is_empty()
+    expect panel.mask(1 << 6, seconds: 86_400) == accepted
+    expect panel.whole_notice() == [1, 0, 1 << 6] and stored_rows("time_limits").size == 1
   })
 }
 

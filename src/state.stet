@@ -4,6 +4,7 @@ import server/store
 import ./clients { Client, ClientId }
 import ./mailbox { Action, Bits, Mailbox }
 import ./protocol { Refusal, Request }
+import ./time_limits { TimeLimits }
 import ./waits { Waits }
 
 // Counters are kept for each subscriber, so that a publisher's posts to several can overtake each
@@ -26,6 +27,9 @@ pub type State {
   // A subscriber's row is put whenever the bits that its mailbox shows change. The store
   // remembers only this many edits if it knows that the keys are short.
   waits: store.Table<ClientId, Waits> = store.Table(max_key_bytes: 16, max_history: 10_000),
+
+  // A subscriber has a row only while one of its masked bits has a limit.
+  time_limits: store.Table<ClientId, TimeLimits> = store.Table(),
 }
 
 pub State is store.Tables
@@ -84,6 +88,10 @@ pub fn State.shown(self, subscriber: ClientId) -> Bits { @mailbox(subscriber).no
 
 pub fn State.waits_of(self, subscriber: ClientId) -> Waits { @waits.get(subscriber) else Waits() }
 
+fn State.limits_of(self, subscriber: ClientId) -> TimeLimits {
+  @time_limits.get(subscriber) else TimeLimits()
+}
+
 // Every subscriber that has a saved mailbox, whether or not it's listed.
 pub fn State.subscribers(self) -> List<ClientId> { @mailboxes.all().keys() }
 
@@ -100,7 +108,19 @@ spec fn State.waits_follow(self, earlier: State, id: ClientId, now: Moment) -> B
   @waits_of(id).follows(earlier.waits_of(id), earlier.shown(id), @shown(id), now)
 }
 
-// Performs the action on the subscriber's mailbox, and starts or ends its waits to match.
+fn State.set_limit(edit self, subscriber: ClientId, bits: Bits, end: Moment?) {
+  before = @limits_of(subscriber)
+  var limits = copy before
+  limits.set(bits, end)
+  if limits == before { return }
+  if limits == TimeLimits() {
+    @time_limits.remove(subscriber)
+  } else {
+    @time_limits.put(subscriber, limits)
+  }
+}
+
+// Performs the action on the subscriber's mailbox, and has its waits and time limits match.
 fn State.perform(edit self, subscriber: ClientId, action: Action, now: Moment) -> Bool {
   before = @mailbox(subscriber)
   var mailbox = copy before
@@ -115,6 +135,12 @@ fn State.perform(edit self, subscriber: ClientId, action: Action, now: Moment) -
     var waits = @waits_of(subscriber)
     waits.follow(was_shown, shown, mailbox.sequence, now)
     @waits.put(subscriber, waits)
+  }
+
+  match action {
+    :mask(bits, limit) => @set_limit(subscriber, bits, limit.map(it => now + it))
+    :unmask(bits) => @set_limit(subscriber, bits, none)
+    :subscribe | :post(_) | :acknowledge(_, _) | :ask(_) => {}
   }
 
   was_accepted

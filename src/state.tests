@@ -172,3 +172,20 @@ test "the store refuses a change that would let a wait be escalated again" {
   run_rules(before, after, edit tx)
   expect tx.broken_rule is not none
 }
+
+test "a mask's time counts from its first copy, and only a mask or an unmask changes its limit" {
+  var state = State {}
+  mask = request(1, 4, [1, 3, 0b111])
+  expect state.apply(mask, noon) is none
+  for later in [mask, request(100, 2, [1, 1, 0b111]), request(1, 3, [2, 1, 0b111])] {
+    expect state.apply(later, noon + 1s) is none
+  }
+
+  expect state.limits_of(1).run_out(noon + 3s - 1us) == 0
+  expect state.limits_of(1).run_out(noon + 3s) == 0b111
+
+  expect state.apply(request(1, 5, [3, 0, 0b001]), noon + 2s) is none
+  expect state.limits_of(1).run_out(noon + 3s) == 0b110
+  expect state.apply(request(1, 4, [4, 0, 0b110]), noon + 2s) is none
+  expect state.time_limits.size() == 0
+}
