@@ -11,14 +11,20 @@ import server/saved_state
 import ./clients { Clients }
 import ./deliveries { RouteTable, Routes }
 import ./escalations
+import ./lifts
 import ./questions
 import ./refusals { Refusals, Tally }
 import ./requests
 import ./schedule { Schedule, Timetable }
 import ./state { State, database }
 
-// Only a request or an escalation changes what's saved, and only a matching tag makes a request.
-claim never uses saved_state.Database.change except [requests.carry_out, escalations.save_and_log]
+// Only a request, an escalation or a lift changes what's saved, and only a matching tag makes a
+// request.
+claim never uses saved_state.Database.change except [
+  requests.carry_out,
+  escalations.save_and_log,
+  lifts.save_and_log,
+]
 
 // The server sends only replies, reports and notices, and the function for each has its own claims.
 claim never uses Udp except [
@@ -52,13 +58,14 @@ fn serve_until_stopped(address: net.Address, clients: Clients) {
   socket = net.listen_udp(address.host, address.port)
   deliveries.add_fixed_routes(clients)
   Console.line("listening on {address}")
-  (was_told_to_stop, _, _, _, _) = tasks.race(
+  (was_told_to_stop, _, _, _, _, _) = tasks.race(
     () => {
       requests.serve(socket, clients)
       tasks.is_canceled()
     },
     () => deliveries.keep_resending(socket, clients),
     () => escalations.keep_escalating(socket, clients),
+    () => lifts.keep_lifting(socket, clients),
     refusals.keep_reporting_skipped,
     () => Signal.wait_for_term(),
   )

@@ -1,5 +1,5 @@
-// The clients that the tests of escalations and questions use. Subscribers 1 and 9 have the fixed
-// addresses A and S, and subscribers 2 and 3 have none.
+// The clients that the tests of escalations, questions and lifts use. Subscribers 1 and 9 have the
+// fixed addresses A and S, and subscribers 2 and 3 have none.
 import server/scenarios { Checkpoint, checkpoint, start, wait, write_file }
 import ./agents { Agent }
 
@@ -56,4 +56,8 @@ pub fn Plant.notice_at_s(self, from: Duration, by: Duration) -> [u64; 3]? {
 
 pub fn Plant.escalations_logged(self) -> List<Text> {
   @began.log_lines().filter_map(line => copy line.strip_prefix("warn: escalated overdue alarms "))
+}
+
+pub fn Plant.lifts_logged(self) -> List<Text> {
+  @began.log_lines().filter_map(line => copy line.strip_prefix("info: lifted a mask "))
 }

@@ -1,4 +1,4 @@
-// What's saved on disk, and how a request or an escalation changes it.
+// What's saved on disk, and how a request, an escalation or a lift changes it.
 import server/saved_state
 import server/store
 import ./clients { Client, ClientId }
@@ -17,6 +17,14 @@ data LatestRequest { counter: u64, tag: u64, was_accepted: Bool }
 // A refused post can name any id, so without a limit one client could fill the store with counters.
 const max_counters_from_refusals = 10_000
 
+data LimitIndexes { first_end: store.Index<Moment> }
+
+LimitIndexes is store.Indexes<ClientId, TimeLimits> {
+  fn add_keys(edit self, _subscriber: ClientId, limits: TimeLimits) {
+    if limits.first_end() is some(end) { @first_end.add(end) }
+  }
+}
+
 pub type State {
   mailboxes: store.Table<ClientId, Mailbox> = store.Table(),
   latest_requests: store.Table<CounterKey, LatestRequest> = store.Table(),
@@ -29,7 +37,7 @@ pub type State {
   waits: store.Table<ClientId, Waits> = store.Table(max_key_bytes: 16, max_history: 10_000),
 
   // A subscriber has a row only while one of its masked bits has a limit.
-  time_limits: store.Table<ClientId, TimeLimits> = store.Table(),
+  time_limits: store.Table<ClientId, TimeLimits, store.InMemory, LimitIndexes> = store.Table(),
 }
 
 pub State is store.Tables
@@ -144,6 +152,18 @@ fn State.perform(edit self, subscriber: ClientId, action: Action, now: Moment) -
   }
 
   was_accepted
+}
+
+// At most `limit` subscribers that have a mask whose time is up, starting with the earliest.
+pub fn State.with_masks_run_out(self, now: Moment, limit: Size) -> List<ClientId> {
+  @time_limits.all_by(it => it.first_end).through(now).limit(limit).keys()
+}
+
+// Unmasks the subscriber's bits whose time is up, and returns them.
+pub fn State.lift(edit self, subscriber: ClientId, now: Moment) -> Bits {
+  bits = @limits_of(subscriber).run_out(now)
+  _ = @perform(subscriber, :unmask(bits), now)
+  bits
 }
 
 pub fn State.rewind_like(edit self, subscriber: ClientId, rewound: Waits) {

@@ -1,0 +1,110 @@
+// When a mask that has a time limit is lifted.
+import server/scenarios { kill, power_loss, set_disk_fault, start }
+import ./agents { Agent, accepted, with_server }
+import ./plant { Plant }
+
+with scenarios
+
+// Subscriber 1 masks or unmasks the bits, and this returns the latest notice at A.
+fn Plant.ask(edit self, kind: u8, seconds: u64, bits: u64) -> [u64; 3]? {
+  (outcome, notices) = @at_a.send_and_listen(@at_a.request(kind, seconds, bits))
+  expect outcome == accepted
+  notices.last()
+}
+
+fn Plant.mask(edit self, bits: u64, seconds: u64) -> [u64; 3]? { @ask(4, seconds, bits) }
+
+fn Plant.unmask(edit self, bits: u64) -> [u64; 3]? { @ask(5, 0, bits) }
+
+fn Plant.expect_nothing_newer(self, than: u64, by: Duration) {
+  @wait_until(by)
+  expect @at_a.notices_waiting().all(notice => notice[0] <= than)
+}
+
+test "an alarm that was posted under a mask is sent when that runs out, and then escalated" {
+  with_server(() => {
+    var plant = Plant()
+    expect plant.mask(1 << 5, seconds: 3) == [1, 0, 1 << 5]
+    plant.wait_until(1s)
+    expect plant.sensor.post(1, 1 << 5) == accepted
+    expect plant.new_notice(plant.at_a, after: 1, from: 3s, by: 4s) == [2, 1 << 5, 0]
+    expect plant.notice_at_s(from: 6s, by: 8s) == [1, 1 << 4, 0]
+  })
+}
+
+test "each mask runs out at its own time, and one without a limit stays" {
+  with_server(() => {
+    var plant = Plant()
+    expect plant.sensor.post(1, 1 << 3 | 1 << 5) == accepted
+    _ = plant.mask(1 << 3, seconds: 2)
+    _ = plant.mask(1 << 5, seconds: 4)
+    expect plant.mask(1 << 7, seconds: 0) == [4, 0, 1 << 3 | 1 << 5 | 1 << 7]
+    expect plant.new_notice(plant.at_a, after: 4, from: 2s, by: 3s) == [5, 1 << 3, 1 << 5 | 1 << 7]
+    expect plant.new_notice(plant.at_a, after: 5, from: 4s, by: 5s) == [6, 1 << 3 | 1 << 5, 1 << 7]
+    plant.expect_nothing_newer(than: 6, by: 10s)
+  })
+}
+
+test "a bit that's unmasked early is left out of the lift, and the other keeps its limit" {
+  with_server(() => {
+    var plant = Plant()
+    expect plant.mask(1 | 1 << 63, seconds: 3) == [1, 0, 1 | 1 << 63]
+    plant.wait_until(1s)
+    expect plant.unmask(1) == [2, 0, 1 << 63]
+    expect plant.new_notice(plant.at_a, after: 2, from: 3s, by: 4s) == [3, 0, 0]
+    plant.expect_nothing_newer(than: 3, by: 10s)
+    expect plant.lifts_logged() == ["subscriber=1 bits=0x8000000000000000"]
+  })
+}
+
+test "time when the server was down counts towards a limit" {
+  with_server(() => {
+    var plant = Plant()
+    _ = plant.mask(1 << 5, seconds: 3)
+    _ = plant.mask(1 << 6, seconds: 8)
+    expect plant.sensor.post(1, 1 << 5) == accepted
+    plant.wait_until(1s)
+    if each(true, false) { kill() } else { power_loss() }
+    plant.wait_until(5s)
+    start([])
+    expect plant.new_notice(plant.at_a, after: 2, from: 5s, by: 6s) == [3, 1 << 5, 1 << 6]
+    expect plant.new_notice(plant.at_a, after: 3, from: 8s, by: 9s) == [4, 1 << 5, 0]
+  })
+}
+
+test "a lift that can't be saved is made once it can be, and its alarm waits from then" {
+  with_server(() => {
+    var plant = Plant()
+    _ = plant.mask(1 << 5, seconds: 3)
+    expect plant.sensor.post(1, 1 << 5) == accepted
+    plant.wait_until(1s)
+    kill()
+    plant.wait_until(2s)
+    set_disk_fault(:full)
+    start([])
+    plant.expect_nothing_newer(than: 1, by: 6s)
+    expect plant.lifts_logged().is_empty()
+    expect plant.began.log_lines().count(line => line.contains("can't save lifts")) == 1
+
+    set_disk_fault(:ok)
+    expect plant.new_notice(plant.at_a, after: 1, from: 6s, by: 7s) == [2, 1 << 5, 0]
+    expect plant.notice_at_s(from: 9s, by: 11s) == [1, 1 << 4, 0]
+    expect plant.lifts_logged() == ["subscriber=1 bits=0x0000000000000020"]
+  })
+}
+
+test "a mask runs out while its subscriber is off the list, or is listed as a publisher" {
+  with_server(() => {
+    var plant = Plant()
+    _ = plant.mask(1 << 5, seconds: 3)
+    expect plant.sensor.post(1, 1 << 5) == accepted
+    scenarios.write_file("clients.json", agents.list_of([2], each([100], [1, 100])))
+    start([])
+    plant.expect_nothing_newer(than: 1, by: 5s)
+    expect plant.lifts_logged() == ["subscriber=1 bits=0x0000000000000020"]
+    expect not plant.began.was_logged("panic")
+
+    plant = Plant()
+    expect plant.at_a.whole_notice() == [2, 1 << 5, 0]
+  })
+}
