@@ -1,13 +1,13 @@
 // When a mask that has a time limit is lifted.
-import server/scenarios { kill, power_loss, set_disk_fault, start }
+import server/scenarios { kill, move_clock, power_loss, set_disk_fault, start }
 import ./agents { Agent, accepted, with_server }
 import ./plant { Plant }
 
 with scenarios
 
-// Subscriber 1 masks or unmasks the bits, and this returns the latest notice at A.
-fn Plant.ask(edit self, kind: u8, seconds: u64, bits: u64) -> [u64; 3]? {
-  (outcome, notices) = @at_a.send_and_listen(@at_a.request(kind, seconds, bits))
+// Subscriber 1 makes a request that has to be accepted, and this returns the latest notice at A.
+fn Plant.ask(edit self, kind: u8, subject: u64, bits: u64) -> [u64; 3]? {
+  (outcome, notices) = @at_a.send_and_listen(@at_a.request(kind, subject, bits))
   expect outcome == accepted
   notices.last()
 }
@@ -106,5 +106,85 @@ test "a mask runs out while its subscriber is off the list, or is listed as a pu
 
     plant = Plant()
     expect plant.at_a.whole_notice() == [2, 1 << 5, 0]
+  })
+}
+
+test "masking a bit again gives it the new limit, which may be its first, later or sooner" {
+  (first, second): (u64, u64) = each((0, 3), (2, 3), (60, 3))
+  with_server(() => {
+    var plant = Plant()
+    expect plant.mask(1 << 5, seconds: first) == [1, 0, 1 << 5]
+    plant.wait_until(1s)
+    expect plant.mask(1 << 5, seconds: second) == [1, 0, 1 << 5]
+    expect plant.new_notice(plant.at_a, after: 1, from: 4s, by: 5s) == [2, 0, 0]
+    plant.expect_nothing_newer(than: 2, by: 62s)
+  })
+}
+
+test "an earlier limit doesn't end a later mask that has none" {
+  with_server(() => {
+    var plant = Plant()
+    _ = plant.mask(0b11, seconds: 3)
+    if each(true, false) { _ = plant.unmask(0b01) }
+    [sequence, _, _] = plant.mask(0b01, seconds: 0) else panic("each request brings a notice")
+    expect plant.sensor.post(1, 0b11) == accepted
+    lifted = plant.new_notice(plant.at_a, after: sequence, from: 3s, by: 4s)
+    expect lifted == [sequence + 1, 0b10, 0b01]
+    plant.expect_nothing_newer(than: sequence + 1, by: 10s)
+  })
+}
+
+test "a copy of a mask neither lengthens it nor brings it back, and a lift moves no address" {
+  with_server(() => {
+    var plant = Plant(), pager = Agent(2, "pager")
+    eavesdropper = Agent(2, "eavesdropper")
+    mask = pager.request(4, 3, 0b1)
+    expect pager.send(mask) == accepted and pager.whole_notice() == [1, 0, 0b1]
+    plant.wait_until(2s)
+    expect eavesdropper.send(mask) == accepted
+    expect plant.new_notice(pager, after: 1, from: 3s, by: 4s) == [2, 0, 0]
+
+    expect eavesdropper.send(mask) == accepted and plant.sensor.post(2, 0b1) == accepted
+    expect pager.whole_notice() == [3, 0b1, 0] and eavesdropper.notice() is none
+  })
+}
+
+test "an acknowledgement from before a lift doesn't clear the alarm that it uncovers" {
+  with_server(() => {
+    var plant = Plant()
+    expect plant.sensor.post(1, 0b1) == accepted and plant.mask(0b1, seconds: 1) == [2, 0, 0b1]
+    plant.wait_until(2s)
+    expect plant.ask(3, each(1, 2), 0b1) == [3, 0b1, 0]
+    expect plant.ask(3, 3, 0b1) == [4, 0, 0]
+  })
+}
+
+test "a mask ends by the system's clock, so it lasts longer if that's set back" {
+  (step, due) = each((-1s, 4s), (-30s, 33s), (-2m, 123s), (1h, 2s))
+  with_server(() => {
+    var plant = Plant()
+    _ = plant.mask(0b1, seconds: 3)
+    plant.wait_until(2s)
+    move_clock(step)
+    expect plant.new_notice(plant.at_a, after: 1, from: due, by: due + 1s) == [2, 0, 0]
+  })
+}
+
+test "a mask that's made after the clock was set back lasts no more and no less" {
+  with_server(() => {
+    var plant = Plant()
+    expect plant.sensor.post(3, 0b1) == accepted
+    move_clock(each(-30s, -1h))
+    _ = plant.mask(0b1, seconds: 3)
+    expect plant.new_notice(plant.at_a, after: 1, from: 3s, by: 4s) == [2, 0, 0]
+  })
+}
+
+test "a mask for a day lasts for all of it" {
+  with_server(() => {
+    var plant = Plant()
+    _ = plant.mask(0b1, seconds: 86_400)
+    move_clock(24h - 3s)
+    expect plant.new_notice(plant.at_a, after: 1, from: 3s, by: 4s) == [2, 0, 0]
   })
 }
