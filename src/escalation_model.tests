@@ -1,6 +1,6 @@
-// Compares escalations and reports with a plain list of waits, which is written from the ticket's
-// words. The clock moves by whole minutes and each `after` ends in half a minute, so the seconds
-// that the steps themselves take decide nothing.
+// Compares escalations, reports and lifts with plain lists of waits and time limits, which are
+// written from the tickets' words. The clock moves by whole minutes, and each `after` and limit
+// ends in half a minute, so the seconds that the steps themselves take decide nothing.
 import server/scenarios { checkpoint, move_clock, power_loss, start, wait }
 import ./agents { Agent, accepted, with_server }
 import ./plant { Listed, Plant, list_escalations }
@@ -11,12 +11,14 @@ with scenarios
 type Id = Int where 1 <= it <= 3
 type Bit = Int where 0 <= it <= 2
 type Minutes = Int where -3 <= it <= 3
+type Limit = Int where 1 <= it <= 3
 data Setting { first_has: Id, bit: Bit, minutes: Id }
 
 type Step =
   | post(Id, Bit)
   | acknowledge(Id, Bit)
   | mask(Id, Bit)
+  | mask_for(Id, Bit, Limit)
   | unmask(Id, Bit)
   | move(Minutes)
   | pass_a_minute
@@ -33,6 +35,8 @@ data Model {
   masked: Set<(Int, Int)> = Set(),
   waits: Map<(Int, Int), Wait> = Map(),
   logged: List<Text> = [],
+  mask_ends: Map<(Int, Int), Int> = Map(),
+  lifts_logged: List<Text> = [],
 }
 
 fn Setting.listed(self) -> List<Listed> {
@@ -57,7 +61,22 @@ fn Model.overdue(self, id: Int, after: Int) -> List<Int> {
 
 fn bits_of(numbers: [Int]) -> u64 { numbers.sum(bit => u64(1) << bit) }
 
+fn Model.unmask(edit self, id: Int, bit: Int) {
+  @masked.swap_remove((id, bit))
+  _ = @mask_ends.swap_remove((id, bit))
+}
+
+fn Model.lift_masks(edit self) {
+  for id in 1..=3 {
+    run_out = [0, 1, 2].filter(bit => @mask_ends.get((id, bit)) is some(end) and end <= @minute)
+    if run_out.is_empty() { continue }
+    for bit in run_out { @unmask(id, bit) }
+    @lifts_logged.push("subscriber={id} bits=0x{bits_of(run_out).hex(16)}")
+  }
+}
+
 fn Model.settle(edit self) {
+  @lift_masks()
   @update_waits()
   for (id, to, bit, after) in copy @listed {
     overdue = @overdue(id, after)
@@ -97,10 +116,16 @@ test "escalations and reports agree with a plain list of waits" (first: Setting,
         :mask(id, bit) => {
           panels[id - 1].expect_accepted(4, 0, bit)
           model.masked.add((id, bit))
+          _ = model.mask_ends.swap_remove((id, bit))
+        }
+        :mask_for(id, bit, minutes) => {
+          panels[id - 1].expect_accepted(4, u64(60 * minutes - 30), bit)
+          model.masked.add((id, bit))
+          model.mask_ends[(id, bit)] = model.minute + minutes
         }
         :unmask(id, bit) => {
           panels[id - 1].expect_accepted(5, 0, bit)
-          model.masked.swap_remove((id, bit))
+          model.unmask(id, bit)
         }
         :move(minutes) => model.move_clocks(minutes)
         :pass_a_minute => model.move_clocks(1)
@@ -116,6 +141,7 @@ test "escalations and reports agree with a plain list of waits" (first: Setting,
       wait(200ms)
       model.settle()
       expect plant.escalations_logged().sorted() == model.logged.sorted()
+      expect plant.lifts_logged().sorted() == model.lifts_logged.sorted()
       for id in 1..=3 {
         supervised = model.listed.filter(it => it.1 == id)
         reports = supervised.map(it => (u64(it.0), bits_of(model.overdue(it.0, it.3))))
@@ -124,6 +150,7 @@ test "escalations and reports agree with a plain list of waits" (first: Setting,
         edit panel = panels[id - 1]
         notice = panel.send_and_listen(panel.request(1, 0, 0)).1.last() else panic("no notice")
         expect notice[1] == bits_of([0, 1, 2].filter(bit => model.waits.has((id, bit))))
+        expect notice[2] == bits_of([0, 1, 2].filter(bit => model.masked.has((id, bit))))
         sequences[id - 1] = notice[0]
       }
     }

@@ -1,0 +1,108 @@
+// Lifts, while clients act at once and the server crashes, loses power or has a bad disk.
+import sim
+import tasks
+import server/scenarios { power_loss, set_disk_fault, start, stored_rows, wait }
+import ./agents { Agent, accepted, with_server }
+import ./plant { Plant }
+
+with scenarios
+
+// The subscriber's notice, once everything has settled and the power has failed.
+fn settled_notice(id: u8) -> [u64; 3]? {
+  wait(5s)
+  power_loss()
+  start([])
+  wait(2s)
+  var desk = Agent { ..Agent(id, "desk {id}"), counter: 100 }
+  desk.send_and_listen(desk.request(1, 0, 0)).1.last()
+}
+
+test "whatever fails as two masks run out, each is lifted exactly once" {
+  with_server(() => {
+    var plant = Plant([])
+    for id in [u8(2), 3] {
+      var pager = Agent(id, "pager {id}")
+      expect pager.mask(0b1, seconds: 3) == accepted and plant.sensor.post(u64(id), 0b1) == accepted
+    }
+
+    plant.wait_until(2900ms)
+    simulate(() => wait(500ms))
+
+    // This doesn't wait for a restart, which would hide a task that had given up.
+    expect scenarios.becomes_true(10s, () => stored_rows("time_limits").is_empty())
+    expect settled_notice(2) == [2, 0b1, 0] and settled_notice(3) == [2, 0b1, 0]
+  })
+}
+
+test "whatever fails as a mask is made, it's never saved without its limit" {
+  with_server(() => {
+    var plant = Plant([]), pager = Agent(2, "pager")
+    expect plant.sensor.post(2, 0b1) == accepted
+    (outcome, _) = simulate(() => pager.send_and_listen(pager.request(4, 2, 0b1)))
+    notice = settled_notice(2)
+    expect notice == [3, 0b1, 0] or (notice == [1, 0b1, 0] and outcome != accepted)
+  })
+}
+
+test "a new mask and a post that race a lift leave the new mask whole, and the alarm waiting" {
+  with_server(() => {
+    var plant = Plant([]), pager = Agent(2, "pager")
+    expect pager.mask(0b11, seconds: 3) == accepted and pager.whole_notice() == [1, 0, 0b11]
+    plant.wait_until(2940ms)
+
+    post = plant.sensor.request(2, 2, 0b11)
+    mask = pager.request(4, each(0, 60), 0b01)
+    (heard, _) = simulate(
+      only: [],
+      () => tasks.all(
+        () => {
+          wait(20ms * Sim.below(12))
+          pager.send_and_record(mask)
+        },
+        () => {
+          wait(20ms * Sim.below(12))
+          expect plant.sensor.send(post) == accepted
+        },
+      ),
+    )
+    expect heard.outcome == accepted and heard.after.all(notice => notice[1] & 0b01 == 0)
+    expect settled_notice(2) is some([_, 0b10, 0b01])
+  })
+}
+
+test "a mask that's made again just in time isn't lifted, though it's still being saved" {
+  with_server(() => {
+    var plant = Plant([]), pager = Agent(2, "pager")
+    expect pager.mask(0b1, seconds: 3) == accepted and pager.whole_notice() == [1, 0, 0b1]
+    plant.wait_until(2500ms)
+    set_disk_fault(:slow(1s))
+    expect pager.mask(0b1, seconds: 60) == accepted
+    set_disk_fault(:ok)
+    expect settled_notice(2) == [1, 0, 0b1] and plant.lifts_logged().is_empty()
+  })
+}
+
+test "a lift whose sync fails is made once, and logged, when the disk works again" {
+  with_server(() => {
+    var plant = Plant([]), panel = Agent(1, "panel")
+    expect panel.mask(0b1, seconds: 3) == accepted and plant.sensor.post(1, 0b1) == accepted
+    set_disk_fault(:error)
+    plant.wait_until(5s)
+    set_disk_fault(:ok)
+    expect plant.new_notice(plant.at_a, after: 1, from: 5s, by: 6s) == [2, 0b1, 0]
+    plant.wait_until(10s)
+    expect plant.at_a.notices_waiting().all(notice => notice[0] == 2)
+    expect plant.lifts_logged().size == 1
+  })
+}
+
+test "a lift's notice that's held up doesn't hold up the next lift" {
+  with_server(() => {
+    var plant = Plant([])
+    expect plant.at_a.mask(0b1, seconds: 3) == accepted and plant.at_a.notice() == (1, 0)
+    expect plant.at_s.mask(0b1, seconds: 4) == accepted and plant.at_s.notice() == (1, 0)
+    simulate(replay: "slow(Udp.send, 1, 8s)", () => {
+      expect plant.notice_at_s(from: 4s, by: 5s) == [2, 0, 0]
+    })
+  })
+}
