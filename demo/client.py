@@ -2,7 +2,8 @@
 """A small client, for trying the server by hand. It takes its secret from clients.json beside it.
 
 client.py HOST:PORT ID post SUBSCRIBER BIT...
-client.py HOST:PORT ID subscribe | ack SEQUENCE BIT... | mask BIT... | unmask BIT... | overdue
+client.py HOST:PORT ID subscribe | ack SEQUENCE BIT... | overdue
+client.py HOST:PORT ID mask BIT... [for SECONDS] | unmask BIT...
 """
 import json
 import pathlib
@@ -99,12 +100,24 @@ def list_overdue(send):
         print("nothing is overdue")
 
 
+def split_limit(command, words):
+    """Returns the words without a mask's `for SECONDS`, and the seconds, or 0 for no limit."""
+    if "for" not in words:
+        return words, 0
+    if command != "mask" or words.index("for") != len(words) - 2:
+        sys.exit(__doc__)
+    if not words[-1].isdecimal() or not 1 <= int(words[-1]) <= 86400:
+        sys.exit("a limit is from 1 to 86400 seconds")
+    return words[:-2], int(words[-1])
+
+
 def main():
     if len(sys.argv) < 4 or sys.argv[3] not in KINDS:
         sys.exit(__doc__)
     address, client, command, *rest = sys.argv[1:]
+    rest, limit = split_limit(command, rest)
     numbers = [int(number) for number in rest]
-    subject = numbers.pop(0) if command in ("post", "ack") else 0
+    subject = numbers.pop(0) if command in ("post", "ack") else limit
     bits = sum(1 << bit for bit in set(numbers))
 
     listed = json.loads(pathlib.Path(__file__).with_name("clients.json").read_text())

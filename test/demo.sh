@@ -37,10 +37,17 @@ expect '1 ack 2 3 5' 'sequence 4, pending [5], masked [7]'
 expect '1 unmask 7' 'sequence 5, pending [5, 7], masked []'
 
 expect '100 post 2 0' 'accepted'
-sleep 4
+expect '2 mask 5 7 for 3600' 'sequence 2, pending [0], masked [5, 7]'
+expect '2 mask 6 for 3' 'sequence 3, pending [0], masked [5, 6, 7]'
+sleep 5
+expect '2 subscribe' 'sequence 4, pending [0], masked [5, 7]'
 expect '9 overdue' $'subscriber 1, overdue [5, 7]\nsubscriber 2, overdue [0]'
 expect '1 overdue' 'nothing is overdue'
 [ "$(python3 "$demo/client.py" "127.0.0.1:$PORT" 100 overdue 2>&1)" = forbidden ]
+for seconds in 0 86401 1h; do
+  printed=$(python3 "$demo/client.py" "127.0.0.1:$PORT" 2 mask 1 for $seconds 2>&1) && exit 1
+  [ "$printed" = 'a limit is from 1 to 86400 seconds' ]
+done
 
 kill "$pid"
 wait "$pid"
