@@ -1,7 +1,8 @@
 // Runs the built server with 10,000 subscribers, each of which has all 64 of its bits posted, and
 // checks that a kill and a flood of junk lose none of them. It also fills one client's room for
 // refusals, and then gives every subscriber a fixed address. Last, it puts 100,000 subscribers
-// under one supervisor, and times posts while they're all asked about and escalated.
+// under one supervisor, and times posts while they're all asked about and escalated, and while
+// their masks run out together.
 import codec
 import exec
 import io
@@ -165,8 +166,8 @@ fn expect_report(socket: net.Socket, lowest: u32, subscriber: u32, bits: u64) {
   )
 }
 
-// Runs `work` while 20 clients keep asking this question, and a publisher keeps posting.
-fn amid_questions(port: net.Port, answer: (u32, u64), first_counter: u64, work: concurrent fn()) {
+// Runs `work` while a publisher keeps posting to subscriber 1.
+fn amid_posts(port: net.Port, first_counter: u64, work: concurrent fn()) {
   :ok(sensor) = Udp.connect("127.0.0.1", port) else panic("no socket")
   var delays = List<Duration>()
   _ = tasks.race(
@@ -176,12 +177,6 @@ fn amid_questions(port: net.Port, answer: (u32, u64), first_counter: u64, work: 
       tasks.uncanceled(forever, () => expect_outcome(sensor, post, accepted))
       delays.push(Clock.monotonic() - began)
     },
-    () => tasks.each_index(20, _ => {
-      :ok(socket) = Udp.connect("127.0.0.1", port) else panic("no socket")
-      while tasks.yield_now() {
-        tasks.uncanceled(forever, () => expect_report(socket, 0, answer.0, answer.1))
-      }
-    }),
     work,
   )
 
@@ -193,13 +188,29 @@ fn amid_questions(port: net.Port, answer: (u32, u64), first_counter: u64, work: 
   if usual > 200ms { panic("posts weren't prompt") }
 }
 
-// Subscribes until the supervisor's notice shows that it has had one post for each subscriber.
-fn await_escalations(port: net.Port) {
+// Runs `work` while 20 clients keep asking this question, and a publisher keeps posting.
+fn amid_questions(port: net.Port, answer: (u32, u64), first_counter: u64, work: concurrent fn()) {
+  amid_posts(port, first_counter, () => {
+    _ = tasks.race(
+      () => tasks.each_index(20, _ => {
+        :ok(socket) = Udp.connect("127.0.0.1", port) else panic("no socket")
+        while tasks.yield_now() {
+          tasks.uncanceled(forever, () => expect_report(socket, 0, answer.0, answer.1))
+        }
+      }),
+      work,
+    )
+  })
+}
+
+// Subscribes until the supervisor's notice shows that it has had this many posts for each
+// subscriber.
+fn await_escalations(port: net.Port, each_has: u64 = 1) {
   :ok(socket) = Udp.connect("127.0.0.1", port) else panic("no socket")
   began = Clock.monotonic()
   counter = u64(Clock.now().micros())
   send_until(socket, request(1, supervisor, [counter, 0, 0]), bytes => {
-    is_notice(bytes, supervisor, supervised, 1 << 4)
+    is_notice(bytes, supervisor, each_has * supervised, 1 << 4)
   })
 
   Console.line("escalations: {Clock.monotonic() - began}")
@@ -235,6 +246,30 @@ fn check_one_supervisor(port: net.Port) {
 
   // None has been escalated twice.
   await_escalations(port)
+  stop_cleanly(server)
+}
+
+// The supervised mask all their alarms until the same second, and the server is killed meanwhile.
+// Each lift starts a wait, so the supervisor's posts count the lifts.
+fn check_lifts(port: net.Port) {
+  first_server = start_server(port, data: "supervised")
+  end = Clock.monotonic() + 10s
+  for_each_subscriber("masks", port, (socket, id) => {
+    seconds = max((end - Clock.monotonic()).seconds(), 1)  // A slow machine spreads them out.
+    expect_outcome(socket, request(4, id, [1, u64(seconds), all_bits]), accepted)
+  }, last: supervised)
+
+  _ = exec.stop(first_server, :kill, 10s)
+
+  _ = tasks.sleep(end - Clock.monotonic())
+  server = start_server(port, data: "supervised")
+  amid_posts(port, 1 << 33, () => await_escalations(port, each_has: 2))
+  for_each_subscriber("subscriptions after lifts", port, (socket, id) => {
+    if id != 1 {
+      send_until(socket, request(1, id, [2, 0, 0]), bytes => is_notice(bytes, id, 3, all_bits))
+    }
+  })
+
   stop_cleanly(server)
 }
 
@@ -276,4 +311,5 @@ fn main() {
   stop_cleanly(server)
   check_fixed_addresses(port)
   check_one_supervisor(port)
+  check_lifts(port)
 }
