@@ -43,6 +43,9 @@ claim never uses Routes.note_request except [requests.handle]
 // Only the function that saves escalations makes one, and its claim says for whom.
 claim never uses State.escalate except [escalations.save_and_log]
 
+// Only the function that saves lifts makes one.
+claim never uses State.lift except [lifts.save_and_log]
+
 // A notice counts as sent only when it's being sent, or if it's empty at startup.
 claim never uses Routes.add_fixed except [deliveries.add_fixed_routes]
 claim never uses Routes.take_due except [deliveries.send_if_due]

@@ -94,7 +94,11 @@ pub fn State.mailbox(self, subscriber: ClientId) -> Mailbox {
 
 pub fn State.shown(self, subscriber: ClientId) -> Bits { @mailbox(subscriber).notice().bits }
 
-pub fn State.waits_of(self, subscriber: ClientId) -> Waits { @waits.get(subscriber) else Waits() }
+pub fn State.waits_of(self, subscriber: ClientId) -> Waits {
+  claim result.escalated == (@waits.row(subscriber)?.escalated else 0)
+
+  @waits.get(subscriber) else Waits()
+}
 
 fn State.limits_of(self, subscriber: ClientId) -> TimeLimits {
   @time_limits.get(subscriber) else TimeLimits()
@@ -116,7 +120,15 @@ spec fn State.waits_follow(self, earlier: State, id: ClientId, now: Moment) -> B
   @waits_of(id).follows(earlier.waits_of(id), earlier.shown(id), @shown(id), now)
 }
 
+spec fn State.keeps_other_limits(self, earlier: State, subscriber: ClientId) -> Bool {
+  every id: ClientId { id == subscriber or @limits_of(id) == earlier.limits_of(id) }
+}
+
 fn State.set_limit(edit self, subscriber: ClientId, bits: Bits, end: Moment?) {
+  claim @limits_of(subscriber).replaces((old self).limits_of(subscriber), bits, end)
+  claim @keeps_other_limits(old self, subscriber)
+  claim identical(self, State { ..old self, time_limits: @time_limits })
+
   before = @limits_of(subscriber)
   var limits = copy before
   limits.set(bits, end)
@@ -161,13 +173,38 @@ pub fn State.with_masks_run_out(self, now: Moment, limit: Size) -> List<ClientId
 
 // Unmasks the subscriber's bits whose time is up, and returns them.
 pub fn State.lift(edit self, subscriber: ClientId, now: Moment) -> Bits {
+  spec was = (old self).mailbox(subscriber)
+  spec limits = (old self).limits_of(subscriber)
+
+  // It's an unmask, made now, of just the bits whose time is up. The others keep their limits.
+  claim every k in 0..64 { has_bit(result, k) == limits.is_up(k, now) }
+  claim @mailbox(subscriber) == was.after(:unmask(result))
+  claim @waits_follow(old self, subscriber, now)
+  claim @limits_of(subscriber).replaces(limits, result, none)
+
+  // No mask outlasts its time, none ends before it or without a limit, and no alarm is lost.
+  claim every k in 0..64 {
+    has_bit(@mailbox(subscriber).masked, k) == (has_bit(was.masked, k) and not limits.is_up(k, now))
+  }
+
+  claim @mailbox(subscriber).pending == was.pending
+
+  // It changes nothing of anyone else's, and no counter.
+  claim every id: ClientId {
+    id == subscriber
+      or (@mailbox(id) == (old self).mailbox(id) and @waits_of(id) == (old self).waits_of(id))
+  }
+
+  claim @keeps_other_limits(old self, subscriber)
+  claim identical(@latest_requests, old @latest_requests)
+
   bits = @limits_of(subscriber).run_out(now)
   _ = @perform(subscriber, :unmask(bits), now)
   bits
 }
 
 pub fn State.rewind_like(edit self, subscriber: ClientId, rewound: Waits) {
-  claim identical(@mailboxes, old @mailboxes)
+  claim identical(@mailboxes, old @mailboxes) and identical(@time_limits, old @time_limits)
   claim every id: ClientId { @waits_of(id).escalated == (old self).waits_of(id).escalated }
 
   _ = @waits.update(subscriber, waits => waits.rewind_like(rewound))
@@ -223,6 +260,8 @@ pub fn State.escalate(edit self, subscriber: Client, now: Moment) -> Escalated? 
       or other == subscriber.escalation?.to
       or @waits_of(other) == (old self).waits_of(other)
   }
+
+  claim identical(@time_limits, old @time_limits)
 
   // No wait that goes on stops counting as escalated.
   claim every other: ClientId { @keeps_marks(old self, other) }
@@ -331,6 +370,19 @@ pub fn State.apply(edit self, request: Request, now: Moment) -> Refusal? {
     id == request.subscriber or @waits_of(id) == (old self).waits_of(id)
   }
 
+  // A new mask gives its bits its own limit, counted from now, and a new unmask takes theirs away.
+  // Nothing else changes a limit.
+  spec limits = (old self).limits_of(request.subscriber)
+  claim match request.action {
+    :mask(bits, some(limit)) if is_new =>
+      @limits_of(request.subscriber).replaces(limits, bits, now + limit)
+    :mask(bits, none) | :unmask(bits) if is_new =>
+      @limits_of(request.subscriber).replaces(limits, bits, none)
+    else => @limits_of(request.subscriber) == limits
+  }
+
+  claim @keeps_other_limits(old self, request.subscriber)
+
   Request { counter, tag, subscriber, action, .. } = request
   key = counter_key(request)
   if @latest_requests.get(key) is some(latest) and counter <= latest.counter {
@@ -350,7 +402,7 @@ pub fn State.apply(edit self, request: Request, now: Moment) -> Refusal? {
 // would be carried out once the list had changed. Returns false if its sender is out of room.
 pub fn State.refuse(edit self, request: Request) -> Bool {
   claim every id: ClientId { @mailbox(id) == (old self).mailbox(id) }
-  claim identical(@waits, old @waits)
+  claim identical(@waits, old @waits) and identical(@time_limits, old @time_limits)
   claim if result { not @is_new(request) }
 
   // No request becomes new again, and the counters for other senders and subscribers are untouched.

@@ -12,8 +12,25 @@ pub TimeLimits is store.Row
 
 pub fn TimeLimits.new() -> TimeLimits { TimeLimits {} }
 
-// Has these bits run out at that time, or never if it's none, whatever limits they had.
+// True if this bit has a limit, which is up at that time.
+pub spec fn TimeLimits.is_up(self, k: Int, time: Moment) -> Bool {
+  any end in @ends { has_bit(end.bits, k) and end.at <= time }
+}
+
+// True if these bits run out at `end`, or never if it's none, and every other bit when it did.
+pub spec fn TimeLimits.replaces(self, earlier: TimeLimits, bits: Bits, end: Moment?) -> Bool {
+  every k in 0..64 {
+    every time: Moment {
+      @is_up(k, time)
+        == if has_bit(bits, k) { end is some(at) and at <= time } else { earlier.is_up(k, time) }
+    }
+  }
+}
+
+// Makes these bits run out at that time, or never if it's none, whatever limits they had.
 pub fn TimeLimits.set(edit self, bits: Bits, time: Moment?) {
+  claim @replaces(old self, bits, time)
+
   for edit end in @ends { end.bits &= ~bits }
   if time is some(at) { @ends.push(End { bits, at }) }
   @ends.retain(end => end.bits != 0)
@@ -21,6 +38,8 @@ pub fn TimeLimits.set(edit self, bits: Bits, time: Moment?) {
 
 // The bits whose time is up.
 pub fn TimeLimits.run_out(self, now: Moment) -> Bits {
+  claim every k in 0..64 { has_bit(result, k) == @is_up(k, now) }
+
   var bits: Bits = 0
   for end in @ends {
     if end.at <= now { bits |= end.bits }
@@ -30,4 +49,12 @@ pub fn TimeLimits.run_out(self, now: Moment) -> Bits {
 }
 
 // When the first bit runs out, or none if no bit has a limit.
-pub fn TimeLimits.first_end(self) -> Moment? { @ends.map(end => end.at).min() }
+pub fn TimeLimits.first_end(self) -> Moment? {
+  claim every k in 0..64 {
+    every time: Moment {
+      if @is_up(k, time) { result is some(first) and first <= time }
+    }
+  }
+
+  @ends.map(end => end.at).min()
+}
