@@ -1,11 +1,11 @@
 # Notification bits over UDP
-A UDP server that keeps 64 alarm bits for each subscriber. Publishers post bits, and the server sends them to the subscriber until it acknowledges them. A subscriber can mask bits, which then wait until it unmasks them. If an alarm goes unacknowledged, the server can tell a supervisor. Every datagram is tagged with its client's secret, and every change is on disk before it's confirmed.
+A UDP server that keeps 64 alarm bits for each subscriber. Publishers post bits, and the server sends them to the subscriber until it acknowledges them. A subscriber can mask bits, which then wait until it unmasks them or the mask's time is up. If an alarm goes unacknowledged, the server can tell a supervisor. Every datagram is tagged with its client's secret, and every change is on disk before it's confirmed.
 
 ## Try it
     stet build
     tmp/main --listen 127.0.0.1:9000 --clients demo/clients.json
 
-The alarms are saved in ./data, or in the folder that `--data` names. Refused datagrams, deliveries and escalations are logged to standard error. In another terminal, play subscriber 1 and publisher 100, with a client that needs only Python 3:
+The alarms are saved in ./data, or in the folder that `--data` names. Refused datagrams, deliveries, escalations and lifts are logged to standard error. In another terminal, play subscriber 1 and publisher 100, with a client that needs only Python 3:
 
     demo/client.py 127.0.0.1:9000 1 mask 7          # sequence 1, pending [], masked [7]
     demo/client.py 127.0.0.1:9000 100 post 1 3 5 7  # accepted
@@ -18,9 +18,24 @@ Bit 5 stays pending, since it was posted again after sequence 2. Subscriber 1's 
 
     demo/client.py 127.0.0.1:9000 9 overdue         # subscriber 1, overdue [5, 7]
 
+A mask can have a time limit, in seconds, after which the server lifts it:
+
+    demo/client.py 127.0.0.1:9000 1 mask 5 7 for 3600  # sequence 6, pending [], masked [5, 7]
+
 For real use, write your own file in the shape of demo/clients.json, and keep it private. Give each client a different 32-bit id, and a different secret of 32 random hex digits. The file is read at startup, and the server won't start if two clients have the same id or secret.
 
 If you restore the data from a backup, or start again without it, give every client a new secret and restart it. Otherwise an old acknowledgement could clear a new alarm.
+
+## Masks that run out
+Word 2 of a mask is its time limit, from 1 to 86400 seconds. With 0, the mask lasts until the subscriber unmasks its bits. Anything above 86400 is malformed.
+
+- The time counts from when the server accepts the mask, and ends at a time on the system's clock. So time when the server was down counts. **Setting the clock back makes a mask last longer,** by as much as it was set back, and setting it forward ends one sooner.
+- The server then lifts the mask, within a second unless thousands run out together, and logs the subscriber's id and the bits. A lift that can't be saved is made once it can be.
+- A lift is an unmask made at that moment. The sequence advances, the notice is sent, and the alarms that it uncovers start their waits. One subscriber's masks that run out together may share a lift.
+- The subscriber can unmask any of the bits early, and the others keep their limit.
+- **A bit's latest mask replaces its earlier one.** So masking it again can lengthen or shorten its limit, or give it one, and masking it again with 0 takes its limit away.
+
+**Upgrading from a version without time limits:** its masks have no limit. The first start needs room on the disk, and going back afterwards takes a backup.
 
 ## Fixed addresses
 Give each subscriber that never moves an `address` in the list, which is a numeric IPv4 or IPv6 address and a port from 1 to 65535:
@@ -70,7 +85,7 @@ Every datagram is 38 bytes, and its numbers are big-endian.
 | 1 subscribe | subscriber | counter | 0 | 0 |
 | 2 post | publisher | counter | subscriber's id | bits |
 | 3 acknowledge | subscriber | counter | sequence seen | bits handled |
-| 4 mask | subscriber | counter | 0 | bits |
+| 4 mask | subscriber | counter | time limit in seconds, or 0 | bits |
 | 5 unmask | subscriber | counter | 0 | bits |
 | 6 question | subscriber | any number | lowest id wanted | 0 |
 | 129 reply | server | request's tag | outcome | detail, or 0 |
@@ -97,11 +112,15 @@ A report goes back to where its question came from, in place of a reply. For its
 A notice is sent after each new request that's accepted from the subscriber, and whenever its sequence changes. While it shows any bits, it's sent again after 1, 2, 4, 8 and 16 seconds, and then every 30.
 
 ## What's proved
-**Alarms,** for any run of actions on a mailbox:
+**Alarms,** for any run of actions on a mailbox, in which a lift is an unmask:
 - A posted bit stays pending through any run whose acknowledgements quote a sequence from before the post.
 - An acknowledgement clears only bits that it names, and that were in the notice whose sequence it quotes. If it quotes the current sequence, it clears all of those.
 - No notice that's built between a mask and its unmask shows the bit. A masked bit that's pending is in the notice once it's unmasked, whatever was done in between.
 - Only a post raises a bit, only an acknowledgement clears one, and only a mask or an unmask changes what's masked. A notice never changes unless its sequence does.
+
+**Time limits,** for the time that the code is given:
+- A new mask makes its bits run out at that time plus its limit, or never if it has none, in the same change that masks them. A new unmask or a lift takes away the limits of just its own bits. No other request changes a limit, and nor does a copy of one or an escalation.
+- When the server goes to lift a subscriber's masks, it unmasks every bit whose time is up, and no other. That does just what an unmask would to the mailbox, and starts a wait for each alarm that it uncovers. It clears no alarm, uses no counter and changes nothing of another subscriber's.
 
 **Waits and escalations,** for the time that the code is given:
 - A request starts a wait, at that time, for just the bits that it makes pending and unmasked. It leaves every wait that goes on as it was. An escalation's post does the same to the supervisor's waits.
@@ -114,12 +133,12 @@ A notice is sent after each new request that's accepted from the subscriber, and
 - A report that names a subscriber names one that the asker directly supervises, and has only bits that are pending and unmasked in that subscriber's saved mailbox.
 
 **Requests:**
-- A datagram becomes a request if and only if it's well formed and has the SipHash-2-4 tag of the listed client that it names. Its action, counter and subscriber are what its bytes say.
+- A datagram becomes a request if and only if it's well formed and has the SipHash-2-4 tag of the listed client that it names. Its action, time limit, counter and subscriber are what its bytes say.
 - Only a publisher may post, only to a listed subscriber, and it may do nothing else. A subscriber acts only on its own mailbox. Every request that's allowed, other than a question, is given to the store.
 - Any such request whose counter is new performs exactly its action on its subscriber's saved mailbox, so the rules above hold for what's saved. It's refused there only if it quotes a future sequence.
 - A request that's refused, or whose counter isn't new, changes no mailbox. The exception is `try_again`, after which the change may have been saved. No request is new twice, or changes more than one mailbox.
 - A reply says `accepted` only after the store has accepted the request and reported it saved. A refusal other than `try_again` also waits for the store, and after either answer the request's counter isn't new, whatever the list of clients says later.
-- Only the functions that carry out a request or save an escalation make a change in the store. No change removes a mailbox or a counter, takes back a sequence or a counter, or clears a masked bit. Those rules are also checked as each change is saved.
+- Only the functions that carry out a request, or save an escalation or a lift, make a change in the store. No change removes a mailbox or a counter, takes back a sequence or a counter, or clears a masked bit. Those rules are also checked as each change is saved.
 
 **Notices and addresses:**
 - The server sends only replies, reports and notices. A notice's bytes have the sequence, the mask and exactly the unmasked pending bits of the saved mailbox that was just read, with its subscriber's id and tag.
@@ -138,6 +157,8 @@ They're about one request or one notice at a time, and cover the calls that retu
 - That no notice shows a bit after its mask is confirmed, when the mask races a post, a resend or a send that's held up. It's proved that the reply waits for such sends, but keeping track of them is only tested.
 - That a late acknowledgement still clears the older bits.
 - That the server keeps receiving and finding the notices that are due, what it sends at startup, the delays between resends, and that one subscriber's failed or slow send doesn't hold up another's.
+- Finding the masks that have run out. That covers lifting each of them, on time and by the system's clock, and sending its notice.
+- That time limits survive crashes, power failures and a bad disk, and that masks from an older version's data have none.
 - Finding the overdue alarms. That covers escalating each of them, and on time, and that a report has the lowest id and exactly its overdue bits.
 - That waits go by the system's clock, where they count from once it's set back, and that alarms from an older version's data are overdue.
 - That waits and escalations survive crashes, power failures and a bad disk, and that questions are answered while it's full.
@@ -145,4 +166,4 @@ They're about one request or one notice at a time, and cover the calls that retu
 - The code of each refusal, the limit on counters for refusals, the exit codes, reading the list of clients with its addresses and supervisors, and the log.
 - That no secret is written to the log or the disk.
 
-The tests include comparisons with plain models of alarms and of waits. They run the built server with 10,000 subscribers, with and without fixed addresses, and with 100,000 under one supervisor.
+The tests include comparisons with plain models of alarms, waits and time limits. They run the built server with 10,000 subscribers, with and without fixed addresses, and with 100,000 under one supervisor, whose masks then run out together.
