@@ -54,10 +54,15 @@ fn save_and_log(clients: Clients, due: Due) -> Outcome {
   claim before State.escalate(_, subscriber, _) { clients.get(due.id) == subscriber }
 
   escalated = database.change(rules.no_caller(), (state, _) => {
+    spec before = state
     if due.rewound is some(waits) { state.rewind_like(due.id, waits) }
 
     // Waits are rewound for an id that isn't listed too.
-    state.escalate(try clients.get(due.id), Clock.now())
+    made = state.escalate(try clients.get(due.id), Clock.now())
+
+    // The store's rule about marks is only proved reliably if it's stated for both edits together.
+    prove every id: ClientId { state.keeps_marks(before, id) }
+    made
   }) catch e {
     return :unsaved(e)
   }

@@ -142,6 +142,16 @@ fn State.set_limit(edit self, subscriber: ClientId, bits: Bits, end: Moment?) {
 
 // Performs the action on the subscriber's mailbox, and has its waits and time limits match.
 fn State.perform(edit self, subscriber: ClientId, action: Action, now: Moment) -> Bool {
+  claim every id: ClientId { @keeps_marks(old self, id) } by {
+    marks_are_kept(
+      (old self).waits_of(id).escalated,
+      @waits_of(id).escalated,
+      (old self).shown(id),
+      @shown(id),
+      0,
+    )
+  }
+
   before = @mailbox(subscriber)
   var mailbox = copy before
   was_accepted = mailbox.perform(action)
@@ -198,6 +208,9 @@ pub fn State.lift(edit self, subscriber: ClientId, now: Moment) -> Bits {
   claim @keeps_other_limits(old self, subscriber)
   claim identical(@latest_requests, old @latest_requests)
 
+  // No wait that goes on stops counting as escalated.
+  claim every id: ClientId { @keeps_marks(old self, id) }
+
   bits = @limits_of(subscriber).run_out(now)
   _ = @perform(subscriber, :unmask(bits), now)
   bits
@@ -206,14 +219,15 @@ pub fn State.lift(edit self, subscriber: ClientId, now: Moment) -> Bits {
 pub fn State.rewind_like(edit self, subscriber: ClientId, rewound: Waits) {
   claim identical(@mailboxes, old @mailboxes) and identical(@time_limits, old @time_limits)
   claim every id: ClientId { @waits_of(id).escalated == (old self).waits_of(id).escalated }
+  claim every id: ClientId { @shown(id) == (old self).shown(id) }
 
   _ = @waits.update(subscriber, waits => waits.rewind_like(rewound))
 }
 
 pub data Escalated { subscriber: ClientId, supervisor: ClientId, overdue: Bits }
 
-spec fn State.keeps_marks(self, earlier: State, id: ClientId) -> Bool {
-  forgotten = earlier.waits_of(id).escalated & ~@waits_of(id).escalated
+pub spec fn State.keeps_marks(self, earlier: State, id: ClientId) -> Bool {
+  forgotten = (earlier.waits.row(id)?.escalated else 0) & ~(@waits.row(id)?.escalated else 0)
   forgotten & earlier.shown(id) & @shown(id) == 0
 }
 
@@ -369,6 +383,8 @@ pub fn State.apply(edit self, request: Request, now: Moment) -> Refusal? {
   claim every id: ClientId {
     id == request.subscriber or @waits_of(id) == (old self).waits_of(id)
   }
+
+  claim every id: ClientId { @keeps_marks(old self, id) }
 
   // A new mask gives its bits its own limit, counted from now, and a new unmask takes theirs away.
   // Nothing else changes a limit.
