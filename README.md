@@ -112,21 +112,27 @@ A report goes back to where its question came from, in place of a reply. For its
 A notice is sent after each new request that's accepted from the subscriber, and whenever its sequence changes. While it shows any bits, it's sent again after 1, 2, 4, 8 and 16 seconds, and then every 30.
 
 ## What's proved
+Here a *mailbox* is one subscriber's pending bits, masked bits and sequence. A request is *new* if its counter is higher than any that its sender has used for that subscriber.
+
+The proofs say what a request, a lift, an escalation or a notice does. **That the server starts each lift, escalation and resend when it's due is only tested,** and so is surviving a power failure.
+
 **Alarms,** for any run of actions on a mailbox, in which a lift is an unmask:
 - A posted bit stays pending through any run whose acknowledgements quote a sequence from before the post.
 - An acknowledgement clears only bits that it names, and that were in the notice whose sequence it quotes. If it quotes the current sequence, it clears all of those.
 - No notice that's built between a mask and its unmask shows the bit. A masked bit that's pending is in the notice once it's unmasked, whatever was done in between.
 - Only a post raises a bit, only an acknowledgement clears one, and only a mask or an unmask changes what's masked. A notice never changes unless its sequence does.
 
-**Time limits,** for the time that the code is given:
-- A new mask makes its bits run out at that time plus its limit, or never if it has none, in the same change that masks them. A new unmask or a lift takes away the limits of just its own bits. No other request changes a limit, and nor does a copy of one or an escalation.
-- When the server goes to lift a subscriber's masks, it unmasks every bit whose time is up, and no other. That does just what an unmask would to the mailbox, and starts a wait for each alarm that it uncovers. It clears no alarm, uses no counter and changes nothing of another subscriber's.
+**Time limits:**
+- A new mask is saved together with its end, which is the present time plus its limit. A mask without a limit gets no end.
+- A new unmask or a lift takes away the limits of just its own bits. Other requests, copies and escalations change no limit.
+- A lift unmasks every bit of its subscriber's whose time is up, and no other. It does just what an unmask would to the mailbox, and starts a wait for each alarm that it uncovers.
+- A lift clears no alarm, uses no counter and changes nothing of another subscriber's.
 
-**Waits and escalations,** for the time that the code is given:
-- A request starts a wait, at that time, for just the bits that it makes pending and unmasked. It leaves every wait that goes on as it was. An escalation's post does the same to the supervisor's waits.
+**Waits and escalations:**
+- A request starts a wait for just the bits that it makes pending and unmasked. It leaves every wait that goes on as it was. An escalation's post does the same to the supervisor's waits.
 - A bit is overdue if and only if it's pending and unmasked, and its wait has lasted for `after`.
-- When the server goes to escalate a subscriber, it posts if and only if a saved wait is overdue and hasn't been escalated. It then makes one post of the listed bit to the listed supervisor, and marks just the overdue waits as escalated, in the same change. No other mailbox changes, including the subscriber's own.
-- No change takes that mark off a wait that goes on, so none is escalated twice. That's also checked as each change is saved.
+- An escalation posts if and only if one of its subscriber's saved waits is overdue and hasn't been escalated. It makes one post of the listed bit to the listed supervisor, and changes no other mailbox.
+- That post is saved together with a mark on just the overdue waits. The mark stays until the wait ends, so none is escalated twice. That's also checked as each change is saved.
 
 **Questions:**
 - A subscriber's question makes no change in the store, moves no address and brings no notice. It gets one report, which is sent to where it came from.
@@ -135,32 +141,36 @@ A notice is sent after each new request that's accepted from the subscriber, and
 **Requests:**
 - A datagram becomes a request if and only if it's well formed and has the SipHash-2-4 tag of the listed client that it names. Its action, time limit, counter and subscriber are what its bytes say.
 - Only a publisher may post, only to a listed subscriber, and it may do nothing else. A subscriber acts only on its own mailbox. Every request that's allowed, other than a question, is given to the store.
-- Any such request whose counter is new performs exactly its action on its subscriber's saved mailbox, so the rules above hold for what's saved. It's refused there only if it quotes a future sequence.
-- A request that's refused, or whose counter isn't new, changes no mailbox. The exception is `try_again`, after which the change may have been saved. No request is new twice, or changes more than one mailbox.
-- A reply says `accepted` only after the store has accepted the request and reported it saved. A refusal other than `try_again` also waits for the store, and after either answer the request's counter isn't new, whatever the list of clients says later.
+- If such a request is new, it performs exactly its action on its subscriber's saved mailbox, and changes no other. It's refused there only if it quotes a future sequence.
+- A request that's refused, or isn't new, changes no mailbox. The exception is `try_again`, after which the change may have been saved.
+- A reply says `accepted` only after the store has accepted the request and reported it saved. A refusal other than `try_again` also waits for the store.
+- After either answer, a copy of the request is never new, whatever the list of clients says later. If the sender's own entry has changed, as when it's given another role, that's only tested.
 - Only the functions that carry out a request, or save an escalation or a lift, make a change in the store. No change removes a mailbox or a counter, takes back a sequence or a counter, or clears a masked bit. Those rules are also checked as each change is saved.
 
 **Notices and addresses:**
 - The server sends only replies, reports and notices. A notice's bytes have the sequence, the mask and exactly the unmasked pending bits of the saved mailbox that was just read, with its subscriber's id and tag.
 - A notice for a subscriber with a fixed address is sent to that address and port, and to no other.
-- Any other notice goes to the address that its subscriber was given. An accepted request with that subscriber's tag gives it an address, and nothing else does. Only one with a higher counter moves it.
-- When the server goes to send a notice to a subscriber that has an address, it does, unless that notice was the last one sent and either shows nothing or went less than 30 seconds ago. An empty notice at startup counts as sent.
+- Any other subscriber's notices go to where an accepted request with its tag came from. Until the server restarts, only a request with a higher counter moves them.
+- A notice for a subscriber that has an address is held back only if it's the same as the last one sent, and either shows no bits or went less than 30 seconds ago. A send that fails counts as sent, and so does an empty notice at startup.
 
 **Secrets:**
 - No two clients in the list that the server runs with have the same secret.
 - If a datagram doesn't have a client's tag, that client's secret makes no difference to whether it's dropped, or why. The only detail in a refusal is the sender's own counter. This says nothing about timing.
 
 ### Where the proofs stop
-They're about one request or one notice at a time, and cover the calls that return. They take on trust the store, the sockets and the pool of workers that passes each request from the socket to its handler. They don't show that SipHash is hard to forge, or that a request came from the client that tagged it: an eavesdropper whose copy arrives first gets the notices until the subscriber's next request, unless its address is fixed. The store is proved to be given the right request, but it's only tested that this is applied to the saved state and that nothing else is done.
+- They cover the calls that return, so they don't rule out a crash or a hang.
+- They take on trust the store, the sockets and the pool of workers that passes each request from the socket to its handler.
+- It's only tested that each request, lift and escalation is given the system's time, and that its result and nothing else is what's saved.
+- They don't show that SipHash is hard to forge, or that a request came from the client that tagged it. So unless a subscriber's address is fixed, an eavesdropper can take its notices until its next new request. That takes a copy of its latest request that arrives before the original, or is the first to arrive after a restart.
 
 ### What's only tested
 - That no notice shows a bit after its mask is confirmed, when the mask races a post, a resend or a send that's held up. It's proved that the reply waits for such sends, but keeping track of them is only tested.
 - That a late acknowledgement still clears the older bits.
 - That the server keeps receiving and finding the notices that are due, what it sends at startup, the delays between resends, and that one subscriber's failed or slow send doesn't hold up another's.
-- Finding the masks that have run out. That covers lifting each of them, on time and by the system's clock, and sending its notice.
+- Finding the masks that have run out. That covers lifting each of them, on time, and sending its notice.
 - That time limits survive crashes, power failures and a bad disk, and that masks from an older version's data have none.
 - Finding the overdue alarms. That covers escalating each of them, and on time, and that a report has the lowest id and exactly its overdue bits.
-- That waits go by the system's clock, where they count from once it's set back, and that alarms from an older version's data are overdue.
+- Where a wait counts from once the clock is set back, and that alarms from an older version's data are overdue.
 - That waits and escalations survive crashes, power failures and a bad disk, and that questions are answered while it's full.
 - That confirmed changes survive crashes, power failures and a bad disk, and that a subscriber's alarms survive its being taken off the list.
 - The code of each refusal, the limit on counters for refusals, the exit codes, reading the list of clients with its addresses and supervisors, and the log.
