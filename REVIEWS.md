@@ -28,3 +28,28 @@ All of it was with the built server, and a separate client in Python.
 - **Load:** 900 masks that ran out together were lifted in 0.12 s, and 100,000 in 9 s, each with its log line. With 100,000 subscribers, floods of about 300,000 forgeries, copies or questions a second delayed no lift or escalation. The flood of copies did delay resends by about 9 seconds.
 
 Not tried: a real power failure, and any network but loopback.
+
+## 2027-01-07, second review, at b4c4d62
+No new bug was found. The code is the same as in the review above, so its bug and its six risks are still open.
+
+### For the owner to decide
+Each of these was seen and could hurt a user, but is documented or is the store's or the server library's way of working. The disk's faults were injected.
+1. **After a restart on a disk that has filled up, lifts and posts can be held up long after there's room.** This is the ticket's case 5, except that a write had run out of room before the kill. Subscriber 1 masked bit 5 for 3 seconds, bit 5 was posted, and it subscribed until it got `try_again`. The server was killed, and started with the disk still full. If it then logs "nothing can be written until the copy is made", which not every run did, it tries again after 8 seconds, then 16, and then every 32.
+   - With room made 25 seconds after the start, the lift came 31 seconds later, and every post until then got `try_again`. README.md says that a lift "is made once it can be", and gives no such delay.
+   - It also needs room for a whole copy of the data. With 3,000 subscribers and 300 KB freed, the mask still wasn't lifted after 70 seconds. The log says how much to free.
+2. **On a full disk that refuses overwrites too, the server doesn't start.** A copy-on-write file system can do that. With every write failing for lack of room, a start after a kill exited with 1, and a pending alarm wasn't sent. README.md says that it's sent "even if the disk is full", which held whenever blocks that were already written could be overwritten.
+3. **A mistyped `--data` starts an empty server, on which old datagrams work again.** A stranger's copy of an old acknowledgement then cleared a new alarm. README.md warns about starting without the data, but this does it by accident, with only a warning in the log. `DATA_THERE=1` makes the server refuse to start, and README.md doesn't mention it.
+4. **An id that's given to new equipment inherits the old masks.** Subscriber 1 masked bit 5 with no limit, was taken off the list, and was listed again with a new secret and a fixed address. A post of bit 5 was accepted, and was neither delivered nor escalated. No notice was sent at all, so an agent that only listens never learns of the mask.
+5. **A disk that hangs stops questions too.** With a sync held for 25 seconds, and 200 subscribers each repeating a request once a second, a supervisor's questions went unanswered from the sixth second. Resends went on, and questions were answered again once the sync had returned.
+6. **A lift or an escalation can be missing from the log.** While nothing read standard error, 900 masks were lifted and their notices sent, but none was logged. One later line counted those that were dropped. In the model below, 20 of 1,799 escalations had no line, as NOTES.md allows after a crash or a disk failure.
+
+### What was tried
+All of it was with the built server, and a separate client in Python.
+- **A full or failing disk:** no free blocks, and writes or syncs that fail, while it runs and at a start after a kill or a clean stop. Four restarts in a row on a full disk, and a kill at each write and sync of the startup, lost no alarm or limit. After a single failure at each of those, the server either exited with 1 or went on to accept posts.
+- **A model with escalations and questions:** 40 subscribers and their supervisors went through 1,799 alarms, about half of them under a time limit, with 29 restarts and 1,108 failed writes and syncs. Each was escalated once and not early, each report was right, and no sequence was reused or went back.
+- **Upgrades** from 75155e8 and 228bc52, directly and by way of b84348f, after a kill and after a clean stop. Masks, alarms and counters were kept. Going back to b84348f with a limit in force exits with 2, and leaves the data usable.
+- **100,000 subscribers:** during about a million posts and a million escalations, with the journal being rewritten, no lift was more than 0.6 s late. Setting the clock back under 100,000 waits held up a question for 0.15 s at most. With memory nearly full, posts got `try_again`, and an acknowledgement and a lift still worked.
+- **Paths:** the data and the list reached through links, a dangling link, one data folder inside another, the list inside the data folder, and a second server on the same port or, through a link, the same data.
+- **The demo client** ends in a traceback for an IPv6 server, bit 64, an id that isn't listed, or `ack` with no sequence. It has sent nothing by then.
+
+Not tried: a real power failure, a real full disk, and any network but loopback.
