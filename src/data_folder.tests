@@ -1,0 +1,39 @@
+// Starting on a folder that does or doesn't hold saved data.
+import server/scenarios { main_host, send_sigterm, start, start_command, write_file }
+import ./agents { accepted, with_server }
+import ./plant { Plant }
+
+with scenarios
+
+const usual = "--listen 127.0.0.1:8090 --clients clients.json"
+
+fn whole_disk() -> (Map<Text, List<u8>>, Map<Text, Bool>) {
+  main_host().edit_disk(disk => (disk.files, disk.folders))
+}
+
+fn expect_refusal(options: Str, folder: Str) {
+  before = whole_disk()
+  server = start_command("{usual} {options}")
+  expect server.wait_for_exit(1s) == 2
+  expect server.stderr().contains(folder) and server.stderr().contains("--new")
+  expect whole_disk() == before
+}
+
+test "a start on the wrong folder is refused and changes nothing, so the alarm is still sent" {
+  with_server(() => {
+    var plant = Plant()
+    expect plant.sensor.post(1, 1 << 3) == accepted and plant.at_a.notice() == (1, 1 << 3)
+    expect plant.at_a.acknowledge(1, 1 << 3) == accepted and plant.at_a.notice() == (2, 0)
+    expect plant.sensor.post(1, 1 << 7) == accepted and plant.at_a.notice() == (3, 1 << 7)
+    send_sigterm()
+
+    main_host().edit_disk(disk => { disk.folders["empty"] = true })
+    write_file("listed/clients.json", agents.clients_json)
+    for folder in ["dta", "far/away", "empty", "listed", "clients.json"] {
+      expect_refusal("--data {folder}", folder)
+    }
+
+    start([])
+    expect plant.at_a.whole_notice() == [3, 1 << 7, 0]
+  })
+}
