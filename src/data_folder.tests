@@ -1,5 +1,7 @@
 // Starting on a folder that does or doesn't hold saved data.
-import server/scenarios { main_host, send_sigterm, start, start_command, write_file }
+import server/scenarios {
+  main_host, read_file_bytes, remove_file, send_sigterm, start, start_command, write_file,
+}
 import ./agents { accepted, with_server }
 import ./plant { Plant }
 
@@ -35,5 +37,40 @@ test "a start on the wrong folder is refused and changes nothing, so the alarm i
 
     start([])
     expect plant.at_a.whole_notice() == [3, 1 << 7, 0]
+  })
+}
+
+type Loss = nothing | all_but(bytes: Size) | the_file
+
+fn lose(path: Str, loss: Loss) {
+  saved = read_file_bytes(path) else panic("the store keeps its journal there")
+  match loss {
+    :nothing => {}
+    :all_but(bytes) => write_file(path, saved.first_items(bytes))
+    :the_file => remove_file(path)
+  }
+}
+
+const losses: List<Loss> = [
+  :nothing,
+  :all_but(100),
+  :all_but(64),
+  :all_but(1),
+  :all_but(0),
+  :the_file,
+]
+
+test "whatever is left of the journal, the server starts with the alarm or not at all" {
+  with_server(() => {
+    var plant = Plant()
+    expect plant.sensor.post(1, 1 << 7) == accepted and plant.at_a.notice() == (1, 1 << 7)
+    send_sigterm()
+    lose("data/state.0", each(losses))
+    lose("data/state.1", each(losses))
+
+    match start_command(usual).wait_for_exit(500ms) {
+      none => expect plant.at_a.whole_notice() == [1, 1 << 7, 0]
+      some(code) => expect code is 2 | 4
+    }
   })
 }
