@@ -17,6 +17,7 @@
 11. An alarm of mine that stays overdue is escalated exactly once, even if the server loses power, and one that isn't overdue never is.
 12. A subscriber's question changes nothing, and tells it only of those that it supervises.
 13. A mask that I gave a time limit ends by itself once its time is up, even if the server loses power.
+14. The server never starts without saved data, unless I tell it that it's new.
 
 ## Other rules
 - Each publisher has a secret of its own, and may post to any subscriber.
@@ -52,6 +53,7 @@
 - Being overdue follows the clock and the list, so an alarm can stop being overdue if the clock is set back or `after` is raised. It isn't escalated a second time.
 - A publisher's question is refused just as its subscription would be. So word 1 is used up as a counter, and the answer is `try_again` while nothing can be saved.
 - A question whose word 3 isn't 0 is malformed.
+- A folder holds saved data once a start with `--new` has begun to write its tables, even if that start then fails, as on a port that's in use, or nothing is ever posted. Damaged data counts too, so `--new` refuses it. Journal files that are both empty don't count, and nor do other files.
 - The first start on data from a version without waits or time limits has to write to the disk, and fails if that's full.
 - After the data is restored from a backup, or lost, the operator changes the secrets, since sequences and counters go back with it.
 - At most 100 lines about refusals are logged each second, and one more says how many were left out.

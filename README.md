@@ -3,9 +3,9 @@ A UDP server that keeps 64 alarm bits for each subscriber. Publishers post bits,
 
 ## Try it
     stet build
-    tmp/main --listen 127.0.0.1:9000 --clients demo/clients.json
+    tmp/main --listen 127.0.0.1:9000 --clients demo/clients.json --new
 
-The alarms are saved in ./data, or in the folder that `--data` names. Refused datagrams, deliveries, escalations and lifts are logged to standard error. In another terminal, play subscriber 1 and publisher 100, with a client that needs only Python 3:
+The alarms are saved in ./data, or in the folder that `--data` names. `--new` creates the data, so leave it out of every later start. Refused datagrams, deliveries, escalations and lifts are logged to standard error. In another terminal, play subscriber 1 and publisher 100, with a client that needs only Python 3:
 
     demo/client.py 127.0.0.1:9000 1 mask 7          # sequence 1, pending [], masked [7]
     demo/client.py 127.0.0.1:9000 100 post 1 3 5 7  # accepted
@@ -24,7 +24,14 @@ A mask can have a time limit, in seconds, after which the server lifts it:
 
 For real use, write your own file in the shape of demo/clients.json, and keep it private. Give each client a different 32-bit id, and a different secret of 32 random hex digits. The file is read at startup, and the server won't start if two clients have the same id or secret.
 
-If you restore the data from a backup, or start again without it, give every client a new secret and restart it. Otherwise an old acknowledgement could clear a new alarm.
+## The data folder
+- Only a start with `--new` creates data.
+- Without it, the server exits with 2 if the folder is missing or holds no saved data, as when its name is mistyped.
+- With it, the server exits with 2 if the folder holds saved data, so it can't be left in a start script.
+- Neither refusal creates or changes anything.
+- If a first start is killed or fails, run it again. If that's refused, the data was created, so start without `--new`.
+
+If you restore the data from a backup, or start again with `--new`, give every client a new secret and restart it. Otherwise an old acknowledgement could clear a new alarm.
 
 ## Masks that run out
 Word 2 of a mask is its time limit, from 1 to 86400 seconds. With 0, the mask lasts until the subscriber unmasks its bits. Anything above 86400 is malformed.
@@ -153,6 +160,9 @@ The proofs say what a request, a lift, an escalation or a notice does. **That th
 - Any other subscriber's notices go to where an accepted request with its tag came from. Until the server restarts, only a request with a higher counter moves them.
 - A notice for a subscriber that has an address is held back only if it's the same as the last one sent, and either shows no bits or went less than 30 seconds ago. A send that fails counts as sent, and so does an empty notice at startup.
 
+**Starting:**
+- Without `--new`, the server opens only a folder in which it has found saved data, and with it, only one in which it has found none. Looking changes no file. Telling whether a folder holds saved data is only tested.
+
 **Secrets:**
 - No two clients in the list that the server runs with have the same secret.
 - If a datagram doesn't have a client's tag, that client's secret makes no difference to whether it's dropped, or why. The only detail in a refusal is the sender's own counter. This says nothing about timing.
@@ -173,6 +183,7 @@ The proofs say what a request, a lift, an escalation or a notice does. **That th
 - Where a wait counts from once the clock is set back, and that alarms from an older version's data are overdue.
 - That waits and escalations survive crashes, power failures and a bad disk, and that questions are answered while it's full.
 - That confirmed changes survive crashes, power failures and a bad disk, and that a subscriber's alarms survive its being taken off the list.
+- That the server never starts empty on what's left of a journal, and that it can be started after a first start that was cut short.
 - The code of each refusal, the limit on counters for refusals, the exit codes, reading the list of clients with its addresses and supervisors, and the log.
 - That no secret is written to the log or the disk.
 

@@ -37,12 +37,16 @@ pub fn with_addresses(list: Str, addresses: [(Int, Str)]) -> Text {
   text
 }
 
+// Creates the data, and restarts without `--new`, which the scene's own starts would repeat.
 pub fn with_server(scene: fn()) {
   scenarios.run(
     main.main,
-    settings: ["--listen", "127.0.0.1:8090", "--clients", "clients.json"],
+    settings: ["--listen", "127.0.0.1:8090", "--clients", "clients.json", "--new"],
     files: [("clients.json", clients_json)],
-    scene,
+    () => {
+      scenarios.start(["--listen", "127.0.0.1:8090", "--clients", "clients.json"])
+      scene()
+    },
   )
 }
 

@@ -1,8 +1,10 @@
 // Starting on a folder that does or doesn't hold saved data.
 import server/scenarios {
-  main_host, read_file_bytes, remove_file, send_sigterm, start, start_command, write_file,
+  main_host, read_file_bytes, remove_file, run_command, send_sigterm, start, start_command, wait,
+  write_file,
 }
-import ./agents { accepted, with_server }
+import ./main
+import ./agents { Agent, accepted, with_server }
 import ./plant { Plant }
 
 with scenarios
@@ -35,6 +37,7 @@ test "a start on the wrong folder is refused and changes nothing, so the alarm i
       expect_refusal("--data {folder}", folder)
     }
 
+    expect_refusal("--data data --new", "data")
     start([])
     expect plant.at_a.whole_notice() == [3, 1 << 7, 0]
   })
@@ -72,5 +75,40 @@ test "whatever is left of the journal, the server starts with the alarm or not a
       none => expect plant.at_a.whole_notice() == [1, 1 << 7, 0]
       some(code) => expect code is 2 | 4
     }
+  })
+}
+
+test "`--new` is refused on data that's in use or damaged, or that has no alarms yet" {
+  with_server(() => {
+    expect_refusal("--new", "data")
+    send_sigterm()
+    expect_refusal("--new", "data")
+
+    lose("data/state.1", each(losses[1..]))
+    expect_refusal("--new", "data")
+    expect run_command(usual).exit_code == 4
+  })
+}
+
+test "whatever fails in a first start, one of the two ways starts afterwards" {
+  scenarios.run(main.main, autostart: false, files: [("clients.json", agents.clients_json)], () => {
+    simulate(() => {
+      first = start_command("{usual} --new")
+      wait(200ms)
+      first.signal(:kill)
+      _ = first.wait_for_exit(1s)
+    })
+
+    (one_way, other_way) = each(("", "--new"), ("--new", ""))
+    match start_command("{usual} {one_way}").wait_for_exit(500ms) {
+      none => {}
+      some(code) => {
+        expect code == 2
+        expect start_command("{usual} {other_way}").wait_for_exit(500ms) is none
+      }
+    }
+
+    var sensor = Agent(100, "sensor")
+    expect sensor.post(1, 0b1) == accepted
   })
 }

@@ -1,4 +1,4 @@
-// notifier --listen HOST:PORT --clients FILE [--data FOLDER]
+// notifier --listen HOST:PORT --clients FILE [--data FOLDER] [--new]
 //
 // A UDP server that keeps each subscriber's alarm bits until it acknowledges them.
 import cli
@@ -9,6 +9,7 @@ import system
 import tasks
 import server/saved_state
 import ./clients { Clients }
+import ./data_folder
 import ./deliveries { RouteTable, Routes }
 import ./escalations
 import ./lifts
@@ -54,6 +55,7 @@ data Options is cli.Cli {
   listen: net.Address,  // where clients send their datagrams
   clients: cli.File,    // the JSON file that lists the clients and their secrets
   data: cli.File?,      // the folder that holds the alarms (data by default)
+  new: Bool = false,    // create the data, which only the first start may do
 }
 
 fn serve_until_stopped(address: net.Address, clients: Clients) {
@@ -78,10 +80,18 @@ fn serve_until_stopped(address: net.Address, clients: Clients) {
 // The exit code is 2 for a bad setting, 3 if the data is in use, 4 if it's damaged, and 1 for any
 // other failure.
 fn main() {
+  // The store is opened only where data was found, or with `--new` only where none was.
+  claim before saved_state.Database<State>.open_in(_, folder, _) {
+    last cli.read<Options> returned given
+      and last data_folder.holds_data(folder) returned has_data
+      and has_data != given.new
+  }
+
   system.private_file_modes()  // so that this machine's other users can't read what it saves
   options = cli.read<Options>("notifier")
   known_clients = clients.load(options.clients.path())
   data: Path = options.data?.path() else "data"
+  data_folder.check(data, is_new: options.new)
   with saved_state.Store = database.open_in(data),
       Routes = RouteTable(),
       Refusals = Tally(),

@@ -132,8 +132,12 @@ test "a second server exits with a code that says what's wrong, and the first ca
     ("--listen nowhere --clients clients.json", 2, "--listen has to be HOST:PORT"),
     ("--listen 127.0.0.1:8091 --clients missing.json", 2, "no such file"),
     ("--listen 127.0.0.1:8091 --clients clients.json", 3, "another process is using"),
-    ("--listen 127.0.0.1:8090 --clients clients.json --data other", 1, "already in use"),
-    ("--listen 127.0.0.1:8091 --clients clients.json --data clients.json", 1, "isn't a folder"),
+    ("--listen 127.0.0.1:8090 --clients clients.json --data other --new", 1, "already in use"),
+    (
+      "--listen 127.0.0.1:8091 --clients clients.json --data clients.json --new",
+      1,
+      "isn't a folder",
+    ),
   )
   with_server(() => {
     var sensor = Agent(100, "sensor"), panel = Agent(1, "panel")

@@ -43,11 +43,11 @@ test "whatever a subscriber's secret is, the log and the other clients get the s
     expect panel.acknowledge(2, 0b1) == agents.future_sequence
     expect panel.acknowledge(1, 0b1) == accepted and panel.notice() == (2, 0)
     expect since.log_lines() == [
-      `warn: refused a datagram reason="old_counter" client=100 from="127.0.0.1:40002"`,
-      `warn: refused a datagram reason="forbidden" client=2 from="127.0.0.1:40003"`,
+      `warn: refused a datagram reason="old_counter" client=100 from="127.0.0.1:40003"`,
+      `warn: refused a datagram reason="forbidden" client=2 from="127.0.0.1:40004"`,
       "info: sent a notice subscriber=2 sequence=0 bits=0x0000000000000000",
-      `warn: refused a datagram reason="wrong_tag" client=1 from="127.0.0.1:40005"`,
-      `warn: refused a datagram reason="future_sequence" client=1 from="127.0.0.1:40004"`,
+      `warn: refused a datagram reason="wrong_tag" client=1 from="127.0.0.1:40006"`,
+      `warn: refused a datagram reason="future_sequence" client=1 from="127.0.0.1:40005"`,
       "info: sent a notice subscriber=1 sequence=2 bits=0x0000000000000000",
     ]
   })

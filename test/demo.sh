@@ -7,7 +7,7 @@ trap 'kill "$pid" 2> /dev/null || true' EXIT
 
 start_server() {
   : > output
-  "$PROGRAM" --listen "127.0.0.1:$PORT" --clients "$demo/clients.json" > output &
+  "$PROGRAM" --listen "127.0.0.1:$PORT" --clients "$demo/clients.json" "$@" > output &
   pid=$!
   for _ in $(seq 200); do
     if grep -q listening output; then return; fi
@@ -23,7 +23,7 @@ expect() {
   [ "$printed" = "$2" ] || { echo "$1 printed: $printed"; exit 1; }
 }
 
-start_server
+start_server --new
 expect '9 overdue' 'nothing is overdue'
 expect '1 mask 7' 'sequence 1, pending [], masked [7]'
 expect '100 post 1 3 5 7' 'accepted'

@@ -51,16 +51,18 @@ fn save_clients(entry: [Text]) {
   )
 }
 
-fn start_server(port: net.Port, data: Str = "data") -> exec.Child {
+fn start_server(port: net.Port, data: Str = "data", is_new: Bool = false) -> exec.Child {
   program = Env.get("PROGRAM") else panic("PROGRAM isn't set")
-  command = exec.any_program(program, [
+  var arguments: List<Text> = [
     "--listen",
     "127.0.0.1:{port}",
     "--clients",
     "clients.json",
     "--data",
     data,
-  ])
+  ]
+  if is_new { arguments.push("--new") }
+  command = exec.any_program(program, arguments)
   :started(server) = exec.start(command, exec.Start { output: :pipe }) else panic("no server")
   if Exec.stream(server, :output)?.next() is none { panic("the server didn't start") }
   server
@@ -218,7 +220,7 @@ fn await_escalations(port: net.Port, each_has: u64 = 1) {
 
 fn check_one_supervisor(port: net.Port) {
   write_supervised(after: 86_400)
-  patient = start_server(port, data: "supervised")
+  patient = start_server(port, data: "supervised", is_new: true)
   amid_questions(
     port,
     (0, 0),
@@ -281,7 +283,7 @@ fn main() {
   port = settings.port("PORT") else panic("PORT isn't set")
   write_clients([])
 
-  first_server = start_server(port)
+  first_server = start_server(port, is_new: true)
   for_each_subscriber("posts", port, (socket, id) => {
     expect_outcome(socket, request(2, publisher, [1, u64(id), all_bits]), accepted)
   })
