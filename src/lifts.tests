@@ -121,6 +121,51 @@ test "masking a bit again gives it the new limit, which may be its first, later 
   })
 }
 
+test "a mask that has no limit outlasts a later one that runs out" {
+  with_server(() => {
+    var plant = Plant()
+    _ = plant.mask(1 << 5, seconds: 0)
+    expect plant.sensor.post(1, 1 << 5) == accepted
+    plant.wait_until(1s)
+    _ = plant.mask(1 << 5 | 1 << 6, seconds: 2)
+    expect plant.new_notice(plant.at_a, after: 2, from: 3s, by: 4s) == [3, 0, 1 << 5]
+    plant.expect_nothing_newer(than: 3, by: 8s)
+    expect plant.lifts_logged() == ["subscriber=1 bits=0x0000000000000040"]
+    expect plant.at_s.notice() is none
+    expect plant.unmask(1 << 5) == [4, 1 << 5, 0]
+  })
+}
+
+test "a long mask outlasts a later, shorter one, through a restart" {
+  with_server(() => {
+    var plant = Plant()
+    _ = plant.mask(1 << 5, seconds: 7)
+    expect plant.sensor.post(1, 1 << 5) == accepted
+    plant.wait_until(1s)
+    _ = plant.mask(1 << 5 | 1 << 6, seconds: 2)
+    plant.wait_until(2s)
+    kill()
+    start([])
+    expect plant.new_notice(plant.at_a, after: 2, from: 3s, by: 4s) == [3, 0, 1 << 5]
+    expect plant.new_notice(plant.at_a, after: 3, from: 7s, by: 8s) == [4, 1 << 5, 0]
+  })
+}
+
+test "a new mask can lengthen a limit or take it away, and an unmask ends all of a bit's masks" {
+  with_server(() => {
+    var plant = Plant()
+    expect plant.mask(1 << 5 | 1 << 6, seconds: 2) == [1, 0, 1 << 5 | 1 << 6]
+    plant.wait_until(1s)
+    _ = plant.mask(1 << 5, seconds: 4)
+    _ = plant.mask(1 << 6, seconds: 0)
+    expect plant.new_notice(plant.at_a, after: 1, from: 5s, by: 6s) == [2, 0, 1 << 6]
+    plant.wait_until(7s)
+    _ = plant.unmask(1 << 6)
+    _ = plant.mask(1 << 6, seconds: 1)
+    expect plant.new_notice(plant.at_a, after: 4, from: 8s, by: 9s) == [5, 0, 0]
+  })
+}
+
 test "an earlier limit doesn't end a later mask that has none" {
   with_server(() => {
     var plant = Plant()
