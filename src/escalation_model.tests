@@ -28,14 +28,16 @@ type Steps = List<Step> where it.size <= 20
 
 data Wait { since: Int, was_escalated: Bool = false }
 
+// Each mask is kept by itself, until its own end or an unmask.
+data Mask { id: Int, bit: Int, end: Int? }
+
 data Model {
   listed: List<Listed>,
   minute: Int = 0,
   pending: Set<(Int, Int)> = Set(),
-  masked: Set<(Int, Int)> = Set(),
+  masks: List<Mask> = [],
   waits: Map<(Int, Int), Wait> = Map(),
   logged: List<Text> = [],
-  mask_ends: Map<(Int, Int), Int> = Map(),
   lifts_logged: List<Text> = [],
 }
 
@@ -46,8 +48,10 @@ fn Setting.listed(self) -> List<Listed> {
   listed.sorted()
 }
 
+fn Model.masked(self) -> Set<(Int, Int)> { Set.of(@masks.map(it => (it.id, it.bit))) }
+
 fn Model.update_waits(edit self) {
-  shown = @pending.difference(@masked)
+  shown = @pending.difference(@masked())
   @waits.retain((alarm, _) => shown.has(alarm))
   for alarm in shown {
     edit wait = @waits.get_or_insert(alarm, Wait { since: @minute })
@@ -61,16 +65,14 @@ fn Model.overdue(self, id: Int, after: Int) -> List<Int> {
 
 fn bits_of(numbers: [Int]) -> u64 { numbers.sum(bit => u64(1) << bit) }
 
-fn Model.unmask(edit self, id: Int, bit: Int) {
-  @masked.swap_remove((id, bit))
-  _ = @mask_ends.swap_remove((id, bit))
-}
-
 fn Model.lift_masks(edit self) {
+  was_masked = @masked()
+  now = @minute
+  @masks.retain(mask => not (mask.end is some(end) and end <= now))
+  lifted = was_masked.difference(@masked())
   for id in 1..=3 {
-    run_out = [0, 1, 2].filter(bit => @mask_ends.get((id, bit)) is some(end) and end <= @minute)
+    run_out = [0, 1, 2].filter(bit => lifted.has((id, bit)))
     if run_out.is_empty() { continue }
-    for bit in run_out { @unmask(id, bit) }
     @lifts_logged.push("subscriber={id} bits=0x{bits_of(run_out).hex(16)}")
   }
 }
@@ -111,21 +113,19 @@ test "escalations and reports agree with a plain list of waits" (first: Setting,
         }
         :acknowledge(id, bit) => {
           panels[id - 1].expect_accepted(3, sequences[id - 1], bit)
-          if not model.masked.has((id, bit)) { model.pending.swap_remove((id, bit)) }
+          if not model.masked().has((id, bit)) { model.pending.swap_remove((id, bit)) }
         }
         :mask(id, bit) => {
           panels[id - 1].expect_accepted(4, 0, bit)
-          model.masked.add((id, bit))
-          _ = model.mask_ends.swap_remove((id, bit))
+          model.masks.push(Mask { id, bit, end: none })
         }
         :mask_for(id, bit, minutes) => {
           panels[id - 1].expect_accepted(4, u64(60 * minutes - 30), bit)
-          model.masked.add((id, bit))
-          model.mask_ends[(id, bit)] = model.minute + minutes
+          model.masks.push(Mask { id, bit, end: model.minute + minutes })
         }
         :unmask(id, bit) => {
           panels[id - 1].expect_accepted(5, 0, bit)
-          model.unmask(id, bit)
+          model.masks.retain(mask => (mask.id, mask.bit) != (id, bit))
         }
         :move(minutes) => model.move_clocks(minutes)
         :pass_a_minute => model.move_clocks(1)
@@ -150,7 +150,7 @@ test "escalations and reports agree with a plain list of waits" (first: Setting,
         edit panel = panels[id - 1]
         notice = panel.send_and_listen(panel.request(1, 0, 0)).1.last() else panic("no notice")
         expect notice[1] == bits_of([0, 1, 2].filter(bit => model.waits.has((id, bit))))
-        expect notice[2] == bits_of([0, 1, 2].filter(bit => model.masked.has((id, bit))))
+        expect notice[2] == bits_of([0, 1, 2].filter(bit => model.masked().has((id, bit))))
         sequences[id - 1] = notice[0]
       }
     }

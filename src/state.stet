@@ -120,6 +120,11 @@ spec fn State.waits_follow(self, earlier: State, id: ClientId, now: Moment) -> B
   @waits_of(id).follows(earlier.waits_of(id), earlier.shown(id), @shown(id), now)
 }
 
+// True if this bit is masked, and no lift would unmask it at that time.
+spec fn State.covers(self, subscriber: ClientId, k: Int, time: Moment) -> Bool {
+  has_bit(@mailbox(subscriber).masked, k) and not @limits_of(subscriber).is_up(k, time)
+}
+
 spec fn State.keeps_other_limits(self, earlier: State, subscriber: ClientId) -> Bool {
   every id: ClientId { id == subscriber or @limits_of(id) == earlier.limits_of(id) }
 }
@@ -385,6 +390,19 @@ pub fn State.apply(edit self, request: Request, now: Moment) -> Refusal? {
   }
 
   claim every id: ClientId { @keeps_marks(old self, id) }
+
+  // A bit is covered while any of its masks lasts. Only an unmask that names it cuts that short.
+  claim every k in 0..64 {
+    every time: Moment {
+      was_covered = (old self).covers(request.subscriber, k, time)
+      @covers(request.subscriber, k, time) == match request.action {
+        :mask(bits, limit) if is_new and has_bit(bits, k) =>
+          was_covered or if limit is some(length) { time < now + length } else { true }
+        :unmask(bits) if is_new and has_bit(bits, k) => false
+        else => was_covered
+      }
+    }
+  }
 
   // A new mask gives its bits its own limit, counted from now, and a new unmask takes theirs away.
   // Nothing else changes a limit.
