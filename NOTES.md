@@ -1,12 +1,12 @@
 # Notes
 
 ## Open questions about the spec
-- **What should a mask do to a bit that's already masked?** The ticket on time limits doesn't say. For now the latest mask of a bit replaces the earlier one, so it can lengthen or shorten the limit, give one to a mask that had none, or take it away. So an agent that sends its masks again with 0 in word 2 makes them last until it unmasks them. Keeping the earlier end instead would send alarms that the latest request asked to have masked.
+None.
 
 ## Rules that must always hold
 1. A late acknowledgement never clears an alarm that was posted after the sequence that it quotes.
-2. I'm never sent an alarm that I've masked.
-3. An alarm that I've masked is never lost, and I get it when I unmask it.
+2. I'm never sent an alarm while any mask of mine covers it.
+3. An alarm that I've masked is never lost, and I get it once the last of its masks has ended.
 4. No alarm disappears until I acknowledge it, even if the server loses power.
 5. A datagram whose tag doesn't match changes nothing.
 6. A copy of an old datagram can't mask my alarms, clear them or raise them again.
@@ -22,10 +22,10 @@
 ## Other rules
 - Each publisher has a secret of its own, and may post to any subscriber.
 - An alarm channel is one of a subscriber's 64 bits. A subscriber hears all of them, and masks those that it doesn't want.
-- A mask lasts until the subscriber unmasks its bits, masks them again, or its time limit is up. Without a limit it never ends by itself, and masks that were saved before there were limits have none.
+- A mask lasts until the subscriber unmasks its bits, or its time limit is up. Without a limit it never ends by itself, and masks that were saved before there were limits have none.
 - A mask's time counts from when the server carries it out, just before it's saved. A copy of the request doesn't restart it, or bring back a mask that has ended.
 - A mask that changes only a time limit doesn't advance the sequence, since the notice is the same.
-- A bit whose time is up stays masked until its lift is saved. Until then a new mask replaces the limit, and an unmask or setting the clock back to before the end forestalls the lift.
+- A bit whose time is up stays masked until its lift is saved. Until then a new mask, an unmask or setting the clock back to before the end forestalls the lift.
 - Setting the clock forward ends a mask sooner, and setting it back afterwards doesn't restore it.
 - Masks run out for a subscriber that has no address, or is off the list. A lift uses no counter and moves no address.
 - A lift's log line is written once the lift is saved, so a crash or a disk failure just then can leave it out.

@@ -40,7 +40,8 @@ Word 2 of a mask is its time limit, from 1 to 86400 seconds. With 0, the mask la
 - The server then lifts the mask, within a second unless thousands run out together, and logs the subscriber's id and the bits. A lift that can't be saved is made once it can be.
 - A lift is an unmask made at that moment. The sequence advances, the notice is sent, and the alarms that it uncovers start their waits. One subscriber's masks that run out together may share a lift.
 - The subscriber can unmask any of the bits early, and the others keep their limit.
-- **A bit's latest mask replaces its earlier one.** So masking it again can lengthen or shorten its limit, or give it one, and masking it again with 0 takes its limit away.
+- **A bit stays masked while any of its masks lasts.** So masking it again can lengthen that, even to no limit, and never shortens it. An unmask ends all of the bit's masks.
+- **To shorten a mask,** unmask the bit, and then mask it for the time that you want. If its alarm is pending, that's sent in between.
 
 **Upgrading from a version without time limits:** its masks have no limit. The first start needs room on the disk, and going back afterwards takes a backup.
 
@@ -130,7 +131,8 @@ The proofs say what a request, a lift, an escalation or a notice does. **That th
 - Only a post raises a bit, only an acknowledgement clears one, and only a mask or an unmask changes what's masked. A notice never changes unless its sequence does.
 
 **Time limits:**
-- A new mask is saved together with its end, which is the present time plus its limit. A mask without a limit gets no end.
+- A new mask is saved together with each of its bits' ends. That's the present time plus its limit, unless the bit was already masked for longer or with no limit, which then stands. A mask without a limit leaves its bits with no end.
+- No request but an unmask that names a bit makes it run out sooner.
 - A new unmask or a lift takes away the limits of just its own bits. Other requests, copies and escalations change no limit.
 - A lift unmasks every bit of its subscriber's whose time is up, and no other. It does just what an unmask would to the mailbox, and starts a wait for each alarm that it uncovers.
 - A lift clears no alarm, uses no counter and changes nothing of another subscriber's.

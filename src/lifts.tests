@@ -109,14 +109,14 @@ test "a mask runs out while its subscriber is off the list, or is listed as a pu
   })
 }
 
-test "masking a bit again gives it the new limit, which may be its first, later or sooner" {
-  (first, second): (u64, u64) = each((0, 3), (2, 3), (60, 3))
+test "masking a bit again keeps it masked until the later of the two ends" {
+  (first, second, due): (u64, u64, Duration) = each((2, 3, 4s), (4, 3, 4s), (60, 3, 60s))
   with_server(() => {
     var plant = Plant()
     expect plant.mask(1 << 5, seconds: first) == [1, 0, 1 << 5]
     plant.wait_until(1s)
     expect plant.mask(1 << 5, seconds: second) == [1, 0, 1 << 5]
-    expect plant.new_notice(plant.at_a, after: 1, from: 4s, by: 5s) == [2, 0, 0]
+    expect plant.new_notice(plant.at_a, after: 1, from: due, by: due + 1s) == [2, 0, 0]
     plant.expect_nothing_newer(than: 2, by: 62s)
   })
 }

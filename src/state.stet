@@ -173,8 +173,12 @@ fn State.perform(edit self, subscriber: ClientId, action: Action, now: Moment) -
   }
 
   match action {
-    :mask(bits, limit) => @set_limit(subscriber, bits, limit.map(it => now + it))
-    :unmask(bits) => @set_limit(subscriber, bits, none)
+    :mask(bits, some(limit)) => {
+      end = now + limit
+      masked_for_longer = before.masked & ~@limits_of(subscriber).run_out(end)
+      @set_limit(subscriber, bits & ~masked_for_longer, end)
+    }
+    :mask(bits, none) | :unmask(bits) => @set_limit(subscriber, bits, none)
     :subscribe | :post(_) | :acknowledge(_, _) | :ask(_) => {}
   }
 
@@ -396,20 +400,18 @@ pub fn State.apply(edit self, request: Request, now: Moment) -> Refusal? {
     every time: Moment {
       was_covered = (old self).covers(request.subscriber, k, time)
       @covers(request.subscriber, k, time) == match request.action {
-        :mask(bits, limit) if is_new and has_bit(bits, k) =>
-          was_covered or if limit is some(length) { time < now + length } else { true }
+        :mask(bits, limit) if is_new and has_bit(bits, k) => was_covered
+          or if limit is some(length) { time < now + length } else { true }
         :unmask(bits) if is_new and has_bit(bits, k) => false
         else => was_covered
       }
     }
   }
 
-  // A new mask gives its bits its own limit, counted from now, and a new unmask takes theirs away.
-  // Nothing else changes a limit.
+  // Only a new mask or unmask changes a limit. Unless it has a limit, it leaves its bits with none.
   spec limits = (old self).limits_of(request.subscriber)
   claim match request.action {
-    :mask(bits, some(limit)) if is_new =>
-      @limits_of(request.subscriber).replaces(limits, bits, now + limit)
+    :mask(_, some(_)) if is_new => true  // The claim above says when each bit then runs out.
     :mask(bits, none) | :unmask(bits) if is_new =>
       @limits_of(request.subscriber).replaces(limits, bits, none)
     else => @limits_of(request.subscriber) == limits

@@ -189,3 +189,18 @@ test "a mask's time counts from its first copy, and only a mask or an unmask cha
   expect state.apply(request(1, 4, [4, 0, 0b110]), noon + 2s) is none
   expect state.time_limits.size() == 0
 }
+
+test "the later end wins in a tie, after the clock was set back, and before a late lift" {
+  (made, seconds, end): (Moment, u64, Moment) = each(
+    (noon + 1s, 2, noon + 3s),
+    (noon - 1h, 60, noon + 3s),
+    (noon + 1h, 1, noon + 1h + 1s),
+    (noon, 86_400, noon + 24h),
+  )
+  var state = State {}
+  expect state.apply(request(1, 4, [1, 3, 1 << 63]), noon) is none
+  expect state.apply(request(1, 4, [2, seconds, 1 << 63]), made) is none
+  expect state.lift(1, end - 1us) == 0
+  expect state.lift(1, end) == 1 << 63
+  expect state.time_limits.size() == 0
+}

@@ -2,7 +2,7 @@
 import server/store
 import ./mailbox { Bits }
 
-// The bits that one mask gave a time limit, less those that were unmasked or masked again since.
+// The bits that one mask gave a time limit, less those since unmasked or masked for longer.
 data End { bits: Bits, at: Moment }
 
 // A masked bit that's in no end has no limit.
