@@ -1,9 +1,11 @@
 // Subscribers whose addresses are in the list of clients.
 import tasks
 import server/scenarios {
-  checkpoint, kill, power_loss, set_disk_fault, start, wait, write_bytes, write_file,
+  checkpoint, kill, power_loss, read_file, send_sigterm, set_disk_fault, start, wait, write_bytes,
+  write_file,
 }
 import ./agents { Agent, accepted, with_server }
+import ./plant { Plant }
 
 with scenarios
 
@@ -122,6 +124,22 @@ test "an empty notice isn't sent at startup, but is after a request or when it c
       (panel.request(5, 0, 0b1), [u64(2), 0b1, 0]),
     )
     expect panel.send_and_listen(request) == (accepted, [notice])
+  })
+}
+
+test "new equipment is told once of a mask that it inherits, even if the disk is full" {
+  with_server(() => {
+    var plant = Plant()
+    expect plant.at_a.mask(1 << 5) == accepted and plant.at_a.whole_notice() == [1, 0, 1 << 5]
+    send_sigterm()
+
+    listed = read_file("clients.json") else panic("the plant has a list")
+    write_file("clients.json", listed.replace("01".repeat(16), "77".repeat(16)))
+    listener = Agent { ..plant.at_a, secret: [0x77; 16] }
+    if each(false, true) { set_disk_fault(:full) }
+    start([])
+    expect listener.whole_notice(1s) == [1, 0, 1 << 5]
+    expect listener.notice(1m) is none and plant.at_s.notice() is none
   })
 }
 
