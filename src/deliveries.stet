@@ -62,6 +62,8 @@ pub fn RouteTable.new() -> RouteTable { RouteTable {} }
 // Gives a subscriber a route before it has made any request. If its notice shows no bits, that
 // counts as sent, so nothing is due until there's a new one.
 pub fn RouteTable.add_fixed(edit self, subscriber: ClientId, notice: Notice, now: MonotonicTime) {
+  // An agent that hears nothing can rely on it that nothing is pending or masked.
+  claim @is_due(subscriber, notice, now) == (notice.bits != 0 or notice.masked != 0)
   claim @routes.get(subscriber) is some(route) and (route.sent is none) == (notice.bits != 0)
   claim every other: ClientId {
     other == subscriber or @routes.get(other) == (old @routes).get(other)
