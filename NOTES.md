@@ -42,6 +42,7 @@ None.
 - `forbidden` and `unknown_subscriber` can start at most 10,000 counters for one sender and secret. After that, a request that would start another gets `try_again`. Requests that are allowed aren't limited.
 - A copy of a subscriber's latest request brings no notice and doesn't move its address, unless it's the subscriber's first accepted request since the server started.
 - An `address` that's null, or isn't a text, is a bad list of clients. So is an IPv6 address with a zone, or a number with a leading zero in an IPv4 address or a port.
+- The notice of only masked bits that's sent at startup isn't sent again, even if that send fails.
 - If the server listens on every interface, the system picks which of its addresses a notice to a fixed address comes from.
 - A full socket may hold up every subscriber, since all notices share its send buffer. A few hundred local hosts that are switched off and have alarms could fill it, and the operator can raise `net.core.wmem_default`.
 - While nothing can be saved, every new request gets `try_again`, even a subscription. Subscribers' questions are still answered, and notices still go to the addresses that the server has.

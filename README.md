@@ -24,6 +24,8 @@ A mask can have a time limit, in seconds, after which the server lifts it:
 
 For real use, write your own file in the shape of demo/clients.json, and keep it private. Give each client a different 32-bit id, and a different secret of 32 random hex digits. The file is read at startup, and the server won't start if two clients have the same id or secret.
 
+**Masks and alarms belong to the id, whatever its secret.** So new equipment that's given an old id inherits them. An agent should subscribe when it starts, to learn its masks.
+
 ## The data folder
 - Only a start with `--new` creates data.
 - Without it, the server exits with 2 if the folder is missing or holds no saved data, as when its name is mistyped.
@@ -51,8 +53,8 @@ Give each subscriber that never moves an `address` in the list, which is a numer
     {"id": 1, "secret": "…", "address": "192.0.2.17:9100"}
     {"id": 2, "secret": "…", "address": "[2001:db8::17]:9100"}
 
-- Its notices go there and nowhere else, from the address that the server listens on. It needn't subscribe.
-- If its notice shows any bits at startup, that's sent at once, even if the disk is full. If it shows none, nothing is sent then.
+- Its notices go there and nowhere else, from the address that the server listens on. It needn't subscribe to get them.
+- If its notice has any pending or masked bits at startup, that's sent at once, even if the disk is full. One with only masked bits is sent just once. If it has neither, nothing is sent then.
 - Its requests are carried out wherever they come from, and each reply goes back to where its request came from.
 - Several subscribers may have the same address. A publisher can't have one.
 - A notice that can't be sent, as to an IPv6 address from a server that listens on IPv4, is logged and holds up no other subscriber. All of them do wait while the server's one socket has a full send buffer.
@@ -114,10 +116,11 @@ A datagram that's malformed, is from an unknown client or has the wrong tag gets
 A report goes back to where its question came from, in place of a reply. For its other requests, a client has to do these things:
 - **Use a higher counter for each new request,** even after it restarts. The time will do.
 - **Send the same bytes until a reply comes.** They're carried out at most once. Wait for that reply before making another request about the same subscriber.
+- **As a subscriber, subscribe when it starts,** even with a fixed address. The notice that follows has its masks.
 - **As a subscriber without a fixed address, subscribe again every half a minute or so.** Notices go to the address of its latest accepted request, which the server forgets when it restarts.
 - **As a subscriber, expect late notices,** since the network can reorder datagrams. One from before a mask may still show its bits.
 
-A notice is sent after each new request that's accepted from the subscriber, and whenever its sequence changes. While it shows any bits, it's sent again after 1, 2, 4, 8 and 16 seconds, and then every 30.
+A notice is sent after each new request that's accepted from the subscriber, and whenever its sequence changes. While it shows any pending bits, it's sent again after 1, 2, 4, 8 and 16 seconds, and then every 30.
 
 ## What's proved
 Here a *mailbox* is one subscriber's pending bits, masked bits and sequence. A request is *new* if its counter is higher than any that its sender has used for that subscriber.
@@ -160,7 +163,7 @@ The proofs say what a request, a lift, an escalation or a notice does. **That th
 - The server sends only replies, reports and notices. A notice's bytes have the sequence, the mask and exactly the unmasked pending bits of the saved mailbox that was just read, with its subscriber's id and tag.
 - A notice for a subscriber with a fixed address is sent to that address and port, and to no other.
 - Any other subscriber's notices go to where an accepted request with its tag came from. Until the server restarts, only a request with a higher counter moves them.
-- A notice for a subscriber that has an address is held back only if it's the same as the last one sent, and either shows no bits or went less than 30 seconds ago. A send that fails counts as sent, and so does an empty notice at startup.
+- A notice for a subscriber that has an address is held back only if it's the same as the last one sent, and either shows no pending bits or went less than 30 seconds ago. A send that fails counts as sent. So does a notice at startup, if and only if it has no pending or masked bits.
 
 **Starting:**
 - Without `--new`, the server opens only a folder in which it has found saved data, and with it, only one in which it has found none. Looking changes no file. Telling whether a folder holds saved data is only tested.

@@ -59,18 +59,20 @@ fn RouteTable.origin(self, subscriber: ClientId) -> Origin? { @routes.get(subscr
 
 pub fn RouteTable.new() -> RouteTable { RouteTable {} }
 
-// Gives a subscriber a route before it has made any request. If its notice shows no bits, that
-// counts as sent, so nothing is due until there's a new one.
+// Gives a subscriber a route before it has made any request. If its notice is empty, that counts
+// as sent, so nothing is due until there's a new one.
 pub fn RouteTable.add_fixed(edit self, subscriber: ClientId, notice: Notice, now: MonotonicTime) {
   // An agent that hears nothing can rely on it that nothing is pending or masked.
   claim @is_due(subscriber, notice, now) == (notice.bits != 0 or notice.masked != 0)
-  claim @routes.get(subscriber) is some(route) and (route.sent is none) == (notice.bits != 0)
+  claim @routes.get(subscriber) is some(route)
+    and (route.sent is none) == @is_due(subscriber, notice, now)
   claim every other: ClientId {
     other == subscriber or @routes.get(other) == (old @routes).get(other)
   }
 
   sent = Sent { sequence: notice.sequence, at: now, delay: first_resend_delay }
-  @routes.get_or_insert(subscriber, Route {}).sent = if notice.bits == 0 { sent } else { none }
+  is_empty = notice.bits == 0 and notice.masked == 0
+  @routes.get_or_insert(subscriber, Route {}).sent = if is_empty { sent } else { none }
 }
 
 // A new request makes a notice due, and shows where its subscriber is unless that's fixed. A copy
@@ -252,7 +254,7 @@ pub fn send_as_found(socket: net.Socket, clients: Clients, find: fn(fn(take Clie
   ) catch queue.Unfinished { .. } {}  // The server is stopping, and the alarms are still pending.
 }
 
-// Runs until it's canceled. Its first check sends the fixed addresses what was pending at startup.
+// Runs until it's canceled. Its first check sends the fixed addresses their notices at startup.
 pub fn keep_resending(socket: net.Socket, clients: Clients) {
   send_as_found(socket, clients, keep_finding_due)
 }

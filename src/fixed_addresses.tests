@@ -89,6 +89,7 @@ test "notices follow the list through copies, a full disk, a changed address and
       subscribers: [4, 5, 1, 2, 3],
     )
     start([])
+    expect moved.whole_notice() == [4, 0, 1 << 5]
     since = checkpoint()
     for id in [u64(4), 5, 2] { expect sensor.post(id, 1 << 1) == accepted }
     expect at_b.whole_notice() == [1, 1 << 1, 0]
@@ -107,7 +108,19 @@ test "a notice comes from the address that the server listens on" {
   })
 }
 
-test "an empty notice isn't sent at startup, but is after a request or when it changes" {
+test "an empty notice isn't sent at startup, but is after a request" {
+  with_server(() => {
+    var plant = Plant()
+    expect plant.at_a.mask(0b1) == accepted and plant.at_a.whole_notice() == [1, 0, 0b1]
+    expect plant.at_a.unmask(0b1) == accepted and plant.at_a.whole_notice() == [2, 0, 0]
+
+    start([])
+    expect plant.at_a.notice(1m) is none
+    expect plant.at_a.subscribe() == accepted and plant.at_a.whole_notice() == [2, 0, 0]
+  })
+}
+
+test "a notice of only masks is sent at startup, and then only after a request or a change" {
   with_server(() => {
     var sensor = Agent(100, "sensor"), panel = Agent.at(1, 9101)
     list_addresses([(1, a)])
@@ -117,6 +130,7 @@ test "an empty notice isn't sent at startup, but is after a request or when it c
     expect sensor.post(1, 0b1) == accepted
 
     start([])
+    expect panel.whole_notice() == [1, 0, 0b1]
     expect sensor.post(1, 0b1) == accepted and panel.notice(1m) is none
     (request, notice) = each(
       (mask, [u64(1), 0, 0b1]),

@@ -118,7 +118,7 @@ test "a mask from before there were time limits lasts until it's unmasked" {
     var plant = Plant()
     restore_old_data(before_time_limits)
     start([])
-    expect plant.at_a.notice(5s) is none
+    expect plant.at_a.whole_notice() == [1, 0, 1 << 5] and plant.at_a.notice(5s) is none
     move_clock(24h * 3650)
     expect plant.at_a.notice(5s) is none
 
