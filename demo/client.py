@@ -144,4 +144,5 @@ def main():
         print(f"sequence {sequence}, pending {numbers_in(shown)}, masked {numbers_in(masked)}")
 
 
-main()
+if __name__ == "__main__":
+    main()

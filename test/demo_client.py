@@ -1,0 +1,78 @@
+#!/usr/bin/env python3
+"""Runs the demo client against a stand-in for the server, which answers as each test says."""
+import concurrent.futures
+import dataclasses
+import pathlib
+import runpy
+import socket
+import subprocess
+import sys
+import time
+
+CLIENT = pathlib.Path(__file__).resolve().parent.parent / "demo" / "client.py"
+
+# demo.sh checks the client's tags against the real server's.
+client = runpy.run_path(str(CLIENT))
+BODY, tagged = client["BODY"], client["tagged"]
+SECRETS = {1: range(0, 16), 2: range(32, 48), 9: range(144, 160), 100: range(16, 32)}
+OUTCOMES = ["accepted", "try_again", "forbidden", "unknown_subscriber", "old_counter", "future_sequence"]
+
+
+@dataclasses.dataclass
+class Run:
+    code: int
+    printed: str
+    sent: list
+    times: list
+
+
+def datagram_for(request, answer):
+    sender = int.from_bytes(request[2:6], "big")
+    tag = int.from_bytes(request[30:], "big")
+    body = BODY.pack(1, 129, sender, tag, OUTCOMES.index(answer), 0)
+    return tagged(bytes(SECRETS[sender]), body)
+
+
+def run(arguments, answers=()):
+    """Each of `answers` names the datagrams that are sent back for one of the client's."""
+    with socket.socket(type=socket.SOCK_DGRAM) as server:
+        server.bind(("127.0.0.1", 0))
+        server.settimeout(0.05)
+        address = f"127.0.0.1:{server.getsockname()[1]}"
+        command = [sys.executable, CLIENT, address, *arguments.split()]
+        process = subprocess.Popen(command, stdout=subprocess.PIPE, stderr=subprocess.STDOUT, text=True)
+        sent, times, answers = [], [], iter(answers)
+        while True:
+            code = process.poll()
+            try:
+                request, peer = server.recvfrom(1024)
+            except socket.timeout:
+                if code is None:
+                    continue
+                return Run(code, process.communicate()[0].strip(), sent, times)
+            sent.append(request)
+            times.append(time.monotonic())
+            for answer in next(answers, "").split():
+                server.sendto(datagram_for(request, answer), peer)
+
+
+def expect(arguments, answers, sends, code, printed):
+    ran = run(arguments, answers)
+    assert (len(ran.sent), ran.code, ran.printed) == (sends, code, printed), (arguments, answers, ran)
+    assert len(set(ran.sent)) == 1, ran
+    assert all(later - earlier >= 1 for earlier, later in zip(ran.times, ran.times[1:])), ran
+
+
+UNSURE = "there was no final answer, so the request may still take effect"
+
+TESTS = [
+    (expect, "100 post 1 3", ["try_again", "try_again", "accepted"], 3, 0, "accepted"),
+    (expect, "100 post 1 3", ["try_again"] * 5, 5, 1, UNSURE),
+    (expect, "100 post 1 3", [], 5, 1, UNSURE),
+    (expect, "100 post 1 3", ["forbidden"], 1, 1, "forbidden"),
+]
+
+# They spend their time waiting, so they run side by side.
+with concurrent.futures.ThreadPoolExecutor(16) as pool:
+    for test in [pool.submit(*test) for test in TESTS]:
+        test.result()
