@@ -1,6 +1,7 @@
 // Copies of old datagrams, which anyone who overheard them can send.
-import server/scenarios { power_loss, start, stored_rows, write_file }
+import server/scenarios { power_loss, set_disk_fault, start, stored_rows, write_file }
 import ./agents { Agent, accepted, try_again, with_server }
+import ./plant { Plant }
 
 with scenarios
 
@@ -73,6 +74,30 @@ test "whatever fails, a post that was refused for good isn't carried out under a
     restart_with([:publisher, :subscriber])
     if outcome == agents.unknown_subscriber {
       expect Agent(1, "eavesdropper").send(post) == agents.old_counter
+    }
+  })
+}
+
+test "a request that got `try_again` can take effect until a later one is accepted, and not after" {
+  (kind, subject, if_carried_out): (u8, u64, [u64; 3]) =
+    each((4, 0, [2, 0, 1 << 5]), (3, 1, [2, 0, 0]))
+  with_server(() => {
+    var plant = Plant([])
+    laptop = Agent(1, "laptop")
+    stranger = Agent(1, "stranger")
+    expect plant.sensor.post(1, 1 << 5) == accepted
+    request = laptop.datagram(kind, [7, subject, 1 << 5])
+    set_disk_fault(:full)
+    expect laptop.send(request) == try_again
+    set_disk_fault(:ok)
+
+    if each(true, false) {
+      expect laptop.send(laptop.datagram(1, [8, 0, 0])) == accepted
+      expect stranger.ask(request) == (agents.old_counter, 8)
+      expect plant.at_a.notices_waiting().last() == [1, 1 << 5, 0]
+    } else {
+      expect stranger.send(request) == accepted
+      expect plant.at_a.notices_waiting().last() == if_carried_out
     }
   })
 }

@@ -29,7 +29,14 @@ class Run:
 def datagram_for(request, answer):
     sender = int.from_bytes(request[2:6], "big")
     tag = int.from_bytes(request[30:], "big")
-    body = BODY.pack(1, 129, sender, tag, OUTCOMES.index(answer), 0)
+    if answer == "forgery":
+        return BODY.pack(1, 129, sender, tag, 0, 0) + bytes(8)
+    if answer == "notice":
+        body = BODY.pack(1, 130, sender, 1, 0, 1 << 5 | 1 << 7)
+    elif answer == "stray_reply":
+        body = BODY.pack(1, 129, sender, tag ^ 1, 0, 0)
+    else:
+        body = BODY.pack(1, 129, sender, tag, OUTCOMES.index(answer), 0)
     return tagged(bytes(SECRETS[sender]), body)
 
 
@@ -70,7 +77,18 @@ TESTS = [
     (expect, "100 post 1 3", ["try_again"] * 5, 5, 1, UNSURE),
     (expect, "100 post 1 3", [], 5, 1, UNSURE),
     (expect, "100 post 1 3", ["forbidden"], 1, 1, "forbidden"),
+    (expect, "9 overdue", [], 5, 1, "no reply"),
 ]
+
+# It goes on until a final answer, whichever that is and whatever came before, and no longer.
+NOT_FINAL = ["try_again", "", "try_again " * 6, "forgery stray_reply notice"]
+for outcome in OUTCOMES:
+    if outcome != "try_again":
+        for earlier in range(5):
+            answers = NOT_FINAL[:earlier] + [outcome]
+            TESTS.append((expect, "100 post 1 3", answers, earlier + 1, int(outcome != "accepted"), outcome))
+for arguments in ["1 mask 5", "1 unmask 5", "1 ack 1 5", "1 subscribe"]:
+    TESTS.append((expect, arguments, NOT_FINAL, 5, 1, UNSURE))
 
 # They spend their time waiting, so they run side by side.
 with concurrent.futures.ThreadPoolExecutor(16) as pool:
