@@ -9,7 +9,7 @@ None.
 3. An alarm that I've masked is never lost, and I get it once the last of its masks has ended.
 4. No alarm disappears until I acknowledge it, even if the server loses power.
 5. A datagram whose tag doesn't match changes nothing.
-6. A copy of an old datagram can't mask my alarms, clear them or raise them again.
+6. A copy of an old datagram can't mask my alarms, clear them or raise them again. The limit is that a request that got `try_again`, or no reply, can still take effect until a later one from its sender about that subscriber is accepted.
 7. A datagram that's dropped or refused never changes where my alarms are sent.
 8. My secret never shows in a datagram, the log or the saved data.
 9. The server never runs with a list in which another client has my secret.

@@ -22,6 +22,8 @@ A mask can have a time limit, in seconds, after which the server lifts it:
 
     demo/client.py 127.0.0.1:9000 1 mask 5 7 for 3600  # sequence 6, pending [], masked [5, 7]
 
+The client sends the same bytes up to five times, two seconds apart, while it gets `try_again` or no reply. If it has no final answer then, it says that the request may still take effect, unless that's a question, and exits with 1.
+
 For real use, write your own file in the shape of demo/clients.json, and keep it private. Give each client a different 32-bit id, and a different secret of 32 random hex digits. The file is read at startup, and the server won't start if two clients have the same id or secret.
 
 **Masks and alarms belong to the id, whatever its secret.** So new equipment that's given an old id inherits them. An agent should subscribe when it starts, to learn its masks.
@@ -115,7 +117,8 @@ A datagram that's malformed, is from an unknown client or has the wrong tag gets
 
 A report goes back to where its question came from, in place of a reply. For its other requests, a client has to do these things:
 - **Use a higher counter for each new request,** even after it restarts. The time will do.
-- **Send the same bytes until a reply comes.** They're carried out at most once. Wait for that reply before making another request about the same subscriber.
+- **Send the same bytes until a reply other than `try_again` comes.** They're carried out at most once. Wait for that reply before making another request about the same subscriber.
+- **Never take `try_again`, or no reply, for a refusal.** Such a request can still take effect until a later one from its sender about that subscriber is accepted, since the server can't tell a stranger's copy from the sender's own repeat. So a subscriber that no longer means it should subscribe until that's accepted, and see from the notice what was done.
 - **As a subscriber, subscribe when it starts,** even with a fixed address. The notice that follows has its masks.
 - **As a subscriber without a fixed address, subscribe again every half a minute or so.** Notices go to the address of its latest accepted request, which the server forgets when it restarts.
 - **As a subscriber, expect late notices,** since the network can reorder datagrams. One from before a mask may still show its bits.
@@ -156,7 +159,8 @@ The proofs say what a request, a lift, an escalation or a notice does. **That th
 - If such a request is new, it performs exactly its action on its subscriber's saved mailbox, and changes no other. It's refused there only if it quotes a future sequence.
 - A request that's refused, or isn't new, changes no mailbox. The exception is `try_again`, after which the change may have been saved.
 - A reply says `accepted` only after the store has accepted the request and reported it saved. A refusal other than `try_again` also waits for the store.
-- After either answer, a copy of the request is never new, whatever the list of clients says later. If the sender's own entry has changed, as when it's given another role, that's only tested.
+- Once a request is accepted, none with a lower counter from that sender about that subscriber is new.
+- After `accepted` or a final refusal, a copy of the request is never new, whatever the list of clients says later. If the sender's own entry has changed, as when it's given another role, that's only tested.
 - Only the functions that carry out a request, or save an escalation or a lift, make a change in the store. No change removes a mailbox or a counter, takes back a sequence or a counter, or clears a masked bit. Those rules are also checked as each change is saved.
 
 **Notices and addresses:**

@@ -5,6 +5,7 @@ client.py HOST:PORT ID post SUBSCRIBER BIT...
 client.py HOST:PORT ID subscribe | ack SEQUENCE BIT... | overdue
 client.py HOST:PORT ID mask BIT... [for SECONDS] | unmask BIT...
 """
+import contextlib
 import json
 import pathlib
 import socket
@@ -51,37 +52,42 @@ def tagged(secret, body):
     return body + siphash(secret, body).to_bytes(8, "big")
 
 
-def receive(server, secret, wanted_kinds):
-    """Returns the kind and the words of the next datagram of these kinds whose tag matches."""
+def listen(server, secret):
+    """For two seconds, yields the kind and the words of each datagram whose tag matches."""
+    deadline = time.monotonic() + 2
     while True:
-        datagram = server.recv(1024)
+        left = deadline - time.monotonic()
+        if left <= 0:
+            return
+        server.settimeout(left)
+        try:
+            datagram = server.recv(1024)
+        except OSError:  # The time is up, or the network has reported a lost datagram.
+            continue
         body = datagram[: BODY.size]
         if len(body) == BODY.size and datagram == tagged(secret, body):
             _, kind, _, *words = BODY.unpack(body)
-            if kind in wanted_kinds:
-                return kind, words
+            yield kind, words
 
 
 def ask(server, secret, request):
-    """Sends the same bytes until they're answered, and returns the answer's last two words.
+    """Sends the same bytes until there's a final answer, and returns its last two words.
 
-    If the request is refused, this exits with the reason.
+    If the request is refused, or five tries bring no final answer, this exits with the reason.
     """
     for _ in range(5):
-        try:
+        with contextlib.suppress(OSError):  # That's like any other lost datagram.
             server.send(request)
-            while True:
-                kind, (tag, *words) = receive(server, secret, (REPLY, REPORT))
-                if tag.to_bytes(8, "big") != request[BODY.size :]:
-                    continue
-                if kind == REPLY and words[0] != 0:
-                    sys.exit(OUTCOMES[words[0]])
+        for kind, (tag, *words) in listen(server, secret):
+            if kind not in (REPLY, REPORT) or tag.to_bytes(8, "big") != request[BODY.size :]:
+                continue
+            if kind == REPORT or OUTCOMES[words[0]] == "accepted":
                 return words
-        except socket.timeout:
-            pass
-        except ConnectionRefusedError:
-            time.sleep(1)
-    sys.exit("no reply")
+            if OUTCOMES[words[0]] != "try_again":
+                sys.exit(OUTCOMES[words[0]])
+    if request[1] == KINDS["overdue"]:  # A question has no effect.
+        sys.exit("there was no final answer")
+    sys.exit("there was no final answer, so the request may still take effect")
 
 
 def numbers_in(bits):
@@ -140,7 +146,7 @@ def main():
     if command == "post":
         print("accepted")
     else:
-        _, (sequence, shown, masked) = receive(server, secret, (NOTICE,))
+        sequence, shown, masked = next(words for kind, words in listen(server, secret) if kind == NOTICE)
         print(f"sequence {sequence}, pending {numbers_in(shown)}, masked {numbers_in(masked)}")
 
 

@@ -77,7 +77,7 @@ TESTS = [
     (expect, "100 post 1 3", ["try_again"] * 5, 5, 1, UNSURE),
     (expect, "100 post 1 3", [], 5, 1, UNSURE),
     (expect, "100 post 1 3", ["forbidden"], 1, 1, "forbidden"),
-    (expect, "9 overdue", [], 5, 1, "no reply"),
+    (expect, "9 overdue", [], 5, 1, "there was no final answer"),
 ]
 
 # It goes on until a final answer, whichever that is and whatever came before, and no longer.
