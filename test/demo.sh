@@ -5,9 +5,11 @@ set -e
 demo="$(dirname "$0")/../demo"
 trap 'kill "$pid" 2> /dev/null || true' EXIT
 
+clients="$demo/clients.json"
+
 start_server() {
   : > output
-  "$PROGRAM" --listen "127.0.0.1:$PORT" --clients "$demo/clients.json" "$@" > output &
+  "$PROGRAM" --listen "127.0.0.1:$PORT" --clients "$clients" "$@" > output &
   pid=$!
   for _ in $(seq 200); do
     if grep -q listening output; then return; fi
@@ -49,5 +51,22 @@ for seconds in 0 86401 1h; do
   [ "$printed" = 'a limit is from 1 to 86400 seconds' ]
 done
 
+kill "$pid"
+wait "$pid"
+
+# With a fixed address, subscriber 1's notices go there and not to the client.
+clients=fixed.json
+sed "s/\"id\": 1,/& \"address\": \"127.0.0.1:$((PORT + 1))\",/" "$demo/clients.json" > "$clients"
+start_server --data fixed --new
+for request in 'mask 5 7 for 3600' 'unmask 6' 'ack 1 3' 'subscribe'; do
+  expect "1 $request" 'accepted'
+done
+expect '2 mask 5 7 for 3600' 'sequence 1, pending [], masked [5, 7]'
+kill "$pid"
+wait "$pid"
+
+clients="$demo/clients.json"
+start_server --data fixed
+expect '1 subscribe' 'sequence 1, pending [], masked [5, 7]'
 kill "$pid"
 wait "$pid"
