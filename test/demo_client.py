@@ -40,12 +40,12 @@ def datagram_for(request, answer):
     return tagged(bytes(SECRETS[sender]), body)
 
 
-def run(arguments, answers=()):
+def run(arguments, answers=(), address="127.0.0.1:{port}"):
     """Each of `answers` names the datagrams that are sent back for one of the client's."""
     with socket.socket(type=socket.SOCK_DGRAM) as server:
         server.bind(("127.0.0.1", 0))
         server.settimeout(0.05)
-        address = f"127.0.0.1:{server.getsockname()[1]}"
+        address = address.format(port=server.getsockname()[1])
         command = [sys.executable, CLIENT, address, *arguments.split()]
         process = subprocess.Popen(command, stdout=subprocess.PIPE, stderr=subprocess.STDOUT, text=True)
         sent, times, answers = [], [], iter(answers)
@@ -70,6 +70,12 @@ def expect(arguments, answers, sends, code, printed):
     assert all(later - earlier >= 1 for earlier, later in zip(ran.times, ran.times[1:])), ran
 
 
+def expect_nothing_sent(arguments, message, address="127.0.0.1:{port}"):
+    ran = run(arguments, ["accepted"], address)
+    assert (ran.sent, ran.code) == ([], 1), (arguments, address, ran)
+    assert message in ran.printed and "Traceback" not in ran.printed, (arguments, address, ran)
+
+
 UNSURE = "there was no final answer, so the request may still take effect"
 
 TESTS = [
@@ -89,6 +95,36 @@ for outcome in OUTCOMES:
             TESTS.append((expect, "100 post 1 3", answers, earlier + 1, int(outcome != "accepted"), outcome))
 for arguments in ["1 mask 5", "1 unmask 5", "1 ack 1 5", "1 subscribe"]:
     TESTS.append((expect, arguments, NOT_FINAL, 5, 1, UNSURE))
+
+    # What was accepted ends with 0, whether or not a notice follows.
+    TESTS.append((expect, arguments, ["accepted notice"], 1, 0, "sequence 1, pending [], masked [5, 7]"))
+    TESTS.append((expect, arguments, ["accepted"], 1, 0, "accepted"))
+    TESTS.append((expect, arguments, ["accepted try_again forgery"], 1, 0, "accepted"))
+
+# Each place that takes a number takes its highest one, and refuses anything else with a message.
+for arguments, highest, message in [
+    ("2 mask {}", 63, "a bit is"),
+    ("2 unmask 1 {}", 63, "a bit is"),
+    ("2 ack 1 {}", 63, "a bit is"),
+    ("100 post 1 {}", 63, "a bit is"),
+    ("2 ack {} 1", 2**64 - 1, "a sequence is"),
+    ("100 post {} 1", 2**32 - 1, "an id is"),
+    ("2 mask 1 for {}", 86400, "a limit is"),
+]:
+    TESTS.append((expect, arguments.format(highest), ["accepted"], 1, 0, "accepted"))
+    for bad in [highest + 1, -1, "x", "1.5", "²", "9" * 5000]:
+        TESTS.append((expect_nothing_sent, arguments.format(bad), message))
+for arguments in ["2", "2 poke", "2 ack", "100 post", "2 subscribe 1", "9 overdue 1", "2 mask 1 for", "2 unmask 1 for 5"]:
+    TESTS.append((expect_nothing_sent, arguments, "client.py HOST:PORT"))
+TESTS.append((expect_nothing_sent, "77 subscribe", "client 77 isn't listed"))
+TESTS.append((expect_nothing_sent, "x subscribe", "an id is"))
+for address in ["", "127.0.0.1", "{port}", "127.0.0.1:", "127.0.0.1:x", "127.0.0.1:0", "127.0.0.1:65536", "[::1]"]:
+    TESTS.append((expect_nothing_sent, "2 subscribe", "HOST:PORT", address))
+for address in ["[::1::]:{port}", "::1:{port}", "é..:{port}"]:
+    TESTS.append((expect_nothing_sent, "2 subscribe", "can't reach", address))
+
+# Nothing listens there. Whether that's "can't reach" or "no final answer" depends on the machine.
+TESTS.append((expect_nothing_sent, "2 subscribe", "", "[::1]:{port}"))
 
 # They spend their time waiting, so they run side by side.
 with concurrent.futures.ThreadPoolExecutor(16) as pool:
