@@ -22,7 +22,7 @@ A mask can have a time limit, in seconds, after which the server lifts it:
 
     demo/client.py 127.0.0.1:9000 1 mask 5 7 for 3600  # sequence 6, pending [], masked [5, 7]
 
-The client sends the same bytes up to five times, two seconds apart, while it gets `try_again` or no reply. If it has no final answer then, it says that the request may still take effect, unless that's a question, and exits with 1.
+The client sends the same bytes up to five times, two seconds apart, while it gets `try_again` or no reply. If it has no final answer then, it says that the request may still take effect, unless that's a question, and exits with 1. If an accepted request brings no notice within two seconds, as for a subscriber with a fixed address, it prints `accepted`. A bad argument gets a message and exit code 1, and nothing is sent. Write an IPv6 server as `[::1]:9000`.
 
 For real use, write your own file in the shape of demo/clients.json, and keep it private. Give each client a different 32-bit id, and a different secret of 32 random hex digits. The file is read at startup, and the server won't start if two clients have the same id or secret.
 
@@ -193,7 +193,7 @@ The proofs say what a request, a lift, an escalation or a notice does. **That th
 - That waits and escalations survive crashes, power failures and a bad disk, and that questions are answered while it's full.
 - That confirmed changes survive crashes, power failures and a bad disk, and that a subscriber's alarms survive its being taken off the list.
 - That the server never starts empty on what's left of a journal, and that it can be started after a first start that was cut short.
-- The code of each refusal, the limit on counters for refusals, the exit codes, reading the list of clients with its addresses and supervisors, and the log.
+- The code of each refusal, the limit on counters for refusals, the exit codes, reading the list of clients with its addresses and supervisors, the log, and the demo client.
 - That no secret is written to the log or the disk.
 
 The tests include comparisons with plain models of alarms, waits and time limits. They run the built server with 10,000 subscribers, with and without fixed addresses, and with 100,000 under one supervisor, whose masks then run out together.

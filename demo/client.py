@@ -106,38 +106,82 @@ def list_overdue(send):
         print("nothing is overdue")
 
 
-def split_limit(command, words):
-    """Returns the words without a mask's `for SECONDS`, and the seconds, or 0 for no limit."""
-    if "for" not in words:
-        return words, 0
-    if command != "mask" or words.index("for") != len(words) - 2:
+def number(word, lowest, highest, message):
+    """Returns the word's number, or exits with the message unless it's in that range."""
+    with contextlib.suppress(ValueError):
+        if word.isdecimal() and lowest <= int(word) <= highest:
+            return int(word)
+    sys.exit(message)
+
+
+def read_id(word):
+    return number(word, 0, 2**32 - 1, f"an id is from 0 to {2**32 - 1}")
+
+
+def read_request(command, words):
+    """Returns the request's second and third words."""
+    subject = 0
+    if (command in ("subscribe", "overdue") and words) or (command in ("post", "ack") and not words):
         sys.exit(__doc__)
-    if not words[-1].isdecimal() or not 1 <= int(words[-1]) <= 86400:
-        sys.exit("a limit is from 1 to 86400 seconds")
-    return words[:-2], int(words[-1])
+    if command == "post":
+        subject, words = read_id(words[0]), words[1:]
+    elif command == "ack":
+        subject, words = number(words[0], 0, WORD, f"a sequence is from 0 to {WORD}"), words[1:]
+    elif command == "mask" and words[-2:-1] == ["for"]:
+        subject, words = number(words[-1], 1, 86400, "a limit is from 1 to 86400 seconds"), words[:-2]
+    if "for" in words:
+        sys.exit(__doc__)
+    bits = {number(word, 0, 63, "a bit is from 0 to 63") for word in words}
+    return subject, sum(1 << bit for bit in bits)
+
+
+def read_secret(client):
+    path = pathlib.Path(__file__).with_name("clients.json")
+    try:
+        listed = json.loads(path.read_text())
+        secrets = {entry["id"]: bytes.fromhex(entry["secret"]) for entry in listed["subscribers"] + listed["publishers"]}
+    except (OSError, ValueError, KeyError, TypeError):
+        sys.exit(f"can't read a list of clients from {path}")
+    if len(secrets.get(client, b"")) != 16:
+        sys.exit(f"client {client} isn't listed in {path} with a secret of 32 hex digits")
+    return secrets[client]
+
+
+def connect(address):
+    host, colon, port = address.rpartition(":")
+    message = "the server's address is HOST:PORT, with a port from 1 to 65535"
+    if not colon:
+        sys.exit(message)
+    port = number(port, 1, 65535, message)
+    is_ipv6 = host.startswith("[") and host.endswith("]")
+    try:
+        server = socket.socket(socket.AF_INET6 if is_ipv6 else socket.AF_INET, socket.SOCK_DGRAM)
+        server.connect((host[1:-1] if is_ipv6 else host, port))
+    except (OSError, TypeError) as error:  # It's a TypeError if the name can't be encoded.
+        sys.exit(f"can't reach {address}: {error}")
+    return server
+
+
+def describe_notice(server, secret):
+    """Returns None if none comes, as when the subscriber's notices go to a fixed address."""
+    for kind, (sequence, shown, masked) in listen(server, secret):
+        if kind == NOTICE:
+            return f"sequence {sequence}, pending {numbers_in(shown)}, masked {numbers_in(masked)}"
+    return None
 
 
 def main():
     if len(sys.argv) < 4 or sys.argv[3] not in KINDS:
         sys.exit(__doc__)
     address, client, command, *rest = sys.argv[1:]
-    rest, limit = split_limit(command, rest)
-    numbers = [int(number) for number in rest]
-    subject = numbers.pop(0) if command in ("post", "ack") else limit
-    bits = sum(1 << bit for bit in set(numbers))
-
-    listed = json.loads(pathlib.Path(__file__).with_name("clients.json").read_text())
-    secrets = {entry["id"]: entry["secret"] for entry in listed["subscribers"] + listed["publishers"]}
-    secret = bytes.fromhex(secrets[int(client)])
-
-    host, port = address.rsplit(":", 1)
-    server = socket.socket(type=socket.SOCK_DGRAM)
-    server.settimeout(2)
-    server.connect((host, int(port)))
+    client = read_id(client)
+    subject, bits = read_request(command, rest)
+    secret = read_secret(client)
+    server = connect(address)
 
     def send(second_word, third_word):
         # The time makes a counter that keeps rising from one run to the next.
-        body = BODY.pack(1, KINDS[command], int(client), time.time_ns(), second_word, third_word)
+        body = BODY.pack(1, KINDS[command], client, time.time_ns(), second_word, third_word)
         return ask(server, secret, tagged(secret, body))
 
     if command == "overdue":
@@ -146,8 +190,7 @@ def main():
     if command == "post":
         print("accepted")
     else:
-        sequence, shown, masked = next(words for kind, words in listen(server, secret) if kind == NOTICE)
-        print(f"sequence {sequence}, pending {numbers_in(shown)}, masked {numbers_in(masked)}")
+        print(describe_notice(server, secret) or "accepted")
 
 
 if __name__ == "__main__":
