@@ -34,6 +34,7 @@ For real use, write your own file in the shape of demo/clients.json, and keep it
 - With it, the server exits with 2 if the folder holds saved data, so it can't be left in a start script.
 - Neither refusal creates or changes anything.
 - If a first start is killed or fails, run it again. If that's refused, the data was created, so start without `--new`.
+- The store's warning at a first start suggests `DATA_THERE=1`, which isn't needed.
 
 If you restore the data from a backup, or start again with `--new`, give every client a new secret and restart it. Otherwise an old acknowledgement could clear a new alarm.
 
@@ -159,7 +160,7 @@ The proofs say what a request, a lift, an escalation or a notice does. **That th
 - If such a request is new, it performs exactly its action on its subscriber's saved mailbox, and changes no other. It's refused there only if it quotes a future sequence.
 - A request that's refused, or isn't new, changes no mailbox. The exception is `try_again`, after which the change may have been saved.
 - A reply says `accepted` only after the store has accepted the request and reported it saved. A refusal other than `try_again` also waits for the store.
-- Once a request is accepted, none with a lower counter from that sender about that subscriber is new.
+- Once a request is accepted, none with a lower counter from that sender about that subscriber is new, so long as the sender's entry in the list stays the same.
 - After `accepted` or a final refusal, a copy of the request is never new, whatever the list of clients says later. If the sender's own entry has changed, as when it's given another role, that's only tested.
 - Only the functions that carry out a request, or save an escalation or a lift, make a change in the store. No change removes a mailbox or a counter, takes back a sequence or a counter, or clears a masked bit. Those rules are also checked as each change is saved.
 

@@ -408,7 +408,8 @@ pub fn State.apply(edit self, request: Request, now: Moment) -> Refusal? {
     }
   }
 
-  // Only a new mask or unmask changes a limit. Unless it has a limit, it leaves its bits with none.
+  // A new unmask, or a new mask without a limit, takes its bits' limits away. Only those and a new
+  // mask with a limit change any.
   spec limits = (old self).limits_of(request.subscriber)
   claim match request.action {
     :mask(_, some(_)) if is_new => true  // The claim above says when each bit then runs out.
