@@ -1,48 +1,16 @@
 // Clients for the scenario tests. They build and read datagrams without the server's code.
-import codec
 import net
 import siphash
 import server/scenarios { udp_connect_to, udp_listen_at, write_bytes }
+import ./client_lists { ClientList }
 import ./main
-
-pub const clients_json = """
-  \{
-    "subscribers": [
-      \{"id": 1, "secret": "01010101010101010101010101010101"},
-      \{"id": 2, "secret": "02020202020202020202020202020202"}
-    ],
-    "publishers": [
-      \{"id": 100, "secret": "64646464646464646464646464646464"},
-      \{"id": 101, "secret": "65656565656565656565656565656565"}
-    ]
-  }
-  """
-
-// Another list of clients, in which each byte of a secret is its client's id too.
-pub fn list_of(subscribers: [u8], publishers: [u8]) -> Text {
-  "\{\"subscribers\": [{entries(subscribers)}], \"publishers\": [{entries(publishers)}]}"
-}
-
-fn entries(ids: [u8]) -> Text {
-  ids.map(id => "\{\"id\": {id}, \"secret\": \"{codec.hex([id; 16])}\"}").join(", ")
-}
-
-// The list, with a fixed address for each of these clients.
-pub fn with_addresses(list: Str, addresses: [(Int, Str)]) -> Text {
-  var text: Text = list
-  for (id, address) in addresses {
-    text = text.replace("\"id\": {id},", "\"id\": {id}, \"address\": \"{address}\",")
-  }
-
-  text
-}
 
 // Creates the data, and restarts without `--new`, which the scene's own starts would repeat.
 pub fn with_server(scene: fn()) {
   scenarios.run(
     main.main,
     settings: ["--listen", "127.0.0.1:8090", "--clients", "clients.json", "--new"],
-    files: [("clients.json", clients_json)],
+    files: [("clients.json", ClientList().bytes())],
     () => {
       scenarios.start(["--listen", "127.0.0.1:8090", "--clients", "clients.json"])
       scene()

@@ -1,7 +1,8 @@
 // Waits, when the system's clock is set forward or back.
 import server/scenarios { kill, move_clock, power_loss, set_disk_fault, start, write_file }
 import ./agents { accepted, with_server }
-import ./plant { Plant, list_escalations }
+import ./client_lists { ClientList }
+import ./plant { Plant, plant_list }
 
 with scenarios
 
@@ -44,13 +45,13 @@ test "a wait's new start outlasts a power failure, even if nobody supervised or 
   with_server(() => {
     var plant = Plant([])
     expect plant.sensor.post(1, 0b1) == accepted
-    write_file("clients.json", agents.list_of(each([1], [2]), [100]))
+    ClientList(subscribers: each([1], [2]), publishers: [100]).write()
     start([])
     move_clock(-1h)
     plant.wait_until(2s)
     power_loss()
 
-    list_escalations([(1, 9, 4, 5)])
+    plant_list([(1, 9, 4, 5)]).write()
     start([])
     expect plant.notice_at_s(from: 5s, by: 6s) == [1, 1 << 4, 0]
   })

@@ -5,6 +5,7 @@ import server/scenarios {
 }
 import ./main
 import ./agents { Agent, accepted, with_server }
+import ./client_lists { ClientList }
 import ./plant { Plant }
 
 with scenarios
@@ -32,7 +33,7 @@ test "a start on the wrong folder is refused and changes nothing, so the alarm i
     send_sigterm()
 
     main_host().edit_disk(disk => { disk.folders["empty"] = true })
-    write_file("listed/clients.json", agents.clients_json)
+    write_file("listed/clients.json", ClientList().bytes())
     for folder in ["dta", "far/away", "empty", "listed", "clients.json"] {
       expect_refusal("--data {folder}", folder)
     }
@@ -91,24 +92,29 @@ test "`--new` is refused on data that's in use or damaged, or that has no alarms
 }
 
 test "whatever fails in a first start, one of the two ways starts afterwards" {
-  scenarios.run(main.main, autostart: false, files: [("clients.json", agents.clients_json)], () => {
-    simulate(() => {
-      first = start_command("{usual} --new")
-      wait(200ms)
-      first.signal(:kill)
-      _ = first.wait_for_exit(1s)
-    })
+  scenarios.run(
+    main.main,
+    autostart: false,
+    files: [("clients.json", ClientList().bytes())],
+    () => {
+      simulate(() => {
+        first = start_command("{usual} --new")
+        wait(200ms)
+        first.signal(:kill)
+        _ = first.wait_for_exit(1s)
+      })
 
-    (one_way, other_way) = each(("", "--new"), ("--new", ""))
-    match start_command("{usual} {one_way}").wait_for_exit(500ms) {
-      none => {}
-      some(code) => {
-        expect code == 2
-        expect start_command("{usual} {other_way}").wait_for_exit(500ms) is none
+      (one_way, other_way) = each(("", "--new"), ("--new", ""))
+      match start_command("{usual} {one_way}").wait_for_exit(500ms) {
+        none => {}
+        some(code) => {
+          expect code == 2
+          expect start_command("{usual} {other_way}").wait_for_exit(500ms) is none
+        }
       }
-    }
 
-    var sensor = Agent(100, "sensor")
-    expect sensor.post(1, 0b1) == accepted
-  })
+      var sensor = Agent(100, "sensor")
+      expect sensor.post(1, 0b1) == accepted
+    },
+  )
 }

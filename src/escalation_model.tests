@@ -3,7 +3,7 @@
 // ends in half a minute, so the seconds that the steps themselves take decide nothing.
 import server/scenarios { checkpoint, move_clock, power_loss, start, wait }
 import ./agents { Agent, accepted, with_server }
-import ./plant { Listed, Plant, list_escalations }
+import ./plant { Listed, Plant, plant_list }
 
 with scenarios
 
@@ -133,7 +133,7 @@ test "escalations and reports agree with a plain list of waits" (first: Setting,
           power_loss()
           model.move_clocks(minutes)
           model.listed = setting.listed()
-          list_escalations(model.listed)
+          plant_list(model.listed).write()
           start([])
         }
       }

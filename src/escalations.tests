@@ -3,7 +3,7 @@ import sim
 import tasks
 import server/scenarios { kill, power_loss, set_disk_fault, start, stored_rows, wait }
 import ./agents { Agent, accepted, with_server }
-import ./plant { Plant, list_escalations }
+import ./plant { Plant, plant_list }
 
 with scenarios
 
@@ -84,11 +84,11 @@ test "a new or changed `escalate` applies to a wait that's under way, unless it 
     var plant = Plant(each([], [(1, 3, 0, 86_400)]))
     expect plant.sensor.post(1, 1 << 3) == accepted
     plant.wait_until(4s)
-    list_escalations([(1, 9, 7, 6)])
+    plant_list([(1, 9, 7, 6)]).write()
     start([])
     expect plant.notice_at_s(from: 6s, by: 7s) == [1, 1 << 7, 0]
 
-    list_escalations([(1, 2, 0, 10)])
+    plant_list([(1, 2, 0, 10)]).write()
     start([])
     plant.wait_until(20s)
     expect plant.escalations_logged() == ["subscriber=1 supervisor=9 bits=0x0000000000000008"]
@@ -124,7 +124,7 @@ test "an escalation that couldn't be saved isn't made if the alarm is no longer 
 
     kill()
     set_disk_fault(:ok)
-    list_escalations([(1, 9, 4, 60)])
+    plant_list([(1, 9, 4, 60)]).write()
     start([])
     expect plant.at_a.send_and_listen(plant.at_a.request(3, 1, 0b1)).0 == accepted
     expect plant.at_s.notice(2m) is none

@@ -5,15 +5,18 @@ import server/scenarios {
   write_file,
 }
 import ./agents { Agent, accepted, with_server }
-import ./plant { Plant }
+import ./client_lists { ClientList }
+import ./plant { Plant, plant_list }
 
 with scenarios
 
 const a = "127.0.0.1:9101"
 const b = "127.0.0.1:9102"
 
-fn list_addresses(addresses: [(Int, Str)], subscribers: [u8] = [1, 2, 3]) {
-  write_file("clients.json", agents.with_addresses(agents.list_of(subscribers, [100]), addresses))
+fn list_addresses(addresses: [(Int, Str)], subscribers: [Int] = [1, 2, 3]) {
+  var list = ClientList(subscribers, publishers: [100])
+  for (id, address) in addresses { list = list.with_address(id, address) }
+  list.write()
 }
 
 test "an eavesdropper whose copy of each subscription arrives first gets no notice" {
@@ -147,8 +150,7 @@ test "new equipment is told once of a mask that it inherits, even if the disk is
     expect plant.at_a.mask(1 << 5) == accepted and plant.at_a.whole_notice() == [1, 0, 1 << 5]
     send_sigterm()
 
-    listed = read_file("clients.json") else panic("the plant has a list")
-    write_file("clients.json", listed.replace("01".repeat(16), "77".repeat(16)))
+    plant_list().with_secret(1, [0x77; 16]).write()
     listener = Agent { ..plant.at_a, secret: [0x77; 16] }
     if each(false, true) { set_disk_fault(:full) }
     start([])

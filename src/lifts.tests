@@ -1,6 +1,7 @@
 // When a mask that has a time limit is lifted.
 import server/scenarios { kill, move_clock, power_loss, set_disk_fault, start }
 import ./agents { Agent, accepted, with_server }
+import ./client_lists { ClientList }
 import ./plant { Plant }
 
 with scenarios
@@ -98,7 +99,7 @@ test "a mask runs out while its subscriber is off the list, or is listed as a pu
     var plant = Plant()
     _ = plant.mask(1 << 5, seconds: 3)
     expect plant.sensor.post(1, 1 << 5) == accepted
-    scenarios.write_file("clients.json", agents.list_of([2], each([100], [1, 100])))
+    ClientList(subscribers: [2], publishers: each([100], [1, 100])).write()
     start([])
     plant.expect_nothing_newer(than: 1, by: 5s)
     expect plant.lifts_logged() == ["subscriber=1 bits=0x0000000000000020"]

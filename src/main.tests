@@ -3,6 +3,7 @@ import server/scenarios {
   checkpoint, read_file_bytes, run_command, send_sigterm, start, start_command, write_file,
 }
 import ./agents { Agent, accepted, with_server }
+import ./client_lists { ClientList }
 
 with scenarios
 
@@ -13,6 +14,20 @@ test "the server stops promptly when it's told to" {
     expect since.exit_codes() == [0] and checkpoint().at - since.at < 1000
   })
 }
+
+// The tests of bad lists each spoil this one.
+const good_list = """
+  \{
+    "subscribers": [
+      \{"id": 1, "secret": "01010101010101010101010101010101"},
+      \{"id": 2, "secret": "02020202020202020202020202020202"}
+    ],
+    "publishers": [
+      \{"id": 100, "secret": "64646464646464646464646464646464"},
+      \{"id": 101, "secret": "65656565656565656565656565656565"}
+    ]
+  }
+  """
 
 test "a mistake in the list of clients stops the server, and no secret is logged" {
   (right, wrong, message) = each(
@@ -29,7 +44,7 @@ test "a mistake in the list of clients stops the server, and no secret is logged
     (`"0202`, `0202`, "has a syntax error"),
     (`"secret": "0202`, `"secret": "", "0202`, "has a syntax error"),
   )
-  text = agents.clients_json.replace(right, wrong)
+  text = good_list.replace(right, wrong)
   scenarios.run(main, autostart: false, files: [("clients.json", text)], () => {
     since = checkpoint()
     server = start_command("--listen 127.0.0.1:8090 --clients clients.json")
@@ -78,7 +93,7 @@ test "a bad address stops the server, and the message names its client but doesn
     (1, `9100`),
     (1, `["192.0.2.17:9100"]`),
   )
-  text = agents.clients_json.replace("\"id\": {id},", "\"id\": {id}, \"address\": {address},")
+  text = good_list.replace("\"id\": {id},", "\"id\": {id}, \"address\": {address},")
   message = if id == 1 {
     "the address of client 1 has to be a numeric IP address and a port from 1 to 65535"
   } else {
@@ -119,7 +134,7 @@ test "a bad `escalate` stops the server, and the message names its client" {
     (1, `[2, 4, 3]`, shape),
     (1, `null`, shape),
   )
-  text = agents.clients_json.replace("\"id\": {id},", "\"id\": {id}, \"escalate\": {escalate},")
+  text = good_list.replace("\"id\": {id},", "\"id\": {id}, \"escalate\": {escalate},")
   scenarios.run(main, autostart: false, files: [("clients.json", text)], () => {
     since = checkpoint()
     server = start_command("--listen 127.0.0.1:8090 --clients clients.json")
@@ -177,13 +192,13 @@ test "a subscriber that's taken off the list and put back keeps its alarms, mask
     expect panel.send(old_request) == accepted and panel.notice() == (1, 0b11)
     expect panel.mask(0b01) == accepted and panel.whole_notice() == [2, 0b10, 0b01]
 
-    write_file("clients.json", agents.clients_json.replace(`"id": 1,`, `"id": 3,`))
+    ClientList(subscribers: [3, 2]).write()
     start([])
     expect sensor.post(1, 0b100) == agents.unknown_subscriber
     expect panel.acknowledge(2, 0b10) is none
     expect sensor.post(2, 0b1) == accepted  // The store is written while it's off the list.
 
-    write_file("clients.json", agents.clients_json)
+    ClientList().write()
     start([])
     expect panel.ask(old_request) == (agents.old_counter, 2)
     expect panel.subscribe() == accepted and panel.whole_notice() == [2, 0b10, 0b01]

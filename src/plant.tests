@@ -2,21 +2,25 @@
 // fixed addresses A and S, and subscribers 2 and 3 have none.
 import server/scenarios { Checkpoint, checkpoint, start, wait, write_file }
 import ./agents { Agent }
+import ./client_lists { ClientList, Escalate }
 
 // A subscriber's id, and its `to`, `bit` and `after`.
 pub type Listed = (Int, Int, Int, Int)
 
 pub const usual_escalations: List<Listed> = [(1, 9, 4, 3), (2, 9, 4, 3)]
 
-pub fn list_escalations(escalations: [Listed]) {
-  addresses = [(1, "127.0.0.1:9101"), (9, "127.0.0.1:9109")]
-  var text = agents.with_addresses(agents.list_of([1, 2, 3, 9], [100]), addresses)
+pub const address_a = "127.0.0.1:9101"
+pub const address_s = "127.0.0.1:9109"
+
+pub fn plant_list(escalations: [Listed] = usual_escalations) -> ClientList {
+  var list = ClientList(subscribers: [1, 2, 3, 9], publishers: [100])
+    .with_address(1, address_a)
+    .with_address(9, address_s)
   for (id, to, bit, after) in escalations {
-    escalate = "\{\"to\": {to}, \"bit\": {bit}, \"after\": {after}}"
-    text = text.replace("\"id\": {id},", "\"id\": {id}, \"escalate\": {escalate},")
+    list = list.with_escalate(id, Escalate { to, bit, after })
   }
 
-  write_file("clients.json", text)
+  list
 }
 
 pub data Plant { sensor: Agent, at_a: Agent, at_s: Agent, began: Checkpoint }
@@ -26,7 +30,7 @@ pub fn Plant.new(escalations: [Listed] = usual_escalations) -> Plant {
   sensor = Agent(100, "sensor")
   at_a = Agent.at(1, 9101)
   at_s = Agent.at(9, 9109)
-  list_escalations(escalations)
+  plant_list(escalations).write()
   start([])
   Plant { sensor, at_a, at_s, began: checkpoint() }
 }

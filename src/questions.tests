@@ -3,7 +3,8 @@ import server/scenarios {
   checkpoint, kill, move_clock, set_disk_fault, start, stored_rows, wait, write_file,
 }
 import ./agents { Agent, accepted, forbidden, with_server }
-import ./plant { Plant, list_escalations }
+import ./client_lists { ClientList }
+import ./plant { Plant, plant_list }
 
 with scenarios
 
@@ -102,7 +103,7 @@ test "a supervisor hears only of those that it supervises directly, under the pr
     expect second.overdue(from: 4) == (0, 0)
     expect last.overdue(from: 0) == (2, 0b101) and last.overdue(from: 3) == (0, 0)
 
-    list_escalations([(1, 9, 0, 60), (3, 9, 0, 1)])
+    plant_list([(1, 9, 0, 60), (3, 9, 0, 1)]).write()
     start([])
     expect second.overdue(from: 0) == (0, 0) and last.overdue(from: 0) == (3, 0b1000)
   })
@@ -136,7 +137,7 @@ test "a publisher's question is refused just as its subscription is" {
     since = checkpoint()
     expect sensor.send(request) == forbidden and since.was_logged(`reason="forbidden" client=100`)
 
-    write_file("clients.json", agents.list_of(subscribers: [100], publishers: []))
+    ClientList(subscribers: [100], publishers: []).write()
     start([])
     expect sensor.ask(sensor.datagram(1, [6, 0, 0])) == (agents.old_counter, 7)
   })

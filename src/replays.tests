@@ -1,6 +1,7 @@
 // Copies of old datagrams, which anyone who overheard them can send.
 import server/scenarios { power_loss, set_disk_fault, start, stored_rows, write_file }
 import ./agents { Agent, accepted, try_again, with_server }
+import ./client_lists { ClientList }
 import ./plant { Plant }
 
 with scenarios
@@ -17,10 +18,10 @@ type Requests = List<(Id, Request)> where it.size <= 6
 data Period { roles: [Role; 2], requests: Requests }
 
 fn restart_with(roles: [Role; 2]) {
-  ids: List<u8> = [1, 2]
+  ids = [1, 2]
   subscribers = ids.filter(id => roles[id - 1] is :subscriber)
   publishers = ids.filter(id => roles[id - 1] is :publisher)
-  write_file("clients.json", agents.list_of(subscribers, publishers))
+  ClientList(subscribers, publishers).write()
   power_loss()
   start([])
 }

@@ -6,6 +6,7 @@ import ./agents {
   Agent, accepted, forbidden, future_sequence, old_counter, try_again, unknown_subscriber,
   with_server,
 }
+import ./client_lists { ClientList }
 
 with scenarios
 
@@ -139,7 +140,7 @@ test "a new secret starts its counter again, and the old secret stops working" {
     var thief = Agent { ..Agent(100, "thief"), counter: u64.max_value() - 1 }
     expect thief.post(1, 0b1) == accepted
 
-    write_file("clients.json", agents.clients_json.replace("64", "aa"))
+    ClientList().with_secret(100, [0xaa; 16]).write()
     start([])
     var sensor = Agent { ..Agent(100, "sensor"), secret: [0xaa; 16] }
     expect sensor.post(1, 0b1) == accepted
@@ -193,7 +194,7 @@ test "a post to an unlisted subscriber is still refused once that subscriber is 
     post = sensor.request(2, 3, 0b1)
     expect sensor.send(post) == unknown_subscriber
 
-    write_file("clients.json", agents.list_of(subscribers: [3], publishers: [100]))
+    ClientList(subscribers: [3], publishers: [100]).write()
     start([])
     expect Agent(100, "eavesdropper").send(post) == old_counter
 
@@ -209,7 +210,7 @@ test "a forbidden mask is still refused once its sender is listed as a subscribe
     mask = panel.request(4, 0, 0b1)
     expect panel.send(mask) == forbidden
 
-    write_file("clients.json", agents.list_of(subscribers: [101], publishers: [100]))
+    ClientList(subscribers: [101], publishers: [100]).write()
     start([])
     expect Agent(101, "eavesdropper").send(mask) == old_counter
 

@@ -4,15 +4,12 @@ import server/scenarios {
   checkpoint, count_writes_containing, run_command, start, wait, write_file,
 }
 import ./agents { Agent, accepted, with_server }
+import ./client_lists { ClientList }
 
 with scenarios
 
-fn list_panel_secret(secret: [u8; 16]) {
-  write_file("clients.json", agents.clients_json.replace("01".repeat(16), codec.hex(secret)))
-}
-
 fn restart_with_panel_secret(secret: [u8; 16]) {
-  list_panel_secret(secret)
+  ClientList().with_secret(1, secret).write()
   start([])
   wait(1s)
 }
@@ -23,7 +20,7 @@ test "whatever a subscriber's secret is, the log and the other clients get the s
 ) {
   with_server(() => {
     if [u8(2), 100, 101].any(other => secret == [other; 16]) {
-      list_panel_secret(secret)
+      ClientList().with_secret(1, secret).write()
       expect run_command("--listen 127.0.0.1:8090 --clients clients.json").exit_code == 2
       return
     }

@@ -5,12 +5,13 @@ import tasks
 import server/rules
 import server/saved_state { fake_tx, run_rules }
 import ./agents { Agent }
+import ./client_lists { ClientList, Escalate }
 import ./clients
 import ./protocol
 
 fn disk_with_clients() -> FakeDisk {
   var disk = FakeDisk.new()
-  disk.files["clients.json"] = copy agents.clients_json.bytes
+  disk.files["clients.json"] = ClientList().bytes()
   disk
 }
 
@@ -159,8 +160,8 @@ test "a masked alarm starts to wait when it's unmasked" {
 }
 
 test "the store refuses a change that would let a wait be escalated again" {
-  escalate = `"id": 1, "escalate": {"to": 2, "bit": 4, "after": 3},`
-  Fs.files["clients.json"] = copy agents.clients_json.replace(`"id": 1,`, escalate).bytes
+  escalate = Escalate { to: 2, bit: 4, after: 3 }
+  Fs.files["clients.json"] = ClientList().with_escalate(1, escalate).bytes()
   subscriber = clients.load("clients.json").get(1) else panic("it's listed")
   var before = State {}
   expect before.apply(request(100, 2, [1, 1, 0b1]), noon) is none
