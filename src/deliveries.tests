@@ -21,11 +21,11 @@ test "a subscriber is told what was posted before it came, and then of each post
 test "notices follow a subscriber's new request, but not a copy of one" {
   with_server(() => {
     var sensor = Agent(100, "sensor"), panel = Agent(1, "old desk")
-    first = panel.request(1, 0, 0)
+    first = panel.request(:subscribe)
     expect panel.send(first) == accepted and panel.notice() == (0, 0)
 
     var moved = Agent { ..Agent(1, "new desk"), counter: panel.counter }
-    second = moved.request(1, 0, 0)
+    second = moved.request(:subscribe)
     expect moved.send(second) == accepted and moved.notice() == (0, 0)
 
     var eavesdropper = Agent(1, "eavesdropper")
@@ -50,15 +50,15 @@ type Rejected =
 // has used counter 5, and hasn't seen sequence 9.
 fn Agent.send_rejected(self, reason: Rejected) {
   match reason {
-    :wrong_tag => expect @send(Agent { ..self, secret: [2; 16] }.datagram(1, [9, 0, 0])) is none
-    :malformed => expect @send(@datagram(1, [9, 0, 0b1])) is none
-    :forbidden => expect @send(@datagram(2, [9, 2, 0b1])) == agents.forbidden
-    :post_to_itself => expect @send(@datagram(2, [6, 1, 0b1])) == agents.forbidden
-    :old_counter => expect @send(@datagram(4, [5, 0, 0b1])) == old_counter
-    :future_sequence => expect @send(@datagram(3, [6, 9, 0b1])) == future_sequence
+    :wrong_tag => expect @send(Agent { ..self, secret: [2; 16] }.numbered(9, :subscribe)) is none
+    :malformed => expect @send(@datagram(:subscribe, [9, 0, 0b1])) is none
+    :forbidden => expect @send(@numbered(9, :post(2, 0b1))) == agents.forbidden
+    :post_to_itself => expect @send(@numbered(6, :post(1, 0b1))) == agents.forbidden
+    :old_counter => expect @send(@numbered(5, :mask(0b1))) == old_counter
+    :future_sequence => expect @send(@numbered(6, :acknowledge(9, 0b1))) == future_sequence
     :try_again => {
       set_disk_fault(:full)
-      expect @send(@datagram(1, [9, 0, 0])) == try_again
+      expect @send(@numbered(9, :subscribe)) == try_again
       set_disk_fault(:ok)
     }
   }
@@ -77,7 +77,7 @@ test "a dropped or refused datagram from elsewhere leaves a subscriber's address
 
     // Nor does its counter stop the subscriber from moving.
     moved = Agent(1, "new desk")
-    expect moved.send(moved.datagram(1, [7, 0, 0])) == accepted and moved.notice() == (1, 0b1)
+    expect moved.send(moved.numbered(7, :subscribe)) == accepted and moved.notice() == (1, 0b1)
   })
 }
 
@@ -97,13 +97,13 @@ test "after a restart, a dropped or refused datagram gives its subscriber no add
 test "after a power failure, a subscriber's next request gets it the same alarms" {
   with_server(() => {
     var sensor = Agent(100, "sensor"), panel = Agent(1, "panel")
-    first = panel.request(1, 0, 0)
+    first = panel.request(:subscribe)
     expect panel.send(first) == accepted and panel.notice() == (0, 0)
     expect sensor.post(1, 1 << 63) == accepted and panel.notice() == (1, 1 << 63)
 
     power_loss()
     start([])
-    expect panel.send(each(first, panel.request(1, 0, 0))) == accepted
+    expect panel.send(each(first, panel.request(:subscribe))) == accepted
     expect panel.notice() == (1, 1 << 63)
   })
 }
@@ -125,7 +125,7 @@ test "a masked alarm isn't sent, outlasts a power failure, and comes when it's u
 test "a replayed mask can't hide an alarm" {
   with_server(() => {
     var sensor = Agent(100, "sensor"), panel = Agent(1, "panel")
-    mask = panel.request(4, 0, 0b1)
+    mask = panel.request(:mask(0b1))
     expect panel.send(mask) == accepted and panel.notice() == (1, 0)
     expect panel.unmask(0b1) == accepted and panel.notice() == (2, 0)
 
@@ -172,7 +172,7 @@ test "while the disk is full, saved alarms are still sent, and an acknowledgemen
     expect panel.subscribe() == accepted and panel.notice() == (1, 0b1)
 
     set_disk_fault(:full)
-    acknowledgement = panel.request(3, 1, 0b1)
+    acknowledgement = panel.request(:acknowledge(1, 0b1))
     expect panel.send(acknowledgement) == try_again and panel.notice(2s) == (1, 0b1)
 
     set_disk_fault(:ok)

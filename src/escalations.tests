@@ -13,7 +13,7 @@ test "an alarm that's posted again and acknowledged too late is escalated once, 
     expect plant.sensor.post(1, 1 << 3 | 1 << 5) == accepted and plant.sensor.post(3, 1) == accepted
     plant.wait_until(2s)
     expect plant.sensor.post(1, 1 << 3) == accepted
-    expect plant.at_a.send_and_listen(plant.at_a.request(3, 1, 1 << 3)).0 == accepted
+    expect plant.at_a.send_and_listen(plant.at_a.request(:acknowledge(1, 1 << 3))).0 == accepted
 
     expect plant.notice_at_s(from: 3s, by: 4s) == [1, 1 << 4, 0]
     expect plant.at_s.acknowledge(1, 1 << 4) == accepted and plant.at_s.whole_notice() == [2, 0, 0]
@@ -126,7 +126,7 @@ test "an escalation that couldn't be saved isn't made if the alarm is no longer 
     set_disk_fault(:ok)
     plant_list([(1, 9, 4, 60)]).write()
     start([])
-    expect plant.at_a.send_and_listen(plant.at_a.request(3, 1, 0b1)).0 == accepted
+    expect plant.at_a.send_and_listen(plant.at_a.request(:acknowledge(1, 0b1))).0 == accepted
     expect plant.at_s.notice(2m) is none
   })
 }
@@ -138,7 +138,7 @@ fn posts_to_supervisor() -> u64 {
   start([])
   wait(2s)
   var desk = Agent(3, "desk")
-  (_, notices) = desk.send_and_listen(desk.request(1, 0, 0))
+  (_, notices) = desk.send_and_listen(desk.request(:subscribe))
   (notices.last() else panic("a subscription brings a notice"))[0]
 }
 
@@ -173,13 +173,13 @@ test "an acknowledgement, a post and a question that race an escalation agree wi
     expect plant.sensor.post(2, 0b1) == accepted
     plant.wait_until(2940ms)
 
-    post = plant.sensor.request(2, 2, 0b10)
+    post = plant.sensor.request(:post(2, 0b10))
     (cleared_by, _, report) = simulate(
       only: [],
       () => tasks.all(
         () => {
           wait(20ms * Sim.below(12))
-          expect pager.send(pager.datagram(3, [1, 1, 0b1])) == accepted
+          expect pager.send(pager.numbered(1, :acknowledge(1, 0b1))) == accepted
           plant.elapsed()
         },
         () => {

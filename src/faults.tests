@@ -19,8 +19,8 @@ test "whatever fails, a stale acknowledgement never clears a newer bit or a mask
     expect sensor.post(1, 0b1011) == accepted and panel.notice() == (2, 0b0011)
 
     // This posts one bit that the panel has seen, and one that's new.
-    post = sensor.request(2, 1, 0b0110)
-    stale = panel.request(3, 2, 0b1111)
+    post = sensor.request(:post(1, 0b0110))
+    stale = panel.request(:acknowledge(2, 0b1111))
     (post_outcome, (_, notices)) =
       simulate(() => tasks.all(() => sensor.send(post), () => panel.send_and_listen(stale)))
     expect notices.all(notice => notice[1] & 0b1000 == 0)
@@ -41,7 +41,7 @@ test "whatever fails, a post that was delivered is on disk, and its repeat count
   with_server(() => {
     var sensor = Agent(100, "sensor"), panel = Agent(1, "panel")
     expect panel.subscribe() == accepted and panel.notice() == (0, 0)
-    post = sensor.request(2, 1, 0b1)
+    post = sensor.request(:post(1, 0b1))
     first = simulate(() => {
       _ = sensor.send(post)
       panel.notice()
@@ -53,7 +53,7 @@ test "whatever fails, a post that was delivered is on disk, and its repeat count
 
     // The old socket may still hold a copy of an earlier reply.
     expect Agent(100, "new socket").send(post) == accepted
-    (_, notices) = panel.send_and_listen(panel.request(1, 0, 0))
+    (_, notices) = panel.send_and_listen(panel.request(:subscribe))
     expect notices.last() == [1, 0b1, 0]
   })
 }
@@ -62,7 +62,7 @@ test "a post is accepted after a full disk, though its first reply came twice" {
   with_server(() => {
     var sensor = Agent(100, "sensor")
     wait(1s)
-    post = sensor.request(2, 1, 0b1)
+    post = sensor.request(:post(1, 0b1))
     first = simulate(replay: "disk_full(write, 1), repeated(datagram, 2)", () => sensor.send(post))
     expect first == agents.try_again and sensor.send_and_listen(post).0 == accepted
     expect pending_on_disk() == 0b1
@@ -71,7 +71,7 @@ test "a post is accepted after a full disk, though its first reply came twice" {
 
 test "copies of a post that arrive together count once" {
   with_server(() => {
-    post = Agent(100, "sensor").datagram(2, [1, 1, 0b1])
+    post = Agent(100, "sensor").numbered(1, :post(1, 0b1))
     outcomes = simulate(only: [], () => tasks.map_index(3, i => Agent(100, "copy {i}").send(post)))
     expect outcomes.all(outcome => outcome == accepted)
 
@@ -83,7 +83,7 @@ test "copies of a post that arrive together count once" {
 test "a copy of a post isn't confirmed while the first is still being saved" {
   with_server(() => {
     sensor = Agent(100, "sensor")
-    post = sensor.datagram(2, [1, 1, 0b1])
+    post = sensor.numbered(1, :post(1, 0b1))
     wait(1s)
     set_disk_fault(:slow(2s))
     _ = tasks.all(

@@ -27,7 +27,7 @@ test "an eavesdropper whose copy of each subscription arrives first gets no noti
     start([])
 
     for sequence in u64(1)..=3 {
-      subscription = panel.request(1, 0, 0)
+      subscription = panel.request(:subscribe)
       expect eavesdropper.send_and_listen(subscription) == (accepted, [])
       expect panel.send_and_listen(subscription).0 == accepted
       expect sensor.post(1, 0b1) == accepted
@@ -57,13 +57,13 @@ test "notices follow the list through copies, a full disk, a changed address and
     expect at_b.notice() is none
 
     // A new request brings a notice, wherever it's from, and its copy doesn't.
-    subscription = at_e.request(1, 0, 0)
+    subscription = at_e.request(:subscribe)
     expect at_e.send(subscription) == accepted and at_a.whole_notice() == [1, 1 << 3, 0]
     expect at_a.send_and_listen(subscription) == (accepted, [])
     expect sensor.post(1, 1 << 5) == accepted and at_a.whole_notice() == [2, 1 << 3 | 1 << 5, 0]
     expect at_e.notice() is none
 
-    expect at_e.send_and_listen(at_e.request(4, 0, 1 << 5)) == (accepted, [])
+    expect at_e.send_and_listen(at_e.request(:mask(1 << 5))) == (accepted, [])
     expect at_a.whole_notice() == [3, 1 << 3, 1 << 5]
 
     kill()
@@ -83,7 +83,7 @@ test "notices follow the list through copies, a full disk, a changed address and
     start([])
     moved = Agent(1, at_b.address)
     expect moved.whole_notice() == [3, 1 << 3, 1 << 5] and at_a.notice() is none
-    expect at_a.send_and_listen(at_a.datagram(3, [3, 3, 1 << 3])) == (accepted, [])
+    expect at_a.send_and_listen(at_a.numbered(3, :acknowledge(3, 1 << 3))) == (accepted, [])
     expect moved.whole_notice() == [4, 0, 1 << 5] and moved.notice(1m) is none
 
     // Nothing listens at subscriber 4's address, and the server can't send to subscriber 5's.
@@ -128,7 +128,7 @@ test "a notice of only masks is sent at startup, and then only after a request o
     var sensor = Agent(100, "sensor"), panel = Agent.at(1, 9101)
     list_addresses([(1, a)])
     start([])
-    mask = panel.datagram(4, [0, 0, 0b1])
+    mask = panel.numbered(0, :mask(0b1))
     expect panel.send_and_listen(mask) == (accepted, [[1, 0, 0b1]])
     expect sensor.post(1, 0b1) == accepted
 
@@ -137,8 +137,8 @@ test "a notice of only masks is sent at startup, and then only after a request o
     expect sensor.post(1, 0b1) == accepted and panel.notice(1m) is none
     (request, notice) = each(
       (mask, [u64(1), 0, 0b1]),
-      (panel.request(1, 0, 0), [u64(1), 0, 0b1]),
-      (panel.request(5, 0, 0b1), [u64(2), 0b1, 0]),
+      (panel.request(:subscribe), [u64(1), 0, 0b1]),
+      (panel.request(:unmask(0b1)), [u64(2), 0b1, 0]),
     )
     expect panel.send_and_listen(request) == (accepted, [notice])
   })
@@ -213,8 +213,8 @@ test "whatever fails, an accepted post reaches the fixed address and not a racin
     list_addresses([(1, a)])
     start([])
 
-    post = sensor.request(2, 1, 0b1)
-    subscription = panel.request(1, 0, 0)
+    post = sensor.request(:post(1, 0b1))
+    subscription = panel.request(:subscribe)
     (outcome, (_, overheard)) = simulate(
       () => tasks.all(() => sensor.send(post), () => eavesdropper.send_and_listen(subscription))
     )
@@ -247,12 +247,12 @@ test "whatever datagrams arrive, notices go to the fixed address and nowhere els
       }
 
       bytes = match datagram {
-        :subscribe => panel.request(1, 0, 0)
-        :post => panel.request(2, 1, 0b1)
-        :acknowledge(quoted) => panel.request(3, quoted, 0b11)
-        :mask => panel.request(4, 0, 0b1)
-        :unmask => panel.request(5, 0, 0b1)
-        :forgery => Agent { ..panel, secret: [2; 16] }.datagram(1, [99, 0, 0])
+        :subscribe => panel.request(:subscribe)
+        :post => panel.request(:post(1, 0b1))
+        :acknowledge(quoted) => panel.request(:acknowledge(quoted, 0b11))
+        :mask => panel.request(:mask(0b1))
+        :unmask => panel.request(:unmask(0b1))
+        :forgery => Agent { ..panel, secret: [2; 16] }.numbered(99, :subscribe)
         :copy_of(index) => copy earlier.get(index % max(earlier.size, 1)) else continue
       }
 

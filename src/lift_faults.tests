@@ -14,7 +14,7 @@ fn settled_notice(id: u8) -> [u64; 3]? {
   start([])
   wait(2s)
   var desk = Agent { ..Agent(id, "desk {id}"), counter: 100 }
-  desk.send_and_listen(desk.request(1, 0, 0)).1.last()
+  desk.send_and_listen(desk.request(:subscribe)).1.last()
 }
 
 test "whatever fails as two masks run out, each is lifted exactly once" {
@@ -38,7 +38,7 @@ test "whatever fails as a mask is made, it's never saved without its limit" {
   with_server(() => {
     var plant = Plant([]), pager = Agent(2, "pager")
     expect plant.sensor.post(2, 0b1) == accepted
-    (outcome, _) = simulate(() => pager.send_and_listen(pager.request(4, 2, 0b1)))
+    (outcome, _) = simulate(() => pager.send_and_listen(pager.request(:mask_for(0b1, seconds: 2))))
     notice = settled_notice(2)
     expect notice == [3, 0b1, 0] or (notice == [1, 0b1, 0] and outcome != accepted)
   })
@@ -50,8 +50,8 @@ test "a new mask and a post that race a lift leave the new mask whole, and the a
     expect pager.mask(0b11, seconds: 3) == accepted and pager.whole_notice() == [1, 0, 0b11]
     plant.wait_until(2940ms)
 
-    post = plant.sensor.request(2, 2, 0b11)
-    mask = pager.request(4, each(0, 60), 0b01)
+    post = plant.sensor.request(:post(2, 0b11))
+    mask = pager.request(:mask_for(0b01, seconds: each(0, 60)))
     (heard, _) = simulate(
       only: [],
       () => tasks.all(

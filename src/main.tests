@@ -188,7 +188,7 @@ test "a subscriber that's taken off the list and put back keeps its alarms, mask
   with_server(() => {
     var sensor = Agent(100, "sensor"), panel = Agent(1, "panel")
     expect sensor.post(1, 0b11) == accepted
-    old_request = panel.request(1, 0, 0)
+    old_request = panel.request(:subscribe)
     expect panel.send(old_request) == accepted and panel.notice() == (1, 0b11)
     expect panel.mask(0b01) == accepted and panel.whole_notice() == [2, 0b10, 0b01]
 

@@ -14,7 +14,7 @@ fn Agent.expect_masked(edit self, heard: Heard, others: u64) {
   expect (heard.before + heard.after).any(notice => notice[2] == 0b1)
   expect @whole_notice(2s) is some([_, shown, masked]) and shown == others and masked == 0b1
 
-  (outcome, notices) = @send_and_listen(@request(5, 0, 0b1))
+  (outcome, notices) = @send_and_listen(@request(:unmask(0b1)))
   expect outcome == accepted and notices.last() is some([_, all, 0]) and all == others | 0b1
 }
 
@@ -25,13 +25,13 @@ test "once a mask is confirmed, no notice shows the bit, though posts of it race
     expect panel.subscribe() == accepted and panel.notice() == (0, 0)
     wait(1s)
 
-    mask = panel.request(4, 0, 0b1)
+    mask = panel.request(:mask(0b1))
     (outcomes, heard) = simulate(
       only: [],
       () => tasks.all(
         () => tasks.map(sensors, sensor => {
           wait(1ms * Sim.below(20))
-          sensor.send(sensor.datagram(2, [1, 1, 0b11]))
+          sensor.send(sensor.numbered(1, :post(1, 0b11)))
         }),
         () => {
           wait(1ms * Sim.below(20))
@@ -52,7 +52,7 @@ test "once a mask is confirmed, no notice shows the bit, though a resend raced t
     expect panel.notice(2s) == (1, 0b11)
 
     // The next resend is due in 2 s, and the mask comes just before or just after that.
-    mask = panel.request(4, 0, 0b1)
+    mask = panel.request(:mask(0b1))
     heard = simulate(only: [], () => {
       wait(1970ms + 1ms * Sim.below(40))
       panel.send_and_record(mask)
@@ -69,7 +69,7 @@ test "a mask isn't confirmed while a notice that shows the bit is waiting to be 
     expect panel.subscribe() == accepted and panel.notice() == (1, 0b11)
 
     // The resend is held up, as it is when the socket's buffer is full.
-    mask = panel.request(4, 0, 0b1)
+    mask = panel.request(:mask(0b1))
     heard = simulate(replay: "slow(Udp.reply, 1, 600ms)", () => {
       wait(1400ms)
       panel.send_and_record(mask)
@@ -88,7 +88,7 @@ test "a mask isn't confirmed while it's being saved, when a resend may still sho
 
     wait(900ms)
     set_disk_fault(:slow(500ms))
-    heard = panel.send_and_record(panel.request(4, 0, 0b1))
+    heard = panel.send_and_record(panel.request(:mask(0b1)))
     set_disk_fault(:ok)
     expect heard.before == [[1, 0b11, 0]]
     panel.expect_masked(heard, others: 0b10)
@@ -100,8 +100,8 @@ test "whatever fails, a confirmed mask holds, and the post that raced it waits" 
     var sensor = Agent(100, "sensor"), panel = Agent(1, "panel")
     expect panel.subscribe() == accepted and panel.notice() == (0, 0)
 
-    post = sensor.request(2, 1, 0b11)
-    mask = panel.request(4, 0, 0b1)
+    post = sensor.request(:post(1, 0b11))
+    mask = panel.request(:mask(0b1))
     (_, (outcome, _)) =
       simulate(() => tasks.all(() => sensor.send(post), () => panel.send_and_listen(mask)))
 
@@ -110,7 +110,8 @@ test "whatever fails, a confirmed mask holds, and the post that raced it waits" 
     start([])
     panel = Agent { ..Agent(1, "new panel socket"), counter: panel.counter }
     expect Agent(100, "new sensor socket").send(post) == accepted
-    heard = panel.send_and_record(if outcome == accepted { panel.request(1, 0, 0) } else { mask })
+    heard =
+      panel.send_and_record(if outcome == accepted { panel.request(:subscribe) } else { mask })
     panel.expect_masked(heard, others: 0b10)
   })
 }

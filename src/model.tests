@@ -38,7 +38,7 @@ test "the server agrees with a plain list of alarms" (steps: Steps) {
         :post(channels) => {
           expect sensor.post(1, bits_of(channels.keys())) == accepted
           for channel in channels { alarms.push(Alarm { channel }) }
-          panel.request(1, 0, 0)
+          panel.request(:subscribe)
         }
         :mask(channel) => {
           masked.add(channel)
@@ -46,22 +46,22 @@ test "the server agrees with a plain list of alarms" (steps: Steps) {
             if alarm.channel == channel { alarm.shown_in = Set() }
           }
 
-          panel.request(4, 0, channel.bit)
+          panel.request(:mask(channel.bit))
         }
         :unmask(channel) => {
           masked.swap_remove(channel)
-          panel.request(5, 0, channel.bit)
+          panel.request(:unmask(channel.bit))
         }
         :acknowledge(age, channels) => {
           quoted = sequences[max(sequences.size - 1 - age, 0)]
           unseen = alarms.filter(it => not it.shown_in.has(quoted)).map(it => it.channel)
           alarms.retain(it => not channels.has(it.channel) or unseen.has(it.channel))
-          panel.request(3, quoted, bits_of(channels.keys()))
+          panel.request(:acknowledge(quoted, bits_of(channels.keys())))
         }
         :lose_power => {
           power_loss()
           start([])
-          panel.request(1, 0, 0)
+          panel.request(:subscribe)
         }
       }
 

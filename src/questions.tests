@@ -17,7 +17,7 @@ test "a report goes to where its question came from, and a copy is answered afre
     plant.wait_until(12s)
 
     at_e = Agent(9, "elsewhere")
-    first = at_e.datagram(6, [u64.max_value(), 0, 0])
+    first = at_e.numbered(u64.max_value(), :question(from: 0))
     expect at_e.report_for(first) == (1, 1 << 3 | 1 << 5)
     expect at_e.overdue(from: 1) == (1, 1 << 3 | 1 << 5)
     for from in [u64(2), 1 << 32, (1 << 32) + 1, u64.max_value()] {
@@ -25,11 +25,11 @@ test "a report goes to where its question came from, and a copy is answered afre
     }
 
     expect Agent(3, "pager").overdue(from: 0) == (0, 0)
-    expect plant.sensor.send(plant.sensor.request(6, 0, 0)) == forbidden
+    expect plant.sensor.send(plant.sensor.request(:question(from: 0))) == forbidden
 
     expect panel.mask(1 << 5) == accepted and at_e.report_for(first) == (1, 1 << 3)
     expect plant.at_s.notice() is none and at_e.notice() is none
-    expect plant.at_s.send(plant.at_s.datagram(1, [2, 0, 0])) == accepted
+    expect plant.at_s.send(plant.at_s.numbered(2, :subscribe)) == accepted
   })
 }
 
@@ -116,11 +116,11 @@ test "a question saves nothing, gives no address and brings no notice" {
     expect plant.sensor.post(1, 0b1) == accepted
     wait(2s)
     before = stored_rows()
-    expect elsewhere.report_for(elsewhere.datagram(6, [99, 0, 0])) == (1, 0b1)
+    expect elsewhere.report_for(elsewhere.numbered(99, :question(from: 0))) == (1, 0b1)
     expect elsewhere.notice(2s) is none and stored_rows() == before
 
     expect pager.subscribe() == accepted and pager.notice() == (1, 1 << 4)
-    expect elsewhere.report_for(elsewhere.datagram(6, [100, 0, 0])) == (1, 0b1)
+    expect elsewhere.report_for(elsewhere.numbered(100, :question(from: 0))) == (1, 0b1)
     expect pager.notice() is none and pager.notice(2s) == (1, 1 << 4)
     expect elsewhere.notice() is none
   })
@@ -129,7 +129,7 @@ test "a question saves nothing, gives no address and brings no notice" {
 test "a publisher's question is refused just as its subscription is" {
   with_server(() => {
     sensor = Agent(100, "sensor")
-    request = sensor.datagram(each(1, 6), [7, 0, 0])
+    request = sensor.numbered(7, each(:subscribe, :question(from: 0)))
     set_disk_fault(:full)
     expect sensor.send(request) == agents.try_again
 
@@ -139,6 +139,6 @@ test "a publisher's question is refused just as its subscription is" {
 
     ClientList(subscribers: [100], publishers: []).write()
     start([])
-    expect sensor.ask(sensor.datagram(1, [6, 0, 0])) == (agents.old_counter, 7)
+    expect sensor.ask(sensor.numbered(6, :subscribe)) == (agents.old_counter, 7)
   })
 }

@@ -1,6 +1,6 @@
 // Copies of old datagrams, which anyone who overheard them can send.
 import server/scenarios { power_loss, set_disk_fault, start, stored_rows, write_file }
-import ./agents { Agent, accepted, try_again, with_server }
+import ./agents { Agent, Message, accepted, try_again, with_server }
 import ./client_lists { ClientList }
 import ./plant { Plant }
 
@@ -28,11 +28,11 @@ fn restart_with(roles: [Role; 2]) {
 
 fn Agent.datagram_of(edit self, request: Request) -> List<u8> {
   match request {
-    :subscribe => @request(1, 0, 0)
-    :post(to) => @request(2, u64(to), 0b1)
-    :acknowledge(quoted) => @request(3, quoted, 0b1)
-    :mask => @request(4, 0, 0b1)
-    :unmask => @request(5, 0, 0b1)
+    :subscribe => @request(:subscribe)
+    :post(to) => @request(:post(u64(to), 0b1))
+    :acknowledge(quoted) => @request(:acknowledge(quoted, 0b1))
+    :mask => @request(:mask(0b1))
+    :unmask => @request(:unmask(0b1))
   }
 }
 
@@ -80,20 +80,20 @@ test "whatever fails, a post that was refused for good isn't carried out under a
 }
 
 test "a request that got `try_again` can take effect until a later one is accepted, and not after" {
-  (kind, subject, if_carried_out): (u8, u64, [u64; 3]) =
-    each((4, 0, [2, 0, 1 << 5]), (3, 1, [2, 0, 0]))
+  (message, if_carried_out): (Message, [u64; 3]) =
+    each((:mask(1 << 5), [2, 0, 1 << 5]), (:acknowledge(1, 1 << 5), [2, 0, 0]))
   with_server(() => {
     var plant = Plant([])
     laptop = Agent(1, "laptop")
     stranger = Agent(1, "stranger")
     expect plant.sensor.post(1, 1 << 5) == accepted
-    request = laptop.datagram(kind, [7, subject, 1 << 5])
+    request = laptop.numbered(7, message)
     set_disk_fault(:full)
     expect laptop.send(request) == try_again
     set_disk_fault(:ok)
 
     if each(true, false) {
-      expect laptop.send(laptop.datagram(1, [8, 0, 0])) == accepted
+      expect laptop.send(laptop.numbered(8, :subscribe)) == accepted
       expect stranger.ask(request) == (agents.old_counter, 8)
       expect plant.at_a.notices_waiting().last() == [1, 1 << 5, 0]
     } else {

@@ -28,7 +28,7 @@ test "a datagram with any bit changed gets no reply, and changes nothing" {
     var sensor = Agent(100, "sensor")
     wait(1s)  // A new store writes its own id just after it starts.
     before = stored_rows()
-    request = sensor.request(2, 1, 0b1)
+    request = sensor.request(:post(1, 0b1))
     for bit in 0..request.size * 8 {
       var damaged = copy request
       damaged[bit / 8] ^= u8(1) << (bit % 8)
@@ -44,20 +44,20 @@ test "a datagram that isn't a client's request gets no reply, and is logged" {
   with_server(() => {
     var sensor = Agent(100, "sensor"), stranger = Agent(9, "stranger")
     var forger = Agent { ..sensor, secret: [101; 16] }
-    request = sensor.request(2, 1, 0b1)
+    request = sensor.request(:post(1, 0b1))
     (bytes, logged) = each(
       (copy request[..37], `reason="malformed"`),
       (request + [0], `reason="malformed"`),
-      (sensor.request(2, (1 << 32) + 1, 0b1), `reason="malformed"`),
-      (sensor.request(129, 0, 0), `reason="malformed"`),
-      (sensor.request(130, 0, 0), `reason="malformed"`),
-      (sensor.request(131, 0, 0), `reason="malformed"`),
-      (sensor.request(6, 0, 0b1), `reason="malformed"`),
-      (sensor.request(1, 0, 0b1), `reason="malformed"`),
-      (sensor.request(4, 86_401, 0b1), `reason="malformed"`),
-      (sensor.request(5, 1, 0b1), `reason="malformed"`),
-      (stranger.request(2, 1, 0b1), `reason="unknown_client" client=9`),
-      (forger.request(2, 1, 0b1), `reason="wrong_tag" client=100`),
+      (sensor.request(:post((1 << 32) + 1, 0b1)), `reason="malformed"`),
+      (sensor.datagram(:reply, [2, 0, 0]), `reason="malformed"`),
+      (sensor.datagram(:notice, [2, 0, 0]), `reason="malformed"`),
+      (sensor.datagram(:report, [2, 0, 0]), `reason="malformed"`),
+      (sensor.datagram(:question, [2, 0, 0b1]), `reason="malformed"`),
+      (sensor.datagram(:subscribe, [2, 0, 0b1]), `reason="malformed"`),
+      (sensor.request(:mask_for(0b1, seconds: 86_401)), `reason="malformed"`),
+      (sensor.datagram(:unmask, [2, 1, 0b1]), `reason="malformed"`),
+      (stranger.request(:post(1, 0b1)), `reason="unknown_client" client=9`),
+      (forger.request(:post(1, 0b1)), `reason="wrong_tag" client=100`),
     )
 
     since = checkpoint()
@@ -74,7 +74,7 @@ test "only a subscriber's mask may have a time limit, of at most a day" {
       expect panel.mask(1 << 5, seconds) is none
     }
 
-    expect panel.send(panel.request(5, 3, 1 << 5)) is none
+    expect panel.send(panel.datagram(:unmask, [9, 3, 1 << 5])) is none
     expect sensor.mask(1 << 5, seconds: 3) == forbidden
     expect stored_rows("time_limits").is_empty()
     expect panel.mask(1 << 6, seconds: 86_400) == accepted
@@ -100,7 +100,7 @@ test "only a publisher may post, only to a subscriber, and it may do nothing els
 test "a repeated post is confirmed again but posted once, even after a power failure" {
   with_server(() => {
     var sensor = Agent(100, "sensor")
-    request = sensor.request(2, 1, 0b1)
+    request = sensor.request(:post(1, 0b1))
     expect sensor.send(request) == accepted
     before = stored_rows("mailboxes")
 
@@ -114,13 +114,13 @@ test "a repeated post is confirmed again but posted once, even after a power fai
 test "any other request whose counter isn't new is refused, and told the latest" {
   with_server(() => {
     var sensor = Agent(100, "sensor")
-    first = sensor.request(2, 1, 0b1)
+    first = sensor.request(:post(1, 0b1))
     expect sensor.send(first) == accepted
     expect sensor.post(1, 0b10) == accepted
 
     before = stored_rows("mailboxes")
     expect sensor.ask(first) == (old_counter, 2)
-    expect sensor.ask(sensor.datagram(2, [2, 1, 0b100])) == (old_counter, 2)
+    expect sensor.ask(sensor.numbered(2, :post(1, 0b100))) == (old_counter, 2)
     expect stored_rows("mailboxes") == before
   })
 }
@@ -128,7 +128,7 @@ test "any other request whose counter isn't new is refused, and told the latest"
 test "each publisher has a counter for each subscriber" {
   with_server(() => {
     var sensor = Agent(100, "sensor"), other_sensor = Agent(101, "other sensor")
-    to_second = sensor.request(2, 2, 0b1)
+    to_second = sensor.request(:post(2, 0b1))
     expect sensor.post(1, 0b1) == accepted
     expect sensor.send(to_second) == accepted
     expect other_sensor.post(1, 0b10) == accepted
@@ -144,7 +144,7 @@ test "a new secret starts its counter again, and the old secret stops working" {
     start([])
     var sensor = Agent { ..Agent(100, "sensor"), secret: [0xaa; 16] }
     expect sensor.post(1, 0b1) == accepted
-    expect thief.send(thief.datagram(2, [5, 1, 0b1])) is none
+    expect thief.send(thief.numbered(5, :post(1, 0b1))) is none
   })
 }
 
@@ -180,7 +180,7 @@ test "no other client can acknowledge a subscriber's alarms" {
 test "an acknowledgement that came too early is still refused when the sequence catches up" {
   with_server(() => {
     var sensor = Agent(100, "sensor"), panel = Agent(1, "panel")
-    early = panel.request(3, 1, 0b1)
+    early = panel.request(:acknowledge(1, 0b1))
     expect panel.send(early) == future_sequence
     expect sensor.post(1, 0b1) == accepted
     expect panel.send(early) == old_counter
@@ -191,7 +191,7 @@ test "an acknowledgement that came too early is still refused when the sequence 
 test "a post to an unlisted subscriber is still refused once that subscriber is listed" {
   with_server(() => {
     var sensor = Agent(100, "sensor")
-    post = sensor.request(2, 3, 0b1)
+    post = sensor.request(:post(3, 0b1))
     expect sensor.send(post) == unknown_subscriber
 
     ClientList(subscribers: [3], publishers: [100]).write()
@@ -207,7 +207,7 @@ test "a post to an unlisted subscriber is still refused once that subscriber is 
 test "a forbidden mask is still refused once its sender is listed as a subscriber" {
   with_server(() => {
     var panel = Agent(101, "panel")
-    mask = panel.request(4, 0, 0b1)
+    mask = panel.request(:mask(0b1))
     expect panel.send(mask) == forbidden
 
     ClientList(subscribers: [101], publishers: [100]).write()
@@ -223,8 +223,10 @@ test "a forbidden mask is still refused once its sender is listed as a subscribe
 test "a refusal isn't final until it's on disk, and is the same when it's repeated" {
   with_server(() => {
     var sensor = Agent(100, "sensor")
-    (request, refusal) =
-      each((sensor.request(2, 3, 0b1), unknown_subscriber), (sensor.request(1, 0, 0), forbidden))
+    (request, refusal) = each(
+      (sensor.request(:post(3, 0b1)), unknown_subscriber),
+      (sensor.request(:subscribe), forbidden),
+    )
     set_disk_fault(:full)
     expect sensor.send(request) == try_again
 
@@ -236,7 +238,7 @@ test "a refusal isn't final until it's on disk, and is the same when it's repeat
 test "a post to an unlisted subscriber doesn't hold up an earlier one that it overtook" {
   with_server(() => {
     var sensor = Agent(100, "sensor")
-    overtaken = sensor.request(2, 1, 0b1)
+    overtaken = sensor.request(:post(1, 0b1))
     expect sensor.post(3, 0b1) == unknown_subscriber
     expect sensor.send(overtaken) == accepted
   })

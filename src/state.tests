@@ -4,7 +4,7 @@ import system { FakeDisk }
 import tasks
 import server/rules
 import server/saved_state { fake_tx, run_rules }
-import ./agents { Agent }
+import ./agents { Agent, Message }
 import ./client_lists { ClientList, Escalate }
 import ./clients
 import ./protocol
@@ -19,9 +19,9 @@ with Fs, Disk, FileInfo, FileControl = disk_with_clients()
 
 const noon = Moment.from_seconds(1_800_014_400)
 
-fn request(sender: u8, kind: u8, words: [u64; 3]) -> Request {
+fn request(sender: u8, counter: u64, message: Message) -> Request {
   agent = Agent { id: sender, address: "", secret: [sender; 16] }
-  protocol.parse_request(clients.load("clients.json"), agent.datagram(kind, words))
+  protocol.parse_request(clients.load("clients.json"), agent.numbered(counter, message))
 }
 
 // Returns false if the request was refused, or may not have been saved.
@@ -44,16 +44,19 @@ fn are_kept(posts: [Request]) -> Bool {
 
 test "at every step, acknowledgements of an old sequence leave the newer bits pending" {
   with saved_state.Store = database.open_in("data") {
-    expect submit(request(100, 2, [1, 1, 0b011]))
+    expect submit(request(sender: 100, counter: 1, :post(1, 0b011)))
 
     // One post repeats a bit that sequence 1 showed, and the other is new.
-    posts = [request(100, 2, [2, 1, 0b010]), request(101, 2, [1, 1, 0b100])]
+    posts = [
+      request(sender: 100, counter: 2, :post(1, 0b010)),
+      request(sender: 101, counter: 1, :post(1, 0b100)),
+    ]
     from_subscriber = [
-      request(1, 3, [1, 1, 0b111]),
-      request(1, 4, [2, 0, 0b110]),
-      request(1, 3, [3, 1, 0b111]),
-      request(1, 5, [4, 0, 0b110]),
-      request(1, 3, [5, 1, 0b111]),
+      request(sender: 1, counter: 1, :acknowledge(1, 0b111)),
+      request(sender: 1, counter: 2, :mask(0b110)),
+      request(sender: 1, counter: 3, :acknowledge(1, 0b111)),
+      request(sender: 1, counter: 4, :unmask(0b110)),
+      request(sender: 1, counter: 5, :acknowledge(1, 0b111)),
     ]
 
     (were_posted, were_accepted) = always(
@@ -77,7 +80,7 @@ test "at every step, acknowledgements of an old sequence leave the newer bits pe
 
 test "the store refuses a change that would let a sequence be used again" {
   var before = State {}
-  expect before.apply(request(100, 2, [1, 1, 0b1]), noon) is none
+  expect before.apply(request(sender: 100, counter: 1, :post(1, 0b1)), noon) is none
 
   var after = copy before, tx = fake_tx("", Moment.epoch())
   if each(true, false) { after.mailboxes.remove(1) } else { after.mailboxes.put(1, Mailbox()) }
@@ -87,8 +90,8 @@ test "the store refuses a change that would let a sequence be used again" {
 
 test "the store refuses a change that would clear a masked bit" {
   var before = State {}
-  expect before.apply(request(100, 2, [1, 1, 0b1]), noon) is none
-  expect before.apply(request(1, 4, [1, 0, 0b1]), noon) is none
+  expect before.apply(request(sender: 100, counter: 1, :post(1, 0b1)), noon) is none
+  expect before.apply(request(sender: 1, counter: 1, :mask(0b1)), noon) is none
 
   // No one request both unmasks a bit and clears it.
   var after = copy before, tx = fake_tx("", Moment.epoch())
@@ -98,7 +101,7 @@ test "the store refuses a change that would clear a masked bit" {
 }
 
 test "the store refuses a change that would let a request be replayed" {
-  post = request(100, 2, [2, 1, 0b1])
+  post = request(sender: 100, counter: 2, :post(1, 0b1))
   var before = State {}
   expect before.apply(post, noon) is none
 
@@ -119,19 +122,19 @@ test "the store refuses a change that would let a request be replayed" {
 
 test "refusals can start only so many counters for one sender, and that stops nothing else" {
   var state = State {}
-  expect state.apply(request(100, 2, [1, 1, 0b1]), noon) is none
+  expect state.apply(request(sender: 100, counter: 1, :post(1, 0b1)), noon) is none
   for id in 0..max_counters_from_refusals {
-    expect state.refuse(request(100, 2, [1, u64(1000 + id), 0b1]))
+    expect state.refuse(request(sender: 100, counter: 1, :post(u64(1000 + id), 0b1)))
   }
 
   counters = state.latest_requests.size()
-  expect not state.refuse(request(100, 2, [2, 999, 0b1]))
+  expect not state.refuse(request(sender: 100, counter: 2, :post(999, 0b1)))
   expect state.latest_requests.size() == counters
 
   // It can still be refused where it has a counter, and accepted where it has none.
-  expect state.refuse(request(100, 2, [3, each(1, 1000), 0b1]))
-  expect state.apply(request(100, 2, [4, 2, 0b1]), noon) is none
-  expect state.refuse(request(101, 2, [1, 999, 0b1]))
+  expect state.refuse(request(sender: 100, counter: 3, :post(each(1, 1000), 0b1)))
+  expect state.apply(request(sender: 100, counter: 4, :post(2, 0b1)), noon) is none
+  expect state.refuse(request(sender: 101, counter: 1, :post(999, 0b1)))
 }
 
 fn State.overdue_at(self, subscriber: ClientId, now: Moment) -> u64 {
@@ -140,8 +143,12 @@ fn State.overdue_at(self, subscriber: ClientId, now: Moment) -> u64 {
 
 test "a wait isn't restarted by another post, a stale acknowledgement or an idle unmask" {
   var state = State {}
-  expect state.apply(request(100, 2, [1, 1, 0b1]), noon) is none
-  for later in [request(100, 2, [2, 1, 0b11]), request(1, 3, [1, 1, 1]), request(1, 5, [2, 0, 1])] {
+  expect state.apply(request(sender: 100, counter: 1, :post(1, 0b1)), noon) is none
+  for later in [
+    request(sender: 100, counter: 2, :post(1, 0b11)),
+    request(sender: 1, counter: 1, :acknowledge(1, 1)),
+    request(sender: 1, counter: 2, :unmask(1)),
+  ] {
     expect state.apply(later, noon + 2s) is none
   }
 
@@ -150,12 +157,12 @@ test "a wait isn't restarted by another post, a stale acknowledgement or an idle
 
 test "a masked alarm starts to wait when it's unmasked" {
   var state = State {}
-  post = request(100, 2, [1, 1, 0b1])
-  mask = request(1, 4, [1, 0, 0b1])
+  post = request(sender: 100, counter: 1, :post(1, 0b1))
+  mask = request(sender: 1, counter: 1, :mask(0b1))
   for first in each([post, mask], [mask, post]) { expect state.apply(first, noon) is none }
   expect state.overdue_at(1, noon + 1h) == 0
 
-  expect state.apply(request(1, 5, [2, 0, 0b1]), noon + 1h) is none
+  expect state.apply(request(sender: 1, counter: 2, :unmask(0b1)), noon + 1h) is none
   expect state.overdue_at(1, noon + 1h + 2s) == 0 and state.overdue_at(1, noon + 1h + 3s) == 0b1
 }
 
@@ -164,7 +171,7 @@ test "the store refuses a change that would let a wait be escalated again" {
   Fs.files["clients.json"] = ClientList().with_escalate(1, escalate).bytes()
   subscriber = clients.load("clients.json").get(1) else panic("it's listed")
   var before = State {}
-  expect before.apply(request(100, 2, [1, 1, 0b1]), noon) is none
+  expect before.apply(request(sender: 100, counter: 1, :post(1, 0b1)), noon) is none
   expect before.escalate(subscriber, noon + 2s) is none
   expect before.escalate(subscriber, noon + 3s) is not none
 
@@ -176,18 +183,22 @@ test "the store refuses a change that would let a wait be escalated again" {
 
 test "a mask's time counts from its first copy, and only a mask or an unmask changes its limit" {
   var state = State {}
-  mask = request(1, 4, [1, 3, 0b111])
+  mask = request(sender: 1, counter: 1, :mask_for(0b111, seconds: 3))
   expect state.apply(mask, noon) is none
-  for later in [mask, request(100, 2, [1, 1, 0b111]), request(1, 3, [2, 1, 0b111])] {
+  for later in [
+    mask,
+    request(sender: 100, counter: 1, :post(1, 0b111)),
+    request(sender: 1, counter: 2, :acknowledge(1, 0b111)),
+  ] {
     expect state.apply(later, noon + 1s) is none
   }
 
   expect state.limits_of(1).run_out(noon + 3s - 1us) == 0
   expect state.limits_of(1).run_out(noon + 3s) == 0b111
 
-  expect state.apply(request(1, 5, [3, 0, 0b001]), noon + 2s) is none
+  expect state.apply(request(sender: 1, counter: 3, :unmask(0b001)), noon + 2s) is none
   expect state.limits_of(1).run_out(noon + 3s) == 0b110
-  expect state.apply(request(1, 4, [4, 0, 0b110]), noon + 2s) is none
+  expect state.apply(request(sender: 1, counter: 4, :mask(0b110)), noon + 2s) is none
   expect state.time_limits.size() == 0
 }
 
@@ -199,8 +210,8 @@ test "the later end wins in a tie, after the clock was set back, and before a la
     (noon, 86_400, noon + 24h),
   )
   var state = State {}
-  expect state.apply(request(1, 4, [1, 3, 1 << 63]), noon) is none
-  expect state.apply(request(1, 4, [2, seconds, 1 << 63]), made) is none
+  expect state.apply(request(sender: 1, counter: 1, :mask_for(1 << 63, seconds: 3)), noon) is none
+  expect state.apply(request(sender: 1, counter: 2, :mask_for(1 << 63, seconds)), made) is none
   expect state.lift(1, end - 1us) == 0
   expect state.lift(1, end) == 1 << 63
   expect state.time_limits.size() == 0

@@ -106,7 +106,8 @@ test "such an alarm is overdue through later posts, until it's cleared or masked
     expect plant.sensor.post(1, 1 << 3 | 1 << 5) == accepted
     expect supervisor.overdue(from: 0) == (1, 1 << 3)
 
-    expect panel.send(each(panel.request(3, 2, 1 << 3), panel.request(4, 0, 1 << 3))) == accepted
+    expect panel.send(each(panel.request(:acknowledge(2, 1 << 3)), panel.request(:mask(1 << 3))))
+      == accepted
     expect supervisor.overdue(from: 0) == (0, 0)
     expect plant.sensor.post(1, 1 << 3) == accepted and panel.unmask(1 << 3) == accepted
     expect supervisor.overdue(from: 0) == (0, 0)
