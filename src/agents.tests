@@ -104,13 +104,15 @@ fn Agent.exchange(self, bytes: [u8], limit: Duration) -> (Kind, [u64; 3])? {
 }
 
 // Returns the reply's outcome and detail, or none if there's no reply.
-pub fn Agent.ask(self, request: [u8]) -> (u64, u64)? {
+pub fn Agent.reply_for(self, request: [u8]) -> (u64, u64)? {
   (kind, words) = try @exchange(request, 5s)
   expect kind is :reply and words[0] == word(request, 3)
   (words[1], words[2])
 }
 
-pub fn Agent.send(self, request: [u8]) -> u64? { @ask(request).map(((outcome, _)) => outcome) }
+pub fn Agent.send(self, request: [u8]) -> u64? {
+  @reply_for(request).map(((outcome, _)) => outcome)
+}
 
 pub fn Agent.post(edit self, subscriber: u64, bits: u64) -> u64? {
   @send(@request(:post(subscriber, bits)))
@@ -178,4 +180,11 @@ pub fn Agent.send_and_record(self, request: [u8]) -> Heard {
 pub fn Agent.send_and_listen(self, request: [u8]) -> (u64?, List<[u64; 3]>) {
   heard = @send_and_record(request)
   (heard.outcome, heard.before + heard.after)
+}
+
+// Makes a request that has to be accepted, and returns the latest notice once things are quiet.
+pub fn Agent.notice_after(edit self, message: Message) -> [u64; 3]? {
+  (outcome, notices) = @send_and_listen(@request(message))
+  expect outcome == accepted
+  notices.last()
 }

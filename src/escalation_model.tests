@@ -2,7 +2,7 @@
 // written from the tickets' words. The clock moves by whole minutes, and each `after` and limit
 // ends in half a minute, so the seconds that the steps themselves take decide nothing.
 import server/scenarios { checkpoint, move_clock, power_loss, start, wait }
-import ./agents { Agent, Message, accepted, with_server }
+import ./agents { Agent, accepted, with_server }
 import ./plant { Listed, Plant, plant_list }
 
 with scenarios
@@ -112,19 +112,19 @@ test "escalations and reports agree with a plain list of waits" (first: Setting,
           model.pending.add((id, bit))
         }
         :acknowledge(id, bit) => {
-          panels[id - 1].expect_accepted(:acknowledge(sequences[id - 1], 1 << bit))
+          _ = panels[id - 1].notice_after(:acknowledge(sequences[id - 1], 1 << bit))
           if not model.masked().has((id, bit)) { model.pending.swap_remove((id, bit)) }
         }
         :mask(id, bit) => {
-          panels[id - 1].expect_accepted(:mask(1 << bit))
+          _ = panels[id - 1].notice_after(:mask(1 << bit))
           model.masks.push(Mask { id, bit, end: none })
         }
         :mask_for(id, bit, minutes) => {
-          panels[id - 1].expect_accepted(:mask_for(1 << bit, seconds: u64(60 * minutes - 30)))
+          _ = panels[id - 1].notice_after(:mask_for(1 << bit, seconds: u64(60 * minutes - 30)))
           model.masks.push(Mask { id, bit, end: model.minute + minutes })
         }
         :unmask(id, bit) => {
-          panels[id - 1].expect_accepted(:unmask(1 << bit))
+          _ = panels[id - 1].notice_after(:unmask(1 << bit))
           model.masks.retain(mask => (mask.id, mask.bit) != (id, bit))
         }
         :move(minutes) => model.move_clocks(minutes)
@@ -148,7 +148,7 @@ test "escalations and reports agree with a plain list of waits" (first: Setting,
         expect desks[id - 1].all_overdue() == reports.filter(it => it.1 != 0)
 
         edit panel = panels[id - 1]
-        notice = panel.send_and_listen(panel.request(:subscribe)).1.last() else panic("no notice")
+        notice = panel.notice_after(:subscribe) else panic("no notice")
         expect notice[1] == bits_of([0, 1, 2].filter(bit => model.waits.has((id, bit))))
         expect notice[2] == bits_of([0, 1, 2].filter(bit => model.masked().has((id, bit))))
         sequences[id - 1] = notice[0]
@@ -157,10 +157,6 @@ test "escalations and reports agree with a plain list of waits" (first: Setting,
 
     expect plant.elapsed() < 30s
   })
-}
-
-fn Agent.expect_accepted(edit self, message: Message) {
-  expect @send_and_listen(@request(message)).0 == accepted
 }
 
 fn Model.move_clocks(edit self, minutes: Int) {

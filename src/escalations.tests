@@ -3,7 +3,7 @@ import sim
 import tasks
 import server/scenarios { kill, power_loss, set_disk_fault, start, stored_rows, wait }
 import ./agents { Agent, accepted, with_server }
-import ./plant { Plant, plant_list }
+import ./plant { Plant, plant_list, settled_notice }
 
 with scenarios
 
@@ -131,16 +131,8 @@ test "an escalation that couldn't be saved isn't made if the alarm is no longer 
   })
 }
 
-// The supervisor's sequence, which counts the posts to it, once everything has settled.
-fn posts_to_supervisor() -> u64 {
-  wait(5s)
-  power_loss()
-  start([])
-  wait(2s)
-  var desk = Agent(3, "desk")
-  (_, notices) = desk.send_and_listen(desk.request(:subscribe))
-  (notices.last() else panic("a subscription brings a notice"))[0]
-}
+// Subscriber 3 is the supervisor in these tests, and only the posts to it advance its sequence.
+fn posts_to_supervisor() -> u64 { settled_notice(3)[0] }
 
 test "whatever fails as two alarms fall due, each is escalated exactly once" {
   with_server(() => {

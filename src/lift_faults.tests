@@ -3,19 +3,9 @@ import sim
 import tasks
 import server/scenarios { power_loss, set_disk_fault, start, stored_rows, wait }
 import ./agents { Agent, accepted, with_server }
-import ./plant { Plant }
+import ./plant { Plant, settled_notice }
 
 with scenarios
-
-// The subscriber's notice, once everything has settled and the power has failed.
-fn settled_notice(id: u8) -> [u64; 3]? {
-  wait(5s)
-  power_loss()
-  start([])
-  wait(2s)
-  var desk = Agent { ..Agent(id, "desk {id}"), counter: 100 }
-  desk.send_and_listen(desk.request(:subscribe)).1.last()
-}
 
 test "whatever fails as two masks run out, each is lifted exactly once" {
   with_server(() => {
@@ -66,7 +56,7 @@ test "a new mask and a post that race a lift leave the new mask whole, and the a
       ),
     )
     expect heard.outcome == accepted and heard.after.all(notice => notice[1] & 0b01 == 0)
-    expect settled_notice(2) is some([_, 0b10, 0b01])
+    expect settled_notice(2) is [_, 0b10, 0b01]
   })
 }
 

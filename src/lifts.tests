@@ -1,21 +1,16 @@
 // When a mask that has a time limit is lifted.
 import server/scenarios { kill, move_clock, power_loss, set_disk_fault, start }
-import ./agents { Agent, Message, accepted, with_server }
+import ./agents { Agent, accepted, with_server }
 import ./client_lists { ClientList }
 import ./plant { Plant }
 
 with scenarios
 
-// Subscriber 1 makes a request that has to be accepted, and this returns the latest notice at A.
-fn Plant.ask(edit self, message: Message) -> [u64; 3]? {
-  (outcome, notices) = @at_a.send_and_listen(@at_a.request(message))
-  expect outcome == accepted
-  notices.last()
+fn Plant.mask(edit self, bits: u64, seconds: u64) -> [u64; 3]? {
+  @at_a.notice_after(:mask_for(bits, seconds))
 }
 
-fn Plant.mask(edit self, bits: u64, seconds: u64) -> [u64; 3]? { @ask(:mask_for(bits, seconds)) }
-
-fn Plant.unmask(edit self, bits: u64) -> [u64; 3]? { @ask(:unmask(bits)) }
+fn Plant.unmask(edit self, bits: u64) -> [u64; 3]? { @at_a.notice_after(:unmask(bits)) }
 
 fn Plant.expect_nothing_newer(self, than: u64, by: Duration) {
   @wait_until(by)
@@ -200,8 +195,8 @@ test "an acknowledgement from before a lift doesn't clear the alarm that it unco
     var plant = Plant()
     expect plant.sensor.post(1, 0b1) == accepted and plant.mask(0b1, seconds: 1) == [2, 0, 0b1]
     plant.wait_until(2s)
-    expect plant.ask(:acknowledge(each(1, 2), 0b1)) == [3, 0b1, 0]
-    expect plant.ask(:acknowledge(3, 0b1)) == [4, 0, 0]
+    expect plant.at_a.notice_after(:acknowledge(each(1, 2), 0b1)) == [3, 0b1, 0]
+    expect plant.at_a.notice_after(:acknowledge(3, 0b1)) == [4, 0, 0]
   })
 }
 

@@ -200,7 +200,7 @@ test "a subscriber that's taken off the list and put back keeps its alarms, mask
 
     ClientList().write()
     start([])
-    expect panel.ask(old_request) == (agents.old_counter, 2)
+    expect panel.reply_for(old_request) == (agents.old_counter, 2)
     expect panel.subscribe() == accepted and panel.whole_notice() == [2, 0b10, 0b01]
     expect panel.unmask(0b01) == accepted and panel.whole_notice() == [3, 0b11, 0]
   })

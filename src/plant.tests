@@ -1,6 +1,6 @@
 // The clients that the tests of escalations, questions and lifts use. Subscribers 1 and 9 have the
 // fixed addresses A and S, and subscribers 2 and 3 have none.
-import server/scenarios { Checkpoint, checkpoint, start, wait, write_file }
+import server/scenarios { Checkpoint, checkpoint, power_loss, start, wait, write_file }
 import ./agents { Agent }
 import ./client_lists { ClientList, Escalate }
 
@@ -64,4 +64,15 @@ pub fn Plant.escalations_logged(self) -> List<Text> {
 
 pub fn Plant.lifts_logged(self) -> List<Text> {
   @began.log_lines().filter_map(line => copy line.strip_prefix("info: lifted a mask "))
+}
+
+// The notice of a subscriber that has no fixed address, once everything has settled and the power
+// has failed.
+pub fn settled_notice(id: u8) -> [u64; 3] {
+  wait(5s)
+  power_loss()
+  start([])
+  wait(2s)
+  var desk = Agent { ..Agent(id, "desk {id}"), counter: 100 }
+  desk.notice_after(:subscribe) else panic("a subscription brings a notice")
 }

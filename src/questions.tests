@@ -139,6 +139,6 @@ test "a publisher's question is refused just as its subscription is" {
 
     ClientList(subscribers: [100], publishers: []).write()
     start([])
-    expect sensor.ask(sensor.numbered(6, :subscribe)) == (agents.old_counter, 7)
+    expect sensor.reply_for(sensor.numbered(6, :subscribe)) == (agents.old_counter, 7)
   })
 }

@@ -94,7 +94,7 @@ test "a request that got `try_again` can take effect until a later one is accept
 
     if each(true, false) {
       expect laptop.send(laptop.numbered(8, :subscribe)) == accepted
-      expect stranger.ask(request) == (agents.old_counter, 8)
+      expect stranger.reply_for(request) == (agents.old_counter, 8)
       expect plant.at_a.notices_waiting().last() == [1, 1 << 5, 0]
     } else {
       expect stranger.send(request) == accepted

@@ -119,8 +119,8 @@ test "any other request whose counter isn't new is refused, and told the latest"
     expect sensor.post(1, 0b10) == accepted
 
     before = stored_rows("mailboxes")
-    expect sensor.ask(first) == (old_counter, 2)
-    expect sensor.ask(sensor.numbered(2, :post(1, 0b100))) == (old_counter, 2)
+    expect sensor.reply_for(first) == (old_counter, 2)
+    expect sensor.reply_for(sensor.numbered(2, :post(1, 0b100))) == (old_counter, 2)
     expect stored_rows("mailboxes") == before
   })
 }

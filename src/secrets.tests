@@ -32,9 +32,9 @@ test "whatever a subscriber's secret is, the log and the other clients get the s
     forger.secret[0] ^= 1
 
     since = checkpoint()
-    expect sensor.ask(sensor.request(:post(1, 0b1))) == (accepted, 0)
-    expect sensor.ask(sensor.numbered(1, :post(1, 0b10))) == (agents.old_counter, 1)
-    expect pager.ask(pager.request(:post(1, 0b1))) == (agents.forbidden, 0)
+    expect sensor.reply_for(sensor.request(:post(1, 0b1))) == (accepted, 0)
+    expect sensor.reply_for(sensor.numbered(1, :post(1, 0b10))) == (agents.old_counter, 1)
+    expect pager.reply_for(pager.request(:post(1, 0b1))) == (agents.forbidden, 0)
     expect pager.subscribe() == accepted and pager.whole_notice() == [0, 0, 0]
     expect forger.acknowledge(1, 0b1) is none
     expect panel.acknowledge(2, 0b1) == agents.future_sequence
