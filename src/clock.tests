@@ -1,5 +1,5 @@
 // Waits, when the system's clock is set forward or back.
-import server/scenarios { kill, move_clock, power_loss, set_disk_fault, start, write_file }
+import server/scenarios { kill, move_clock, power_loss, set_disk_fault, start }
 import ./agents { accepted, with_server }
 import ./client_lists { ClientList }
 import ./plant { Plant, plant_list }

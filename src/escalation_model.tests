@@ -1,7 +1,7 @@
 // Compares escalations, reports and lifts with plain lists of waits and time limits, which are
 // written from the tickets' words. The clock moves by whole minutes, and each `after` and limit
 // ends in half a minute, so the seconds that the steps themselves take decide nothing.
-import server/scenarios { checkpoint, move_clock, power_loss, start, wait }
+import server/scenarios { move_clock, power_loss, start, wait }
 import ./agents { Agent, accepted, with_server }
 import ./plant { Listed, Plant, plant_list }
 

@@ -1,7 +1,7 @@
 // Lifts, while clients act at once and the server crashes, loses power or has a bad disk.
 import sim
 import tasks
-import server/scenarios { power_loss, set_disk_fault, start, stored_rows, wait }
+import server/scenarios { set_disk_fault, stored_rows, wait }
 import ./agents { Agent, accepted, with_server }
 import ./plant { Plant, settled_notice }
 

@@ -1,6 +1,6 @@
 // The clients that the tests of escalations, questions and lifts use. Subscribers 1 and 9 have the
 // fixed addresses A and S, and subscribers 2 and 3 have none.
-import server/scenarios { Checkpoint, checkpoint, power_loss, start, wait, write_file }
+import server/scenarios { Checkpoint, checkpoint, power_loss, start, wait }
 import ./agents { Agent }
 import ./client_lists { ClientList, Escalate }
 

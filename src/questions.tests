@@ -1,7 +1,5 @@
 // What a supervisor is told when it asks which alarms are overdue.
-import server/scenarios {
-  checkpoint, kill, move_clock, set_disk_fault, start, stored_rows, wait, write_file,
-}
+import server/scenarios { checkpoint, kill, move_clock, set_disk_fault, start, stored_rows, wait }
 import ./agents { Agent, accepted, forbidden, with_server }
 import ./client_lists { ClientList }
 import ./plant { Plant, plant_list }

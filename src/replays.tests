@@ -1,5 +1,5 @@
 // Copies of old datagrams, which anyone who overheard them can send.
-import server/scenarios { power_loss, set_disk_fault, start, stored_rows, write_file }
+import server/scenarios { power_loss, set_disk_fault, start, stored_rows }
 import ./agents { Agent, Message, accepted, try_again, with_server }
 import ./client_lists { ClientList }
 import ./plant { Plant }

@@ -1,7 +1,5 @@
 // Which requests the server takes, and which it refuses.
-import server/scenarios {
-  checkpoint, power_loss, set_disk_fault, start, stored_rows, wait, write_file,
-}
+import server/scenarios { checkpoint, power_loss, set_disk_fault, start, stored_rows, wait }
 import ./agents {
   Agent, accepted, forbidden, future_sequence, old_counter, try_again, unknown_subscriber,
   with_server,

@@ -1,8 +1,6 @@
 // A client's secret must not show in the log, on the disk, or in what anyone else is sent.
 import codec
-import server/scenarios {
-  checkpoint, count_writes_containing, run_command, start, wait, write_file,
-}
+import server/scenarios { checkpoint, count_writes_containing, run_command, start, wait }
 import ./agents { Agent, accepted, with_server }
 import ./client_lists { ClientList }
 
