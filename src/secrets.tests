@@ -23,10 +23,11 @@ test "whatever a subscriber's secret is, the log and the other clients get the s
       return
     }
 
+    // The log has each sender's port, so the test chooses them.
     restart_with_panel_secret(secret)
-    var sensor = Agent(100, "sensor"), pager = Agent(2, "pager")
-    var panel = Agent { ..Agent(1, "panel"), secret }
-    var forger = Agent { ..Agent(1, "forger"), secret }
+    var sensor = Agent.at(100, 9100), pager = Agent.at(2, 9102)
+    var panel = Agent { ..Agent.at(1, 9101), secret }
+    var forger = Agent { ..Agent.at(1, 9666), secret }
     forger.secret[0] ^= 1
 
     since = checkpoint()
@@ -38,11 +39,11 @@ test "whatever a subscriber's secret is, the log and the other clients get the s
     expect panel.acknowledge(2, 0b1) == agents.future_sequence
     expect panel.acknowledge(1, 0b1) == accepted and panel.notice() == (2, 0)
     expect since.log_lines() == [
-      `warn: refused a datagram reason="old_counter" client=100 from="127.0.0.1:40003"`,
-      `warn: refused a datagram reason="forbidden" client=2 from="127.0.0.1:40004"`,
+      `warn: refused a datagram reason="old_counter" client=100 from="127.0.0.1:9100"`,
+      `warn: refused a datagram reason="forbidden" client=2 from="127.0.0.1:9102"`,
       "info: sent a notice subscriber=2 sequence=0 bits=0x0000000000000000",
-      `warn: refused a datagram reason="wrong_tag" client=1 from="127.0.0.1:40006"`,
-      `warn: refused a datagram reason="future_sequence" client=1 from="127.0.0.1:40005"`,
+      `warn: refused a datagram reason="wrong_tag" client=1 from="127.0.0.1:9666"`,
+      `warn: refused a datagram reason="future_sequence" client=1 from="127.0.0.1:9101"`,
       "info: sent a notice subscriber=1 sequence=2 bits=0x0000000000000000",
     ]
   })
