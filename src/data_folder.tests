@@ -118,3 +118,15 @@ test "whatever fails in a first start, one of the two ways starts afterwards" {
     },
   )
 }
+
+test "a first start on a port that's in use fails, but has created the data" {
+  with_server(() => {
+    expect run_command("{usual} --data other --new").exit_code == 1
+    send_sigterm()
+    expect_refusal("--data other --new", "other")
+
+    expect start_command("{usual} --data other").wait_for_exit(500ms) is none
+    var sensor = Agent(100, "sensor")
+    expect sensor.post(1, 0b1) == accepted
+  })
+}

@@ -129,6 +129,20 @@ test "a notice of only masks is sent at startup, and then only after a request o
   })
 }
 
+test "a notice of only masks that can't be sent at startup is logged once, and not tried again" {
+  with_server(() => {
+    var plant = Plant()
+    expect plant.at_a.mask(1 << 5) == accepted
+
+    since = checkpoint()
+    plant_list().with_address(1, "[2001:db8::17]:9100").write()
+    start([])
+    wait(5s)
+    failure = "can't send a notice subscriber=1 sequence=1"
+    expect since.log_lines().count(line => line.contains(failure)) == 1
+  })
+}
+
 test "new equipment is told once of a mask that it inherits, even if the disk is full" {
   with_server(() => {
     var plant = Plant()

@@ -96,3 +96,26 @@ test "a lift's notice that's held up doesn't hold up the next lift" {
     })
   })
 }
+
+test "a lift and an escalation that can't be saved are each logged once, and then both made" {
+  with_server(() => {
+    var plant = Plant(), panel = Agent(1, "panel")
+    expect plant.sensor.post(1, 1 << 3) == accepted and panel.mask(1 << 5, seconds: 2) == accepted
+    expect plant.sensor.post(1, 1 << 5) == accepted
+    plant.wait_until(1s)
+    set_disk_fault(:full)
+    plant.wait_until(5800ms)
+    notices = plant.at_a.notices_waiting()
+    expect notices.last() == [2, 1 << 3, 1 << 5] and notices.all(notice => notice[0] <= 2)
+    plant.wait_until(6s)
+    expect plant.at_s.notice() is none
+
+    set_disk_fault(:ok)
+    expect plant.new_notice(plant.at_a, after: 2, from: 6s, by: 7s) == [3, 1 << 3 | 1 << 5, 0]
+    expect plant.notice_at_s(from: 6s, by: 7s) == [1, 1 << 4, 0]
+    expect plant.new_notice(plant.at_s, after: 1, from: 9s, by: 11s) == [2, 1 << 4, 0]
+    for failure in ["can't save lifts", "can't save escalations or waits"] {
+      expect plant.began.log_lines().count(line => line.contains(failure)) == 1
+    }
+  })
+}

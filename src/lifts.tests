@@ -229,3 +229,17 @@ test "a mask for a day lasts for all of it" {
     expect plant.new_notice(plant.at_a, after: 1, from: 3s, by: 4s) == [2, 0, 0]
   })
 }
+
+test "an escalation that its supervisor has masked is sent when that mask runs out" {
+  with_server(() => {
+    var plant = Plant(), desk = Agent(9, "desk")
+    expect desk.mask(1 << 4, seconds: 5) == accepted and plant.sensor.post(1, 1 << 3) == accepted
+    plant.wait_until(4500ms)
+    expect plant.at_s.notices_waiting() == [[1, 0, 1 << 4]]
+    expect desk.overdue(from: 0) == (1, 1 << 3)
+    expect plant.notice_at_s(from: 5s, by: 6s) == [2, 1 << 4, 0]
+
+    plant.wait_until(10s)
+    expect plant.escalations_logged().size == 1 and plant.lifts_logged().size == 1
+  })
+}

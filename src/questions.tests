@@ -1,8 +1,8 @@
 // What a supervisor is told when it asks which alarms are overdue.
 import server/scenarios { checkpoint, kill, move_clock, set_disk_fault, start, stored_rows, wait }
 import ./agents { Agent, accepted, forbidden, with_server }
-import ./client_lists { ClientList }
-import ./plant { Plant, plant_list }
+import ./client_lists { ClientList, Escalate }
+import ./plant { Plant, address_s, plant_list }
 
 with scenarios
 
@@ -138,5 +138,27 @@ test "a publisher's question is refused just as its subscription is" {
     ClientList(subscribers: [100], publishers: []).write()
     start([])
     expect sensor.reply_for(sensor.numbered(6, :subscribe)) == (agents.old_counter, 7)
+  })
+}
+
+test "the lowest and the highest id are each escalated and reported" {
+  highest: u64 = 4_294_967_295
+  with_server(() => {
+    var plant = Plant()
+    escalate = Escalate { to: 9, bit: 4, after: 3 }
+    ClientList(subscribers: [0, 9, Int(highest)], publishers: [100])
+      .with_address(9, address_s)
+      .with_escalate(0, escalate)
+      .with_escalate(Int(highest), escalate)
+      .write()
+    start([])
+    expect plant.sensor.post(0, 1) == accepted and plant.sensor.post(highest, 1 << 63) == accepted
+    plant.wait_until(5s)
+    expect plant.at_s.notices_waiting().last() == [2, 1 << 4, 0]
+
+    desk = Agent(9, "desk")
+    expect desk.overdue(from: 0) == (0, 1)
+    for from in [1, highest] { expect desk.overdue(from) == (highest, 1 << 63) }
+    expect desk.overdue(from: highest + 1) == (0, 0)
   })
 }

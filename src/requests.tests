@@ -5,6 +5,7 @@ import ./agents {
   with_server,
 }
 import ./client_lists { ClientList }
+import ./plant { Plant }
 
 with scenarios
 
@@ -239,5 +240,19 @@ test "a post to an unlisted subscriber doesn't hold up an earlier one that it ov
     overtaken = sensor.request(:post(1, 0b1))
     expect sensor.post(3, 0b1) == unknown_subscriber
     expect sensor.send(overtaken) == accepted
+  })
+}
+
+test "requests that name no bits are accepted, and change no notice, wait or limit" {
+  with_server(() => {
+    var plant = Plant(), panel = Agent(1, "panel")
+    expect plant.sensor.post(1, 1 << 3) == accepted
+    expect plant.sensor.post(1, 0) == accepted and panel.acknowledge(1, 0) == accepted
+    expect panel.mask(0, seconds: 1) == accepted and panel.unmask(0) == accepted
+    expect plant.notice_at_s(from: 3s, by: 4s) == [1, 1 << 4, 0]
+
+    plant.wait_until(5s)
+    expect plant.at_a.notices_waiting().all(notice => notice == [1, 1 << 3, 0])
+    expect plant.lifts_logged().is_empty()
   })
 }
