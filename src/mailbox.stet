@@ -19,7 +19,6 @@ pub type Action =
   | acknowledge(Sequence, Bits)
   | mask(Bits, TimeLimit?)
   | unmask(Bits)
-  | ask(lowest: u64)
 
 pub type Mailbox {
   pub readonly sequence: Sequence = 0,
@@ -50,13 +49,13 @@ pub fn Mailbox.notice(self) -> Notice {
 // come.
 pub fn Mailbox.perform(edit self, action: Action) -> Bool {
   claim result == not (action is :acknowledge(quoted, _) and quoted > old @sequence)
-  claim if action is :subscribe | :ask(_) or not result { self == old self }
+  claim if action is :subscribe or not result { self == old self }
 
   // Only a mask or an unmask changes what's masked, and it changes just the bits that it names.
   claim @masked == match action {
     :mask(bits, _) => old @masked | bits
     :unmask(bits) => old @masked & ~bits
-    :subscribe | :ask(_) | :post(_) | :acknowledge(_, _) => old @masked
+    :subscribe | :post(_) | :acknowledge(_, _) => old @masked
   }
 
   // Only a post raises a bit, and only an acknowledgement clears one, which is never a masked one.
@@ -65,7 +64,7 @@ pub fn Mailbox.perform(edit self, action: Action) -> Bool {
     :post(bits) => @pending == old @pending | bits
     :acknowledge(_, bits) =>
       @pending & ~(old @pending) == 0 and old @pending & ~@pending & ~bits == 0
-    :subscribe | :ask(_) | :mask(_, _) | :unmask(_) => @pending == old @pending
+    :subscribe | :mask(_, _) | :unmask(_) => @pending == old @pending
   }
 
   claim if action is :acknowledge(quoted, bits) and quoted == old @sequence {
@@ -87,7 +86,7 @@ pub fn Mailbox.perform(edit self, action: Action) -> Bool {
   }
 
   match action {
-    :subscribe | :ask(_) => {}
+    :subscribe => {}
     :post(bits) => @post(bits)
     :mask(bits, _) => @mask(bits)
     :unmask(bits) => @unmask(bits)

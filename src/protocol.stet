@@ -22,16 +22,19 @@ table Kind    | code: u8 {
   report      | 131
 }
 
+// A request is either for an action on a mailbox, or a question about which alarms are overdue.
+pub type Purpose = action(Action) | question(lowest: u64)
+
 // A request whose tag matched. Only this module can make one.
 pub type Request {
   pub readonly sender: Client,
   pub readonly counter: u64,          // any number, in a question
-  pub readonly subscriber: ClientId,  // whose mailbox the action is for
-  pub readonly action: Action,
+  pub readonly subscriber: ClientId,  // whose mailbox an action is for
+  pub readonly purpose: Purpose,
   pub readonly tag: u64,
 }
   // Only a post can be about someone else's mailbox.
-  claim @action is :post(_) or @subscriber == @sender.id
+  claim @purpose is :action(:post(_)) or @subscriber == @sender.id
 
 // Why a datagram gets no reply.
 pub type Dropped = malformed | unknown_client(ClientId) | wrong_tag(ClientId)
@@ -61,18 +64,18 @@ fn time_limit(seconds: u64) -> TimeLimit? {
 }
 
 // The README's table of requests. It says what these bytes ask for, if they're well formed.
-spec fn action_in(bytes: [u8]) -> Action? {
+spec fn purpose_in(bytes: [u8]) -> Purpose? {
   if bytes.size != 38 or bytes[0] != 1 { return none }
   second = try bytes.be64(14)
   third = try bytes.be64(22)
   match bytes[1] {
-    1 if second == 0 and third == 0 => :subscribe
-    2 if second < 1 << 32 => :post(third)
-    3 => :acknowledge(second, third)
-    4 if second == 0 => :mask(third, none)
-    4 if second <= 86_400 => :mask(third, Duration.from_seconds(Int(second)))
-    5 if second == 0 => :unmask(third)
-    6 if third == 0 => :ask(second)
+    1 if second == 0 and third == 0 => :action(:subscribe)
+    2 if second < 1 << 32 => :action(:post(third))
+    3 => :action(:acknowledge(second, third))
+    4 if second == 0 => :action(:mask(third, none))
+    4 if second <= 86_400 => :action(:mask(third, Duration.from_seconds(Int(second))))
+    5 if second == 0 => :action(:unmask(third))
+    6 if third == 0 => :question(second)
     else => none
   }
 }
@@ -88,15 +91,15 @@ pub fn parse_request(clients: Clients, bytes: [u8]) -> Request fails Dropped {
 
   // Each of its fields is what the datagram says.
   claim if succeeds {
-    action_in(bytes) == result.action
+    purpose_in(bytes) == result.purpose
       and bytes.be32(2) == result.sender.id
       and bytes.be64(6) == result.counter
       and bytes.be64(30) == result.tag
-      and (result.action is not :post(_) or bytes.be64(14) == u64(result.subscriber))
+      and (result.purpose is not :action(:post(_)) or bytes.be64(14) == u64(result.subscriber))
   }
 
   // Every well-formed request that has its client's tag is taken.
-  claim if action_in(bytes) is not none
+  claim if purpose_in(bytes) is not none
       and bytes.be32(2) is some(id)
       and clients.get(id) is some(client)
       and bytes.be64(30) == client.tag(bytes[..30]) {
@@ -110,20 +113,20 @@ pub fn parse_request(clients: Clients, bytes: [u8]) -> Request fails Dropped {
   if tag != sender.tag(bytes[..body_size]) { fail :wrong_tag(client) }
 
   [counter, subject, bits] = words
-  action: Action = match kind {
-    :subscribe if subject == 0 and bits == 0 => :subscribe
-    :post => :post(bits)
-    :acknowledge => :acknowledge(subject, bits)
-    :mask if subject == 0 => :mask(bits, none)
-    :mask => :mask(bits, time_limit(subject) else fail :malformed)
-    :unmask if subject == 0 => :unmask(bits)
-    :question if bits == 0 => :ask(subject)
+  purpose: Purpose = match kind {
+    :subscribe if subject == 0 and bits == 0 => :action(:subscribe)
+    :post => :action(:post(bits))
+    :acknowledge => :action(:acknowledge(subject, bits))
+    :mask if subject == 0 => :action(:mask(bits, none))
+    :mask => :action(:mask(bits, time_limit(subject) else fail :malformed))
+    :unmask if subject == 0 => :action(:unmask(bits))
+    :question if bits == 0 => :question(subject)
     :subscribe | :unmask | :question | :reply | :notice | :report => fail :malformed
   }
 
   // A post names its subscriber. Every other request is about the sender's own mailbox.
-  subscriber = if action is :post(_) { ClientId.of(subject) else fail :malformed } else { client }
-  Request { sender, counter, subscriber, action, tag }
+  subscriber = if kind is :post { ClientId.of(subject) else fail :malformed } else { client }
+  Request { sender, counter, subscriber, purpose, tag }
 }
 
 // True if the bytes are a whole datagram from the server, with the tag of the client that it's for.

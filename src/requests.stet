@@ -92,20 +92,20 @@ fn handle(socket: net.Socket, clients: Clients, received: Received) {
 
   // A mask is confirmed only when no notice that shows its bits is still being sent.
   claim before reply(_, _, refusal) {
-    if refusal is none and received.request.action is :mask(bits, _) {
+    if refusal is none and received.request.purpose is :action(:mask(bits, _)) {
       deliveries.wait_for_sends(received.request.subscriber, bits) returned true
     }
   }
 
   // A subscriber's question is answered where it came from, and nothing else is done about it.
   spec is_question =
-    received.request.action is :ask(_) and received.request.sender.role is :subscriber
+    received.request.purpose is :question(_) and received.request.sender.role is :subscriber
   claim (questions.answer called) == is_question
   claim before questions.answer(_, peer, listed, question, lowest) {
     peer == received.peer
       and identical(listed, clients)
       and question == received.request
-      and question.action == :ask(lowest)
+      and question.purpose == :question(lowest)
   }
 
   claim if is_question {
@@ -120,7 +120,7 @@ fn handle(socket: net.Socket, clients: Clients, received: Received) {
   }
 
   Received { request, peer } = received
-  if request.action is :ask(lowest) and request.sender.role is :subscriber {
+  if request.purpose is :question(lowest) and request.sender.role is :subscriber {
     return questions.answer(socket, peer, clients, request, lowest)
   }
 
@@ -134,7 +134,8 @@ fn handle(socket: net.Socket, clients: Clients, received: Received) {
   }
 
   // A notice from before the mask may still be waiting for the socket, and has to leave first.
-  if request.action is :mask(bits, _) and not deliveries.wait_for_sends(subscriber.id, bits) {
+  if request.purpose is :action(:mask(bits, _))
+      and not deliveries.wait_for_sends(subscriber.id, bits) {
     return
   }
 
@@ -145,9 +146,12 @@ fn handle(socket: net.Socket, clients: Clients, received: Received) {
 // Returns the request's subscriber, once the change is on disk.
 fn carry_out(clients: Clients, request: Request) -> Client fails Refusal {
   // Only a publisher may post, only to a listed subscriber, and it may do nothing else.
-  spec is_allowed = (request.sender.role is :publisher) == (request.action is :post(_))
+  spec is_allowed = request.purpose is :action(asked)
+    and (request.sender.role is :publisher) == (asked is :post(_))
     and clients.get(request.subscriber)?.role == Role.subscriber
-  claim before State.apply(_, applied, _) { is_allowed and applied == request }
+  claim before State.apply(_, applied, performed, _) {
+    is_allowed and applied == request and request.purpose == :action(performed)
+  }
 
   // An allowed request always reaches the store, and succeeds only if that accepts and saves it.
   claim if is_allowed { saved_state.Database.change called }
@@ -168,7 +172,9 @@ fn carry_out(clients: Clients, request: Request) -> Client fails Refusal {
   // The only number in a refusal is the one that `apply` gave, which is the sender's own counter.
   claim if fails :old_counter(latest) { State.apply returned some(Refusal.old_counter(latest)) }
 
-  needed_role: Role = if request.action is :post(_) { :publisher } else { :subscriber }
+  // A subscriber's question never comes here, and a publisher may not ask one.
+  :action(action) = request.purpose else fail turn_down(request, :forbidden)
+  needed_role: Role = if action is :post(_) { :publisher } else { :subscriber }
   if request.sender.role != needed_role { fail turn_down(request, :forbidden) }
   subscriber =
     clients.subscriber(request.subscriber) else fail turn_down(request, :unknown_subscriber)
@@ -177,7 +183,7 @@ fn carry_out(clients: Clients, request: Request) -> Client fails Refusal {
   // little.
   refusal = database.change(
     rules.no_caller(),
-    (state, _) => state.apply(request, Clock.now()),
+    (state, _) => state.apply(request, action, Clock.now()),
   ) catch e {
     refusals.log_unsaved(e)
     fail :try_again

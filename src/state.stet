@@ -179,7 +179,7 @@ fn State.perform(edit self, subscriber: ClientId, action: Action, now: Moment) -
       @set_limit(subscriber, bits & ~masked_for_longer, end)
     }
     :mask(bits, none) | :unmask(bits) => @set_limit(subscriber, bits, none)
-    :subscribe | :post(_) | :acknowledge(_, _) | :ask(_) => {}
+    :subscribe | :post(_) | :acknowledge(_, _) => {}
   }
 
   was_accepted
@@ -321,13 +321,13 @@ spec fn State.is_new(self, request: Request) -> Bool {
   request.counter > latest.counter
 }
 
-spec fn acknowledged_bits(request: Request) -> u64 {
-  if request.action is :acknowledge(_, bits) { bits } else { 0 }
+spec fn acknowledged_bits(action: Action) -> u64 {
+  if action is :acknowledge(_, bits) { bits } else { 0 }
 }
 
 // Returns none if the request is accepted. So is a repeat of the sender's latest request, since its
 // first reply may have been lost, but that isn't carried out again.
-pub fn State.apply(edit self, request: Request, now: Moment) -> Refusal? {
+pub fn State.apply(edit self, request: Request, action: Action, now: Moment) -> Refusal? {
   spec was = (old self).mailbox(request.subscriber)
   spec is_new = (old self).is_new(request)
 
@@ -340,8 +340,8 @@ pub fn State.apply(edit self, request: Request, now: Moment) -> Refusal? {
 
   // A new request does to the saved mailbox just what `perform` does, and is refused only if it
   // quotes a sequence that's still to come.
-  spec is_early = request.action is :acknowledge(quoted, _) and quoted > was.sequence
-  claim if is_new { @mailbox(request.subscriber) == was.after(request.action) }
+  spec is_early = action is :acknowledge(quoted, _) and quoted > was.sequence
+  claim if is_new { @mailbox(request.subscriber) == was.after(action) }
   claim if is_new {
     if is_early { result is some(:future_sequence) } else { result is none }
   }
@@ -378,11 +378,11 @@ pub fn State.apply(edit self, request: Request, now: Moment) -> Refusal? {
   }
 
   // A new post is kept, and only an acknowledgement that names a bit takes it away.
-  claim if is_new and request.action is :post(bits) {
+  claim if is_new and action is :post(bits) {
     result is none and @mailbox(request.subscriber).pending & bits == bits
   }
 
-  claim was.pending & ~@mailbox(request.subscriber).pending & ~acknowledged_bits(request) == 0
+  claim was.pending & ~@mailbox(request.subscriber).pending & ~acknowledged_bits(action) == 0
 
   // It never takes away one that's masked.
   claim was.pending & was.masked & ~@mailbox(request.subscriber).pending == 0
@@ -399,7 +399,7 @@ pub fn State.apply(edit self, request: Request, now: Moment) -> Refusal? {
   claim every k in 0..64 {
     every time: Moment {
       was_covered = (old self).covers(request.subscriber, k, time)
-      @covers(request.subscriber, k, time) == match request.action {
+      @covers(request.subscriber, k, time) == match action {
         :mask(bits, limit) if is_new and has_bit(bits, k) => was_covered
           or if limit is some(length) { time < now + length } else { true }
         :unmask(bits) if is_new and has_bit(bits, k) => false
@@ -411,7 +411,7 @@ pub fn State.apply(edit self, request: Request, now: Moment) -> Refusal? {
   // A new unmask, or a new mask without a limit, takes its bits' limits away. Only those and a new
   // mask with a limit change any.
   spec limits = (old self).limits_of(request.subscriber)
-  claim match request.action {
+  claim match action {
     :mask(_, some(_)) if is_new => true  // The claim above says when each bit then runs out.
     :mask(bits, none) | :unmask(bits) if is_new =>
       @limits_of(request.subscriber).replaces(limits, bits, none)
@@ -420,7 +420,7 @@ pub fn State.apply(edit self, request: Request, now: Moment) -> Refusal? {
 
   claim @keeps_other_limits(old self, request.subscriber)
 
-  Request { counter, tag, subscriber, action, .. } = request
+  Request { counter, tag, subscriber, .. } = request
   key = counter_key(request)
   if @latest_requests.get(key) is some(latest) and counter <= latest.counter {
     is_repeat = latest == LatestRequest { counter, tag, was_accepted: true }

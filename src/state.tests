@@ -24,9 +24,17 @@ fn request(sender: u8, counter: u64, message: Message) -> Request {
   protocol.parse_request(clients.load("clients.json"), agent.numbered(counter, message))
 }
 
+fn State.carry_out(edit self, request: Request, now: Moment) -> Refusal? {
+  :action(action) = request.purpose else panic("these tests ask no questions")
+  @apply(request, action, now)
+}
+
 // Returns false if the request was refused, or may not have been saved.
 fn submit(request: Request) -> Bool {
-  refusal = database.change(rules.no_caller(), (state, _) => state.apply(request, noon)) catch _ {
+  refusal = database.change(
+    rules.no_caller(),
+    (state, _) => state.carry_out(request, noon),
+  ) catch _ {
     return false
   }
 
@@ -38,7 +46,8 @@ fn are_kept(posts: [Request]) -> Bool {
   state = database.state()
   posts.all(post => {
     is_saved = state.latest_requests.get(counter_key(post))?.counter == post.counter
-    not is_saved or (post.action is :post(bits) and state.mailbox(1).pending & bits == bits)
+    not is_saved
+      or (post.purpose is :action(:post(bits)) and state.mailbox(1).pending & bits == bits)
   })
 }
 
@@ -80,7 +89,7 @@ test "at every step, acknowledgements of an old sequence leave the newer bits pe
 
 test "the store refuses a change that would let a sequence be used again" {
   var before = State {}
-  expect before.apply(request(sender: 100, counter: 1, :post(1, 0b1)), noon) is none
+  expect before.carry_out(request(sender: 100, counter: 1, :post(1, 0b1)), noon) is none
 
   var after = copy before, tx = fake_tx("", Moment.epoch())
   if each(true, false) { after.mailboxes.remove(1) } else { after.mailboxes.put(1, Mailbox()) }
@@ -90,8 +99,8 @@ test "the store refuses a change that would let a sequence be used again" {
 
 test "the store refuses a change that would clear a masked bit" {
   var before = State {}
-  expect before.apply(request(sender: 100, counter: 1, :post(1, 0b1)), noon) is none
-  expect before.apply(request(sender: 1, counter: 1, :mask(0b1)), noon) is none
+  expect before.carry_out(request(sender: 100, counter: 1, :post(1, 0b1)), noon) is none
+  expect before.carry_out(request(sender: 1, counter: 1, :mask(0b1)), noon) is none
 
   // No one request both unmasks a bit and clears it.
   var after = copy before, tx = fake_tx("", Moment.epoch())
@@ -103,7 +112,7 @@ test "the store refuses a change that would clear a masked bit" {
 test "the store refuses a change that would let a request be replayed" {
   post = request(sender: 100, counter: 2, :post(1, 0b1))
   var before = State {}
-  expect before.apply(post, noon) is none
+  expect before.carry_out(post, noon) is none
 
   var after = copy before, tx = fake_tx("", Moment.epoch())
   if each(true, false) {
@@ -122,7 +131,7 @@ test "the store refuses a change that would let a request be replayed" {
 
 test "refusals can start only so many counters for one sender, and that stops nothing else" {
   var state = State {}
-  expect state.apply(request(sender: 100, counter: 1, :post(1, 0b1)), noon) is none
+  expect state.carry_out(request(sender: 100, counter: 1, :post(1, 0b1)), noon) is none
   for id in 0..max_counters_from_refusals {
     expect state.refuse(request(sender: 100, counter: 1, :post(u64(1000 + id), 0b1)))
   }
@@ -133,7 +142,7 @@ test "refusals can start only so many counters for one sender, and that stops no
 
   // It can still be refused where it has a counter, and accepted where it has none.
   expect state.refuse(request(sender: 100, counter: 3, :post(each(1, 1000), 0b1)))
-  expect state.apply(request(sender: 100, counter: 4, :post(2, 0b1)), noon) is none
+  expect state.carry_out(request(sender: 100, counter: 4, :post(2, 0b1)), noon) is none
   expect state.refuse(request(sender: 101, counter: 1, :post(999, 0b1)))
 }
 
@@ -143,13 +152,13 @@ fn State.overdue_at(self, subscriber: ClientId, now: Moment) -> u64 {
 
 test "a wait isn't restarted by another post, a stale acknowledgement or an idle unmask" {
   var state = State {}
-  expect state.apply(request(sender: 100, counter: 1, :post(1, 0b1)), noon) is none
+  expect state.carry_out(request(sender: 100, counter: 1, :post(1, 0b1)), noon) is none
   for later in [
     request(sender: 100, counter: 2, :post(1, 0b11)),
     request(sender: 1, counter: 1, :acknowledge(1, 1)),
     request(sender: 1, counter: 2, :unmask(1)),
   ] {
-    expect state.apply(later, noon + 2s) is none
+    expect state.carry_out(later, noon + 2s) is none
   }
 
   expect state.overdue_at(1, noon + 3s) == 0b01 and state.overdue_at(1, noon + 5s) == 0b11
@@ -159,10 +168,10 @@ test "a masked alarm starts to wait when it's unmasked" {
   var state = State {}
   post = request(sender: 100, counter: 1, :post(1, 0b1))
   mask = request(sender: 1, counter: 1, :mask(0b1))
-  for first in each([post, mask], [mask, post]) { expect state.apply(first, noon) is none }
+  for first in each([post, mask], [mask, post]) { expect state.carry_out(first, noon) is none }
   expect state.overdue_at(1, noon + 1h) == 0
 
-  expect state.apply(request(sender: 1, counter: 2, :unmask(0b1)), noon + 1h) is none
+  expect state.carry_out(request(sender: 1, counter: 2, :unmask(0b1)), noon + 1h) is none
   expect state.overdue_at(1, noon + 1h + 2s) == 0 and state.overdue_at(1, noon + 1h + 3s) == 0b1
 }
 
@@ -171,7 +180,7 @@ test "the store refuses a change that would let a wait be escalated again" {
   Fs.files["clients.json"] = ClientList().with_escalate(1, escalate).bytes()
   subscriber = clients.load("clients.json").get(1) else panic("it's listed")
   var before = State {}
-  expect before.apply(request(sender: 100, counter: 1, :post(1, 0b1)), noon) is none
+  expect before.carry_out(request(sender: 100, counter: 1, :post(1, 0b1)), noon) is none
   expect before.escalate(subscriber, noon + 2s) is none
   expect before.escalate(subscriber, noon + 3s) is not none
 
@@ -184,21 +193,21 @@ test "the store refuses a change that would let a wait be escalated again" {
 test "a mask's time counts from its first copy, and only a mask or an unmask changes its limit" {
   var state = State {}
   mask = request(sender: 1, counter: 1, :mask_for(0b111, seconds: 3))
-  expect state.apply(mask, noon) is none
+  expect state.carry_out(mask, noon) is none
   for later in [
     mask,
     request(sender: 100, counter: 1, :post(1, 0b111)),
     request(sender: 1, counter: 2, :acknowledge(1, 0b111)),
   ] {
-    expect state.apply(later, noon + 1s) is none
+    expect state.carry_out(later, noon + 1s) is none
   }
 
   expect state.limits_of(1).run_out(noon + 3s - 1us) == 0
   expect state.limits_of(1).run_out(noon + 3s) == 0b111
 
-  expect state.apply(request(sender: 1, counter: 3, :unmask(0b001)), noon + 2s) is none
+  expect state.carry_out(request(sender: 1, counter: 3, :unmask(0b001)), noon + 2s) is none
   expect state.limits_of(1).run_out(noon + 3s) == 0b110
-  expect state.apply(request(sender: 1, counter: 4, :mask(0b110)), noon + 2s) is none
+  expect state.carry_out(request(sender: 1, counter: 4, :mask(0b110)), noon + 2s) is none
   expect state.time_limits.size() == 0
 }
 
@@ -210,8 +219,9 @@ test "the later end wins in a tie, after the clock was set back, and before a la
     (noon, 86_400, noon + 24h),
   )
   var state = State {}
-  expect state.apply(request(sender: 1, counter: 1, :mask_for(1 << 63, seconds: 3)), noon) is none
-  expect state.apply(request(sender: 1, counter: 2, :mask_for(1 << 63, seconds)), made) is none
+  expect state.carry_out(request(sender: 1, counter: 1, :mask_for(1 << 63, seconds: 3)), noon)
+    is none
+  expect state.carry_out(request(sender: 1, counter: 2, :mask_for(1 << 63, seconds)), made) is none
   expect state.lift(1, end - 1us) == 0
   expect state.lift(1, end) == 1 << 63
   expect state.time_limits.size() == 0
