@@ -73,11 +73,15 @@ fn State.perform(edit self, subscriber: ClientId, action: Action, now: Moment) -
 
   match action {
     :mask(bits, some(limit)) => {
-      end = now + limit
-      masked_for_longer = before.masked & ~@limits_of(subscriber).run_out(end)
-      @set_limit(subscriber, bits & ~masked_for_longer, end)
+      var limits = @limits_of(subscriber)
+      limits.add_mask(bits, end: now + limit, already_masked: before.masked)
+      @save_limits(subscriber, limits)
     }
-    :mask(bits, none) | :unmask(bits) => @set_limit(subscriber, bits, none)
+    :mask(bits, none) | :unmask(bits) => {
+      var limits = @limits_of(subscriber)
+      limits.remove(bits)
+      @save_limits(subscriber, limits)
+    }
     :subscribe | :post(_) | :acknowledge(_, _) => {}
   }
 

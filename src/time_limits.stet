@@ -27,8 +27,18 @@ pub spec fn TimeLimits.replaces(self, earlier: TimeLimits, bits: Bits, end: Mome
   }
 }
 
+// Gives these bits a mask that runs out at `end`. A bit stays masked while any of its masks lasts,
+// so one that's already masked until later, or with no limit, keeps what it has.
+pub fn TimeLimits.add_mask(edit self, bits: Bits, end: Moment, already_masked: Bits) {
+  masked_for_longer = already_masked & ~@run_out(end)
+  @set(bits & ~masked_for_longer, end)
+}
+
+// Leaves these bits with no limit, as when they're unmasked, or masked for good.
+pub fn TimeLimits.remove(edit self, bits: Bits) { @set(bits, none) }
+
 // Makes these bits run out at that time, or never if it's none, whatever limits they had.
-pub fn TimeLimits.set(edit self, bits: Bits, time: Moment?) {
+fn TimeLimits.set(edit self, bits: Bits, time: Moment?) {
   claim @replaces(old self, bits, time)
 
   for edit end in @ends { end.bits &= ~bits }

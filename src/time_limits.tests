@@ -9,7 +9,18 @@ test "each bit runs out at the moment that its own mask ends" {
   expect limits.run_out(at(3)) == 0b001 and limits.run_out(at(1_000_000)) == 0b011
 }
 
-test "a bit's latest limit replaces its earlier one, and the other bits keep theirs" {
+test "a new mask can lengthen a bit's time and never shortens it, even if it had no limit" {
+  (end, by_two, by_five, by_nine): (Moment, Bits, Bits, Bits) =
+    each((at(2), 0b100, 0b101, 0b101), (at(5), 0, 0b101, 0b101), (at(9), 0, 0, 0b101))
+
+  // The lowest bit is masked until 5, the next has no limit, and the third isn't masked.
+  var limits = TimeLimits()
+  limits.add_mask(0b001, at(5), already_masked: 0b010)
+  limits.add_mask(0b111, end, already_masked: 0b011)
+  expect [2, 5, 9].map(second => limits.run_out(at(second))) == [by_two, by_five, by_nine]
+}
+
+test "`set` changes the ends of just the bits that it's given" {
   (time, by_two, by_five, by_nine): (Moment?, Bits, Bits, Bits) =
     each((at(2), 0b01, 0b11, 0b11), (at(9), 0, 0b10, 0b11), (none, 0, 0b10, 0b10))
   var limits = TimeLimits()

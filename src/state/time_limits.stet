@@ -22,15 +22,12 @@ spec fn State.keeps_other_limits(self, earlier: State, subscriber: ClientId) -> 
   every id: ClientId { id == subscriber or @limits_of(id) == earlier.limits_of(id) }
 }
 
-fn State.set_limit(edit self, subscriber: ClientId, bits: Bits, end: Moment?) {
-  claim @limits_of(subscriber).replaces((old self).limits_of(subscriber), bits, end)
+fn State.save_limits(edit self, subscriber: ClientId, take limits: TimeLimits) {
+  claim @limits_of(subscriber) == old limits
   claim @keeps_other_limits(old self, subscriber)
   claim identical(self, State { ..old self, time_limits: @time_limits })
 
-  before = @limits_of(subscriber)
-  var limits = copy before
-  limits.set(bits, end)
-  if limits == before { return }
+  if limits == @limits_of(subscriber) { return }
   if limits == TimeLimits() {
     @time_limits.remove(subscriber)
   } else {
