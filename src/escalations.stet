@@ -19,7 +19,7 @@ pub fn keep_escalating(socket: net.Socket, clients: Clients) {
 }
 
 // Returns the supervisor if it was posted to. The schedule only proposes. What's overdue is decided
-// in the change, which also marks it.
+// in the change, which also records that it was escalated.
 fn save_and_log(clients: Clients, due: Due) -> ClientId? {
   claim before State.escalate(_, subscriber, _) { clients.get(due.id) == subscriber }
 
@@ -30,8 +30,9 @@ fn save_and_log(clients: Clients, due: Due) -> ClientId? {
     // Waits are rewound for an id that isn't listed too.
     made = state.escalate(try clients.get(due.id), Clock.now())
 
-    // The store's rule about marks is only proved reliably if it's stated for both edits together.
-    prove every id: ClientId { state.keeps_marks(before, id) }
+    // The store's rule about escalated waits is only proved reliably if it's stated for both edits
+    // together.
+    prove every id: ClientId { state.keeps_escalated(before, id) }
     made
   })
 

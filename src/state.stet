@@ -46,8 +46,8 @@ pub fn State.subscribers(self) -> List<ClientId> { @mailboxes.all().keys() }
 
 // Performs the action on the subscriber's mailbox, and has its waits and time limits match.
 fn State.perform(edit self, subscriber: ClientId, action: Action, now: Moment) -> Bool {
-  claim every id: ClientId { @keeps_marks(old self, id) } by {
-    marks_are_kept(
+  claim every id: ClientId { @keeps_escalated(old self, id) } by {
+    escalated_bits_are_kept(
       (old self).waits_of(id).escalated,
       @waits_of(id).escalated,
       (old self).shown(id),

@@ -10,7 +10,12 @@ const long_ago = Moment.from_seconds(-500_000_000_000)
 data Start { bits: Bits, sequence: Sequence, at: Moment }
 
 // A shown bit that's in no start was saved before waits were kept, and has waited since long ago.
-pub type Waits { starts: List<Start> = [], pub readonly escalated: Bits = 0 }
+pub type Waits {
+  starts: List<Start> = [],
+
+  // The bits whose present waits have been escalated. Each stays here until its wait ends.
+  pub readonly escalated: Bits = 0,
+}
 
 pub Waits is store.Row
 

@@ -73,7 +73,7 @@ pub fn State.apply(edit self, request: Request, action: Action, now: Moment) -> 
     id == request.subscriber or @waits_of(id) == (old self).waits_of(id)
   }
 
-  claim every id: ClientId { @keeps_marks(old self, id) }
+  claim every id: ClientId { @keeps_escalated(old self, id) }
 
   // A bit is covered while any of its masks lasts. Only an unmask that names it cuts that short.
   claim every k in 0..64 {

@@ -29,12 +29,12 @@ pub State is saved_state.Stored {
     proved require kept_counters_rise
 
     // If this were forgotten while its alarm still waited, the alarm would be escalated again.
-    marks_stay = after.waits.all_changes(before.waits, (id, earlier, later) => {
+    stay_escalated = after.waits.all_changes(before.waits, (id, earlier, later) => {
       forgotten = (earlier?.escalated else 0) & ~(later?.escalated else 0)
       forgotten == 0 or forgotten & before.shown(id) & after.shown(id) == 0
     })
 
-    kept_marks_stay = tx.keeps_rule("a wait stays escalated until it ends", marks_stay)
-    proved require kept_marks_stay
+    kept_stay_escalated = tx.keeps_rule("a wait stays escalated until it ends", stay_escalated)
+    proved require kept_stay_escalated
   }
 }

@@ -68,7 +68,7 @@ pub fn State.lift(edit self, subscriber: ClientId, now: Moment) -> Bits {
   claim identical(@latest_requests, old @latest_requests)
 
   // No wait that goes on stops counting as escalated.
-  claim every id: ClientId { @keeps_marks(old self, id) }
+  claim every id: ClientId { @keeps_escalated(old self, id) }
 
   bits = @limits_of(subscriber).run_out(now)
   _ = @perform(subscriber, :unmask(bits), now)

@@ -30,12 +30,22 @@ pub fn State.rewind_like(edit self, subscriber: ClientId, rewound: Waits) {
 
 pub data Escalated { subscriber: ClientId, supervisor: ClientId, overdue: Bits }
 
-pub spec fn State.keeps_marks(self, earlier: State, id: ClientId) -> Bool {
+// True if each of this subscriber's waits that had been escalated, and that goes on, still counts
+// as escalated. This is the store's rule that no wait can be escalated twice, for one subscriber.
+pub spec fn State.keeps_escalated(self, earlier: State, id: ClientId) -> Bool {
   forgotten = (earlier.waits.row(id)?.escalated else 0) & ~(@waits.row(id)?.escalated else 0)
   forgotten & earlier.shown(id) & @shown(id) == 0
 }
 
-proof fn marks_are_kept(earlier: Bits, later: Bits, was_shown: Bits, shown: Bits, added: Bits) {
+// The arithmetic behind `keeps_escalated`. A change leaves `Waits.escalated` alone, adds to it, or
+// drops only the bits whose waits have ended, and none of those forgets a wait that goes on.
+proof fn escalated_bits_are_kept(
+  earlier: Bits,
+  later: Bits,
+  was_shown: Bits,
+  shown: Bits,
+  added: Bits,
+) {
   require later == earlier
     or later == earlier | added
     or later & shown == earlier & was_shown & shown
@@ -82,15 +92,15 @@ pub fn State.escalate(edit self, subscriber: Client, now: Moment) -> Escalated? 
   claim identical(@time_limits, old @time_limits)
 
   // No wait that goes on stops counting as escalated.
-  claim every other: ClientId { @keeps_marks(old self, other) }
+  claim every other: ClientId { @keeps_escalated(old self, other) }
 
   escalation = try subscriber.escalation
   var waits = @waits_of(subscriber.id)
   overdue = try waits.escalate(@shown(subscriber.id), escalation.after, now)
   @waits.put(subscriber.id, waits)
   _ = @perform(escalation.to, :post(1 << escalation.bit), now)
-  prove every other: ClientId { @keeps_marks(old self, other) } by {
-    marks_are_kept(
+  prove every other: ClientId { @keeps_escalated(old self, other) } by {
+    escalated_bits_are_kept(
       (old self).waits_of(other).escalated,
       @waits_of(other).escalated,
       (old self).shown(other),
