@@ -44,8 +44,21 @@ pub fn State.shown(self, subscriber: ClientId) -> Bits { @mailbox(subscriber).no
 // Every subscriber that has a saved mailbox, whether or not it's listed.
 pub fn State.subscribers(self) -> List<ClientId> { @mailboxes.all().keys() }
 
+// True if every other subscriber's mailbox, waits and time limits are as they were.
+spec fn State.keeps_other_subscribers(self, earlier: State, subscriber: ClientId) -> Bool {
+  every id: ClientId {
+    if id != subscriber {
+      @mailbox(id) == earlier.mailbox(id)
+        and @waits_of(id) == earlier.waits_of(id)
+        and @limits_of(id) == earlier.limits_of(id)
+    }
+  }
+}
+
 // Performs the action on the subscriber's mailbox, and has its waits and time limits match.
 fn State.perform(edit self, subscriber: ClientId, action: Action, now: Moment) -> Bool {
+  claim @waits_follow(old self, subscriber, now)
+  claim @limits_follow(old self, subscriber, action, now)
   claim every id: ClientId { @keeps_escalated(old self, id) } by {
     escalated_bits_are_kept(
       (old self).waits_of(id).escalated,

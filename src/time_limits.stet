@@ -27,6 +27,15 @@ pub spec fn TimeLimits.replaces(self, earlier: TimeLimits, bits: Bits, end: Mome
   }
 }
 
+// True if every bit but these runs out when it did.
+pub spec fn TimeLimits.keeps_all_but(self, earlier: TimeLimits, bits: Bits) -> Bool {
+  every k in 0..64 {
+    every time: Moment {
+      has_bit(bits, k) or @is_up(k, time) == earlier.is_up(k, time)
+    }
+  }
+}
+
 // Gives these bits a mask that runs out at `end`. A bit stays masked while any of its masks lasts,
 // so one that's already masked until later, or with no limit, keeps what it has.
 pub fn TimeLimits.add_mask(edit self, bits: Bits, end: Moment, already_masked: Bits) {
@@ -35,7 +44,11 @@ pub fn TimeLimits.add_mask(edit self, bits: Bits, end: Moment, already_masked: B
 }
 
 // Leaves these bits with no limit, as when they're unmasked, or masked for good.
-pub fn TimeLimits.remove(edit self, bits: Bits) { @set(bits, none) }
+pub fn TimeLimits.remove(edit self, bits: Bits) {
+  claim @replaces(old self, bits, none)
+
+  @set(bits, none)
+}
 
 // Makes these bits run out at that time, or never if it's none, whatever limits they had.
 fn TimeLimits.set(edit self, bits: Bits, time: Moment?) {

@@ -25,20 +25,48 @@ spec fn State.is_new(self, request: Request) -> Bool {
   request.counter > latest.counter
 }
 
+// True if the store has this request as its sender's latest about its subscriber.
+spec fn State.has_recorded(self, request: Request, was_accepted: Bool) -> Bool {
+  @latest_requests.row(counter_key(request))
+    == LatestRequest { counter: request.counter, tag: request.tag, was_accepted }
+}
+
+// A request that isn't new is confirmed only if it's the latest one again, and that was accepted.
+spec fn State.answer_to_old(self, request: Request) -> Refusal? {
+  if @has_recorded(request, was_accepted: true) { return none }
+  @latest_requests.row(counter_key(request)).map(latest => Refusal.old_counter(latest.counter))
+}
+
+// True if neither this request nor an earlier one from its sender about its subscriber is new.
+spec fn State.has_used_counters_up_to(self, request: Request) -> Bool {
+  every same_or_older: Request {
+    if same_or_older.sender == request.sender
+        and same_or_older.subscriber == request.subscriber
+        and same_or_older.counter <= request.counter {
+      not @is_new(same_or_older)
+    }
+  }
+}
+
+// True if no request has become new again, and this one has used up no counter of another
+// sender's, or for another subscriber.
+spec fn State.keeps_other_counters(self, earlier: State, request: Request) -> Bool {
+  every other: Request {
+    if other.sender.id == request.sender.id and other.subscriber == request.subscriber {
+      earlier.is_new(other) or not @is_new(other)
+    } else {
+      @is_new(other) == earlier.is_new(other)
+    }
+  }
+}
+
 // Uses up the counter of a request that the list of clients doesn't allow. Otherwise a copy of it
 // would be carried out once the list had changed. Returns false if its sender is out of room.
 pub fn State.refuse(edit self, request: Request) -> Bool {
   claim every id: ClientId { @mailbox(id) == (old self).mailbox(id) }
   claim identical(@waits, old @waits) and identical(@time_limits, old @time_limits)
   claim if result { not @is_new(request) }
-
-  // No request becomes new again, and the counters for other senders and subscribers are untouched.
-  claim every other: Request { (old self).is_new(other) or not @is_new(other) }
-  claim every other: Request {
-    if other.sender.id != request.sender.id or other.subscriber != request.subscriber {
-      @is_new(other) == (old self).is_new(other)
-    }
-  }
+  claim @keeps_other_counters(old self, request)
 
   // No copy of it will be confirmed as a repeat, unless it had been accepted before.
   claim @latest_requests.row(counter_key(request))

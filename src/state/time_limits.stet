@@ -18,13 +18,42 @@ spec fn State.covers(self, subscriber: ClientId, k: Int, time: Moment) -> Bool {
   has_bit(@mailbox(subscriber).masked, k) and not @limits_of(subscriber).is_up(k, time)
 }
 
-spec fn State.keeps_other_limits(self, earlier: State, subscriber: ClientId) -> Bool {
-  every id: ClientId { id == subscriber or @limits_of(id) == earlier.limits_of(id) }
+// True if this subscriber's masks last as they should after this action, which was performed `now`.
+spec fn State.limits_follow(
+  self,
+  earlier: State,
+  id: ClientId,
+  action: Action,
+  now: Moment,
+) -> Bool {
+  // A bit is covered while any of its masks lasts. Only an unmask that names it cuts that short.
+  covers_follow = every k in 0..64 {
+    every time: Moment {
+      was_covered = earlier.covers(id, k, time)
+      @covers(id, k, time) == match action {
+        :mask(bits, limit) if has_bit(bits, k) => was_covered
+          or if limit is some(length) { time < now + length } else { true }
+        :unmask(bits) if has_bit(bits, k) => false
+        else => was_covered
+      }
+    }
+  }
+
+  // No limit is left over to end a later mask, and a mask with a limit touches only its own bits'.
+  limits = @limits_of(id)
+  covers_follow and match action {
+    :mask(bits, none) | :unmask(bits) => limits.replaces(earlier.limits_of(id), bits, none)
+    :mask(bits, some(_)) => limits.keeps_all_but(earlier.limits_of(id), bits)
+    :subscribe | :post(_) | :acknowledge(_, _) => limits == earlier.limits_of(id)
+  }
 }
 
 fn State.save_limits(edit self, subscriber: ClientId, take limits: TimeLimits) {
   claim @limits_of(subscriber) == old limits
-  claim @keeps_other_limits(old self, subscriber)
+  claim every id: ClientId {
+    id == subscriber or @limits_of(id) == (old self).limits_of(id)
+  }
+
   claim identical(self, State { ..old self, time_limits: @time_limits })
 
   if limits == @limits_of(subscriber) { return }
@@ -59,12 +88,7 @@ pub fn State.lift(edit self, subscriber: ClientId, now: Moment) -> Bits {
   claim @mailbox(subscriber).pending == was.pending
 
   // It changes nothing of anyone else's, and no counter.
-  claim every id: ClientId {
-    id == subscriber
-      or (@mailbox(id) == (old self).mailbox(id) and @waits_of(id) == (old self).waits_of(id))
-  }
-
-  claim @keeps_other_limits(old self, subscriber)
+  claim @keeps_other_subscribers(old self, subscriber)
   claim identical(@latest_requests, old @latest_requests)
 
   // No wait that goes on stops counting as escalated.
