@@ -59,6 +59,12 @@ pub fn Clients.subscriber(self, id: ClientId) -> Client? {
   if client.role is :subscriber { client } else { none }
 }
 
+// The subscriber's escalation, if it's to this supervisor.
+pub fn Clients.escalation_between(self, subscriber: ClientId, supervisor: ClientId) -> Escalation? {
+  escalation = try @get(subscriber)?.escalation
+  if escalation.to == supervisor { escalation } else { none }
+}
+
 pub fn Clients.with_fixed_addresses(self) -> List<ClientId> {
   @by_id.filter_map((id, client) => client.fixed_address.map(_ => id))
 }

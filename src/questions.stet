@@ -44,10 +44,8 @@ fn first_overdue(clients: Clients, asker: ClientId, lowest: u64) -> Overdue? {
   saved = database.state()
   now = Clock.now()
   subscriber = try Schedule.next_overdue(saved, now, asker, try ClientId.of(lowest))
-  escalation = clients.get(subscriber)?.escalation else panic("the schedule is made from the list")
-
-  // If the asker has none left, the schedule goes on to the next supervisor's subscribers.
-  if escalation.to != asker { return none }
+  escalation = clients.escalation_between(subscriber, supervisor: asker)
+    else panic("the schedule is made from the list")
 
   shown = saved.shown(subscriber)
   bits = Schedule.waits_of(saved, subscriber).overdue(shown, escalation.after, now)

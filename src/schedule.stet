@@ -21,8 +21,8 @@ pub type Timetable {
   // How far it has read in the store's edits to waits.
   position: Int? = none,
 
-  // No wait that it has read counts from later than this.
-  latest_start: Moment = Moment.epoch(),
+  // When it last read a subscriber's waits. None that it has read counts from later than this.
+  last_read: Moment = Moment.epoch(),
 
   // The waits that count from when the clock was set back, until that's saved. The disk may be
   // full.
@@ -59,7 +59,7 @@ pub fn Timetable.due(edit self, saved: State, now: Moment, limit: Size) -> List<
   due
 }
 
-// The first subscriber that has an overdue alarm, going on from this supervisor and id.
+// The first of this supervisor's subscribers, at or above `lowest`, that has an overdue alarm.
 pub fn Timetable.next_overdue(
   edit self,
   saved: State,
@@ -69,7 +69,10 @@ pub fn Timetable.next_overdue(
 ) -> ClientId? {
   @catch_up(saved, now)
   first = @supervised.partition_point(it => (it.escalation.to, it.id) < (supervisor, lowest))
-  @supervised[try @overdue.next_passed(first, now)].id
+  found = @supervised[try @overdue.next_passed(first, now)]
+
+  // The places after this supervisor's belong to the next one.
+  if found.escalation.to == supervisor { found.id } else { none }
 }
 
 // The subscriber's saved waits, with any new starts that haven't been saved yet.
@@ -80,20 +83,28 @@ pub fn Timetable.waits_of(self, saved: State, id: ClientId) -> Waits {
 }
 
 fn Timetable.catch_up(edit self, saved: State, now: Moment) {
-  edited = if @position is some(position) and now >= @latest_start {
-    saved.waits_edited_since(position)
-  } else {
-    none
-  }
-
-  for id in edited else saved.subscribers() { @update(saved, id, now) }
+  for id in @subscribers_to_read(saved, now) { @update(saved, id, now) }
   @position = saved.waits_position()
 }
 
+// Usually that's just those whose saved waits have been edited since the last time.
+fn Timetable.subscribers_to_read(self, saved: State, now: Moment) -> List<ClientId> {
+  // Nothing has been read yet.
+  position = @position else return saved.subscribers()
+
+  // Any wait may now start in the future, and need rewinding, though it hasn't been edited.
+  was_clock_set_back = now < @last_read
+  if was_clock_set_back { return saved.subscribers() }
+
+  // The store remembers only so many edits.
+  saved.waits_edited_since(position) else saved.subscribers()
+}
+
+// Rewinds any of the subscriber's waits that start in the future, and sets its deadlines.
 fn Timetable.update(edit self, saved: State, id: ClientId, now: Moment) {
   var waits = @waits_of(saved, id)
   waits.rewind(now)
-  @latest_start = now
+  @last_read = now
   if waits == saved.waits_of(id) { _ = @rewound.swap_remove(id) } else { @rewound[id] = waits }
 
   place = @places.get(id) else return
