@@ -13,13 +13,13 @@ pub fn keep_lifting(socket: net.Socket, clients: Clients) {
     clients,
     failure_message: "can't save lifts",
     find_due: limit => database.state().with_masks_run_out(Clock.now(), limit),
-    save: subscriber => save_and_log(subscriber),
+    save: subscriber => lift(subscriber),
   )
 }
 
 // Returns the subscriber if any of its bits were lifted. What has run out is decided in the change,
 // since a request may have changed the limits meanwhile.
-fn save_and_log(subscriber: ClientId) -> ClientId? {
+fn lift(subscriber: ClientId) -> ClientId? {
   bits = database.change(rules.no_caller(), (state, _) => state.lift(subscriber, Clock.now()))
   if bits == 0 { return none }
   logging.info("lifted a mask", [("subscriber", "{subscriber}"), ("bits", "0x{bits.hex(16)}")])

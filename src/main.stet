@@ -19,12 +19,13 @@ import ./requests
 import ./schedule { Schedule, Timetable }
 import ./state { State, database }
 
-// Only a request, an escalation or a lift changes what's saved, and only a matching tag makes a
-// request.
+// Only a request, an escalation, a rewound wait or a lift changes what's saved, and only a matching
+// tag makes a request.
 claim never uses saved_state.Database.change except [
   requests.carry_out,
-  escalations.save_and_log,
-  lifts.save_and_log,
+  escalations.escalate,
+  escalations.save_rewound,
+  lifts.lift,
 ]
 
 // The server sends only replies, reports and notices, and the function for each has its own claims.
@@ -42,10 +43,10 @@ claim never uses questions.answer except [requests.handle]
 claim never uses Routes.note_request except [requests.handle]
 
 // Only the function that saves escalations makes one, and its claim says for whom.
-claim never uses State.escalate except [escalations.save_and_log]
+claim never uses State.escalate except [escalations.escalate]
 
 // Only the function that saves lifts makes one.
-claim never uses State.lift except [lifts.save_and_log]
+claim never uses State.lift except [lifts.lift]
 
 // A notice counts as sent only when it's being sent, or if it's empty at startup.
 claim never uses Routes.add_fixed except [deliveries.add_fixed_routes]

@@ -5,7 +5,7 @@ import ./deadlines { Deadlines }
 import ./state { State }
 import ./waits { Waits }
 
-pub shared port Schedule = Timetable { due, next_overdue, waits_of }
+pub shared port Schedule = Timetable { jobs_due, next_overdue, waits_of }
 
 data Supervised { id: ClientId, escalation: Escalation }
 
@@ -24,13 +24,15 @@ pub type Timetable {
   // When it last read a subscriber's waits. None that it has read counts from later than this.
   last_read: Moment = Moment.epoch(),
 
-  // The waits that count from when the clock was set back, until that's saved. The disk may be
-  // full.
+  // A wait is rewound when the clock is set back to before its start, so that it counts from then.
+  // Its new start is kept here until it's saved, since the disk may be full.
   rewound: Map<ClientId, Waits> = Map(),
 }
 
-// A subscriber that has rewound waits to save, or an overdue alarm that hasn't been escalated.
-pub data Due { id: ClientId, rewound: Waits? }
+pub type Job =
+  // The alarm may be overdue only by a start that isn't saved yet, so this carries any such starts.
+  | escalate(ClientId, unsaved: Waits?)
+  | save_rewound(ClientId, Waits)
 
 pub fn Timetable.new(clients: Clients) -> Timetable {
   var supervised = clients.escalations().map(((id, escalation)) => Supervised { id, escalation })
@@ -41,19 +43,19 @@ pub fn Timetable.new(clients: Clients) -> Timetable {
   Timetable { supervised, places, overdue: unset, unescalated: unset }
 }
 
-// Returns at most `limit` subscribers, of which those to escalate come first.
-pub fn Timetable.due(edit self, saved: State, now: Moment, limit: Size) -> List<Due> {
+// Returns at most `limit` jobs. Escalations come first, since somebody is waiting for those.
+pub fn Timetable.jobs_due(edit self, saved: State, now: Moment, limit: Size) -> List<Job> {
   @catch_up(saved, now)
-  var due = List<Due>(), first = 0
+  var due = List<Job>(), first = 0
   while due.size < limit and @unescalated.next_passed(first, now) is some(place) {
     id = @supervised[place].id
-    due.push(Due { id, rewound: @rewound.get(id) })
+    due.push(:escalate(id, unsaved: @rewound.get(id)))
     first = place + 1
   }
 
   for id, rewound in @rewound {
     if due.size == limit { break }
-    due.push(Due { id, rewound })
+    due.push(:save_rewound(id, rewound))
   }
 
   due

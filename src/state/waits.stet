@@ -20,6 +20,7 @@ spec fn State.waits_follow(self, earlier: State, id: ClientId, now: Moment) -> B
   @waits_of(id).follows(earlier.waits_of(id), earlier.shown(id), @shown(id), now)
 }
 
+// Gives the subscriber's saved waits the earlier starts that they have in this rewound copy.
 pub fn State.rewind_like(edit self, subscriber: ClientId, rewound: Waits) {
   claim identical(@mailboxes, old @mailboxes) and identical(@time_limits, old @time_limits)
   claim every id: ClientId { @waits_of(id).escalated == (old self).waits_of(id).escalated }
