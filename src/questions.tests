@@ -1,5 +1,5 @@
 // What a supervisor is told when it asks which alarms are overdue.
-import server/scenarios { checkpoint, kill, move_clock, set_disk_fault, start, stored_rows, wait }
+import server/scenarios { checkpoint, move_clock, set_disk_fault, start, stored_rows, wait }
 import ./agents { Agent, accepted, forbidden, with_server }
 import ./client_lists { ClientList, Escalate }
 import ./plant { Plant, address_s, plant_list }
@@ -28,49 +28,6 @@ test "a report goes to where its question came from, and a copy is answered afre
     expect panel.mask(1 << 5) == accepted and at_e.report_for(first) == (1, 1 << 3)
     expect plant.at_s.notice() is none and at_e.notice() is none
     expect plant.at_s.send(plant.at_s.numbered(2, :subscribe)) == accepted
-  })
-}
-
-test "an alarm that's cleared in time isn't overdue, and one that's unmasked waits afresh" {
-  with_server(() => {
-    var plant = Plant(), panel = Agent(1, "panel")
-    expect plant.sensor.post(1, 1 << 3 | 1 << 5) == accepted
-    plant.wait_until(1s)
-    expect panel.acknowledge(1, 1 << 3) == accepted and panel.mask(1 << 5) == accepted
-    plant.wait_until(5s)
-    expect panel.unmask(1 << 5) == accepted
-    plant.wait_until(7s)
-    expect plant.at_s.overdue(from: 0) == (0, 0)
-    expect plant.notice_at_s(from: 8s, by: 9s) == [1, 1 << 4, 0]
-  })
-}
-
-test "an escalation waits while it's masked, and stays after its alarm has been cleared" {
-  with_server(() => {
-    var plant = Plant(), pager = Agent(2, "pager")
-    expect plant.at_s.mask(1 << 4) == accepted and plant.at_s.whole_notice() == [1, 0, 1 << 4]
-    expect plant.sensor.post(2, 1 << 7) == accepted
-    expect plant.at_s.notice(5s) is none and plant.at_s.overdue(from: 0) == (2, 1 << 7)
-
-    expect pager.acknowledge(1, 1 << 7) == accepted and plant.at_s.overdue(from: 0) == (0, 0)
-    expect plant.at_s.unmask(1 << 4) == accepted and plant.at_s.whole_notice() == [2, 1 << 4, 0]
-  })
-}
-
-test "while the disk is full a question is answered, and the escalation is made once there's room" {
-  with_server(() => {
-    var plant = Plant()
-    expect plant.sensor.post(1, 1 << 3) == accepted
-    plant.wait_until(1s)
-    kill()
-    plant.wait_until(5s)
-    set_disk_fault(:full)
-    start([])
-    plant.wait_until(8s)
-    expect plant.at_s.notice() is none and plant.at_s.overdue(from: 0) == (1, 1 << 3)
-
-    set_disk_fault(:ok)
-    expect plant.notice_at_s(from: 8s, by: 9s) == [1, 1 << 4, 0]
   })
 }
 

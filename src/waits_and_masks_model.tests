@@ -1,6 +1,7 @@
-// Compares escalations, reports and lifts with plain lists of waits and time limits, which are
-// written from the tickets' words. The clock moves by whole minutes, and each `after` and limit
-// ends in half a minute, so the seconds that the steps themselves take decide nothing.
+// Compares escalations, reports, masks and lifts with plain lists of waits and masks. Those follow
+// README.md's sections "Masks that run out" and "Supervisors", and share no code with the server.
+// The clock moves by whole minutes, and each `after` and limit ends in half a minute, so the
+// seconds that the steps themselves take decide nothing.
 import server/scenarios { move_clock, power_loss, start, wait }
 import ./agents { Agent, accepted, with_server }
 import ./plant { Listed, Plant, plant_list }
@@ -100,7 +101,10 @@ fn Agent.all_overdue(self) -> List<(u64, u64)> {
   }
 }
 
-test "escalations and reports agree with a plain list of waits" (first: Setting, steps: Steps) {
+test "escalations, reports and lifts agree with plain lists of waits and masks" (
+  first: Setting,
+  steps: Steps,
+) {
   with_server(() => {
     var model = Model { listed: first.listed() }, plant = Plant(model.listed)
     var panels = [plant.at_a, Agent(2, "second"), Agent(3, "third")], sequences = [u64(0); 3]
