@@ -1,8 +1,5 @@
-// Runs the built server with 10,000 subscribers, each of which has all 64 of its bits posted, and
-// checks that a kill and a flood of junk lose none of them. It also fills one client's room for
-// refusals, and then gives every subscriber a fixed address. Last, it puts 100,000 subscribers
-// under one supervisor, and times posts while they're all asked about and escalated, and while
-// their masks run out together.
+// Runs the built server through four scenarios: two with 10,000 subscribers, and two with 100,000
+// under one supervisor.
 import codec
 import exec
 import io
@@ -18,6 +15,17 @@ const supervised = 100_000
 const supervisor: u32 = supervised + 1
 const publisher: u32 = 0
 const all_bits = u64.max_value()
+
+table Kind    | code: u8 {
+  subscribe   | 1
+  post        | 2
+  acknowledge | 3
+  mask        | 4
+  question    | 6
+  reply       | 129
+  notice      | 130
+  report      | 131
+}
 
 const accepted: u64 = 0
 const try_again: u64 = 1
@@ -68,8 +76,9 @@ fn start_server(port: net.Port, data: Str = "data", is_new: Bool = false) -> exe
   server
 }
 
-fn request(kind: u8, client: u32, words: [u64; 3]) -> List<u8> {
-  var bytes: List<u8> = [1, kind]
+// Builds a request to send, or a notice or a report to compare with what the server sent.
+fn datagram(kind: Kind, client: u32, words: [u64; 3]) -> List<u8> {
+  var bytes: List<u8> = [1, kind.code]
   bytes.put_be32(client)
   for word in words { bytes.put_be64(word) }
   bytes.put_be64(siphash.siphash(secret_of(client), bytes))
@@ -96,12 +105,12 @@ fn send_until(socket: net.Socket, request: [u8], is_awaited: fn([u8]) -> Bool) {
 
 fn expect_outcome(socket: net.Socket, request: [u8], outcome: u64) {
   send_until(socket, request, bytes => {
-    bytes[1] == 129 and bytes.be64(6) == request.be64(30) and bytes.be64(14) == outcome
+    bytes[1] == Kind.reply.code and bytes.be64(6) == request.be64(30) and bytes.be64(14) == outcome
   })
 }
 
 fn is_notice(bytes: [u8], subscriber: u32, sequence: u64, bits: u64) -> Bool {
-  bytes.starts_with(request(130, subscriber, [sequence, bits, 0]))
+  bytes.starts_with(datagram(:notice, subscriber, [sequence, bits, 0]))
 }
 
 // Calls `visit` for every subscriber, from 100 sockets at once.
@@ -118,6 +127,53 @@ fn for_each_subscriber(
   })
 
   Console.line("{title}: {Clock.monotonic() - began}")
+}
+
+// Posts all 64 bits to each subscriber, and checks that a kill and a flood of junk lose none of
+// them. It also fills the publisher's room for refusals, which mustn't stop its posts.
+fn check_kill_and_junk(port: net.Port) {
+  write_clients([])
+
+  first_server = start_server(port, is_new: true)
+  for_each_subscriber("posts", port, (socket, id) => {
+    expect_outcome(socket, datagram(:post, publisher, [1, u64(id), all_bits]), accepted)
+  })
+
+  for_each_subscriber("posts to unlisted ids", port, (socket, id) => {
+    expect_outcome(
+      socket,
+      datagram(:post, publisher, [1, u64(id + subscribers), 1]),
+      unknown_subscriber,
+    )
+  })
+
+  _ = exec.stop(first_server, :kill, 10s)
+
+  server = start_server(port)
+  for_each_subscriber("subscriptions amid junk", port, (socket, id) => {
+    _ = Udp.write(socket, List.filled(if id % 100 == 0 { 9000 } else { 38 }, u8(1)))
+    send_until(
+      socket,
+      datagram(:subscribe, id, [1, 0, 0]),
+      bytes => is_notice(bytes, id, 1, all_bits),
+    )
+  })
+
+  for_each_subscriber("acknowledgements", port, (socket, id) => {
+    send_until(
+      socket,
+      datagram(:acknowledge, id, [2, 1, all_bits]),
+      bytes => is_notice(bytes, id, 2, 0),
+    )
+  })
+
+  :ok(sensor) = Udp.connect("127.0.0.1", port) else panic("no socket")
+  expect_outcome(sensor, datagram(:post, publisher, [2, 2 * subscribers + 1, 1]), try_again)
+  for_each_subscriber("posts with no room for refusals", port, (socket, id) => {
+    expect_outcome(socket, datagram(:post, publisher, [3, u64(id), all_bits]), accepted)
+  })
+
+  stop_cleanly(server)
 }
 
 // Waits for a notice of every bit for each of the gateway's subscribers, and for nobody else.
@@ -159,12 +215,12 @@ fn write_supervised(after: Int) {
 }
 
 fn expect_report(socket: net.Socket, lowest: u32, subscriber: u32, bits: u64) {
-  question = request(6, supervisor, [0, u64(lowest), 0])
+  question = datagram(:question, supervisor, [0, u64(lowest), 0])
   tag = question.be64(30) else panic("a question has a tag")
   send_until(
     socket,
     question,
-    bytes => bytes == request(131, supervisor, [tag, u64(subscriber), bits]),
+    bytes => bytes == datagram(:report, supervisor, [tag, u64(subscriber), bits]),
   )
 }
 
@@ -175,7 +231,7 @@ fn amid_posts(port: net.Port, first_counter: u64, work: concurrent fn()) {
   _ = tasks.race(
     () => while tasks.sleep(5ms) is :woke {
       began = Clock.monotonic()
-      post = request(2, publisher, [first_counter + u64(delays.size), 1, 0b1])
+      post = datagram(:post, publisher, [first_counter + u64(delays.size), 1, 0b1])
       tasks.uncanceled(forever, () => expect_outcome(sensor, post, accepted))
       delays.push(Clock.monotonic() - began)
     },
@@ -211,13 +267,14 @@ fn await_escalations(port: net.Port, each_has: u64 = 1) {
   :ok(socket) = Udp.connect("127.0.0.1", port) else panic("no socket")
   began = Clock.monotonic()
   counter = u64(Clock.now().micros())
-  send_until(socket, request(1, supervisor, [counter, 0, 0]), bytes => {
+  send_until(socket, datagram(:subscribe, supervisor, [counter, 0, 0]), bytes => {
     is_notice(bytes, supervisor, each_has * supervised, 1 << 4)
   })
 
   Console.line("escalations: {Clock.monotonic() - began}")
 }
 
+// Times posts while the supervised are all asked about and escalated.
 fn check_one_supervisor(port: net.Port) {
   write_supervised(after: 86_400)
   patient = start_server(port, data: "supervised", is_new: true)
@@ -228,7 +285,7 @@ fn check_one_supervisor(port: net.Port) {
     () => for_each_subscriber("posts to the supervised", port, (socket, id) => {
       // Subscriber 1's counters are left to the posts that are timed.
       if id != 1 {
-        expect_outcome(socket, request(2, publisher, [1, u64(id), all_bits]), accepted)
+        expect_outcome(socket, datagram(:post, publisher, [1, u64(id), all_bits]), accepted)
       }
     }, last: supervised),
   )
@@ -258,7 +315,7 @@ fn check_lifts(port: net.Port) {
   end = Clock.monotonic() + 10s
   for_each_subscriber("masks", port, (socket, id) => {
     seconds = max((end - Clock.monotonic()).seconds(), 1)  // A slow machine spreads them out.
-    expect_outcome(socket, request(4, id, [1, u64(seconds), all_bits]), accepted)
+    expect_outcome(socket, datagram(:mask, id, [1, u64(seconds), all_bits]), accepted)
   }, last: supervised)
 
   _ = exec.stop(first_server, :kill, 10s)
@@ -268,7 +325,11 @@ fn check_lifts(port: net.Port) {
   amid_posts(port, 1 << 33, () => await_escalations(port, each_has: 2))
   for_each_subscriber("subscriptions after lifts", port, (socket, id) => {
     if id != 1 {
-      send_until(socket, request(1, id, [2, 0, 0]), bytes => is_notice(bytes, id, 3, all_bits))
+      send_until(
+        socket,
+        datagram(:subscribe, id, [2, 0, 0]),
+        bytes => is_notice(bytes, id, 3, all_bits),
+      )
     }
   })
 
@@ -281,36 +342,9 @@ fn stop_cleanly(server: exec.Child) {
 
 fn main() {
   port = settings.port("PORT") else panic("PORT isn't set")
-  write_clients([])
 
-  first_server = start_server(port, is_new: true)
-  for_each_subscriber("posts", port, (socket, id) => {
-    expect_outcome(socket, request(2, publisher, [1, u64(id), all_bits]), accepted)
-  })
-
-  for_each_subscriber("posts to unlisted ids", port, (socket, id) => {
-    expect_outcome(socket, request(2, publisher, [1, u64(id + subscribers), 1]), unknown_subscriber)
-  })
-
-  _ = exec.stop(first_server, :kill, 10s)
-
-  server = start_server(port)
-  for_each_subscriber("subscriptions amid junk", port, (socket, id) => {
-    _ = Udp.write(socket, List.filled(if id % 100 == 0 { 9000 } else { 38 }, u8(1)))
-    send_until(socket, request(1, id, [1, 0, 0]), bytes => is_notice(bytes, id, 1, all_bits))
-  })
-
-  for_each_subscriber("acknowledgements", port, (socket, id) => {
-    send_until(socket, request(3, id, [2, 1, all_bits]), bytes => is_notice(bytes, id, 2, 0))
-  })
-
-  :ok(sensor) = Udp.connect("127.0.0.1", port) else panic("no socket")
-  expect_outcome(sensor, request(2, publisher, [2, 2 * subscribers + 1, 1]), try_again)
-  for_each_subscriber("posts with no room for refusals", port, (socket, id) => {
-    expect_outcome(socket, request(2, publisher, [3, u64(id), all_bits]), accepted)
-  })
-
-  stop_cleanly(server)
+  // The second goes on with the first one's data, and the fourth with the third's.
+  check_kill_and_junk(port)
   check_fixed_addresses(port)
   check_one_supervisor(port)
   check_lifts(port)
